@@ -1,0 +1,66 @@
+// The chaser's commands. Each works on the book in the current folder.
+import cli
+import io
+import system
+import ./book { Book }
+import ./problem { Problem }
+import ./query_file
+import ./summary
+
+// Sends a copyeditor's queries to the author, and chases them until they're answered.
+type Command =
+  | load(queries: cli.File)  // add the queries in a CSV file
+  | status                   // show what's still open
+
+Command is cli.Cli
+
+fn load(file: cli.File) {
+  rows = query_file.parse(io.read(file.path())) catch Problem(e) {
+    fail Problem { message: "{file.text()}: {e.message}" }
+  }
+
+  _lock = book.lock()
+  var saved = book.read(), added = 0, corrected = 0
+  for row in rows {
+    at = saved.find_or_add_chapter(row.chapter)
+    match saved.chapters[at].load_query(row.number, row.location, row.text) {
+      :added => added += 1
+      :corrected => corrected += 1
+      :unchanged => {}
+    }
+  }
+
+  saved.save()
+  Console.print(
+    "Queries: {added} new, {corrected} corrected, {rows.size - added - corrected} unchanged."
+  )
+}
+
+// An empty book most likely means the wrong folder, which mustn't look like "nothing is open".
+fn read_loaded_book() -> Book {
+  saved = book.read()
+  if saved.chapters.is_empty() {
+    fail Problem { message: "no queries are loaded in this folder" }
+  }
+
+  saved
+}
+
+fn run(command: Command) {
+  match command {
+    :load(file) => load(file)
+    :status => Console.print(summary.describe(read_loaded_book()).trim_end())
+  }
+}
+
+fn main() -> u8 {
+  command = cli.read<Command>("chaser") catch e { return cli.report(e) }
+  run(command) catch e {
+    return match e {
+      Problem(problem) => io.report(1, "chaser: {system.unquoted_line(problem.message)}")
+      io.Error(reason) => io.report(1, "chaser: {reason}")
+    }
+  }
+
+  0
+}
