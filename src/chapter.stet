@@ -1,5 +1,6 @@
-// One chapter's queries, and the rules for changing them.
+// One chapter's queries and its thread of messages, with the rules for changing them.
 import json { Json }
+import time
 
 // The copyeditor's number for a query. It's unique within its chapter.
 pub type Number = Int where it >= 1
@@ -20,7 +21,22 @@ pub fn Query.wording(self) -> Text {
   if @location.is_empty() { @text } else { "({@location}) {@text}" }
 }
 
-pub type Chapter { pub readonly name: Text, pub readonly queries: List<Query> = [] }
+// A message that the chaser sent.
+pub data Message is Json {
+  id: Text,  // its Message-ID, without the angle brackets
+  subject: Text,
+  sent_on: time.Date,
+  listed: List<Number>,
+  // False if the mail server may have taken the message, but never said so. It still counts as
+  // sent.
+  is_confirmed: Bool = false,
+}
+
+pub type Chapter {
+  pub readonly name: Text,
+  pub readonly queries: List<Query> = [],
+  pub readonly messages: List<Message> = [],  // the original, and then each reminder
+}
 
 pub Chapter is Json
 
@@ -33,9 +49,30 @@ pub fn Chapter.heading(self) -> Text {
 
 pub fn Chapter.open_queries(self) -> List<Query> { @queries.filter(query => not query.is_answered) }
 
-pub type Loaded = added | corrected | unchanged
+// Returns how many messages have listed the query.
+pub fn Chapter.times_sent(self, number: Number) -> Int {
+  @messages.count(message => message.listed.has(number))
+}
 
-// Adds a query, or corrects the one that has its number.
+pub fn Chapter.is_first_message_due(self) -> Bool {
+  @messages.is_empty() and @queries.any(query => not query.is_answered)
+}
+
+pub fn Chapter.record(edit self, take message: Message) { @messages.push(message) }
+
+pub fn Chapter.confirm_last_message(edit self) {
+  require not @messages.is_empty()
+
+  @messages[@messages.size - 1].is_confirmed = true
+}
+
+// Forgets a message that was recorded, and that the mail server then refused.
+pub fn Chapter.withdraw_last_message(edit self) { _ = @messages.pop() }
+
+pub type Loaded = added | corrected | unchanged | already_sent
+
+// Adds a query, or corrects the one that has its number. One that's been sent can't change, or an
+// answer to the old wording would close the new.
 pub fn Chapter.load_query(edit self, number: Number, location: Str, text: Str) -> Loaded {
   at = @queries.find_where(query => query.number == number) else {
     place = @queries.count(query => query.number < number)
@@ -43,8 +80,10 @@ pub fn Chapter.load_query(edit self, number: Number, location: Str, text: Str) -
     return :added
   }
 
+  was_sent = @times_sent(number) > 0
   edit query = @queries[at]
   if query.location == location and query.text == text { return :unchanged }
+  if was_sent { return :already_sent }
   query.location = location
   query.text = text
   :corrected

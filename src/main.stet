@@ -27,6 +27,9 @@ fn load(file: cli.File) {
       :added => added += 1
       :corrected => corrected += 1
       :unchanged => {}
+      :already_sent => fail Problem {
+        message: "{file.text()}: chapter {row.chapter} query {row.number} was sent with other wording. Give the new one its own number",
+      }
     }
   }
 

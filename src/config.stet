@@ -1,0 +1,18 @@
+// The editor's settings for a book, from chaser.json.
+import json { Json }
+import settings
+import smtp
+
+pub type Address = Text
+  where smtp.Address.parse_international(it) is not none, "isn't an email address"
+
+pub data Person is Json { name: Text, email: Address }
+
+pub data Config is Json { title: Text, editor: Person, author: Person }
+
+pub fn read() -> Config { settings.json_file<Config>("chaser.json") }
+
+pub fn Person.mailbox(self) -> smtp.Mailbox {
+  address = smtp.Address.parse_international(@email) else panic("an Address is always valid")
+  smtp.Mailbox { name: @name, address }
+}
