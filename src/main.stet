@@ -3,16 +3,24 @@ import cli
 import io
 import system
 import ./book { Book }
+import ./config
 import ./problem { Problem }
 import ./query_file
+import ./sending
 import ./summary
 
 // Sends a copyeditor's queries to the author, and chases them until they're answered.
 type Command =
   | load(queries: cli.File)  // add the queries in a CSV file
-  | status                   // show what's still open
+  // send the first message for these chapters, or for all that need one
+  | send(chapters: List<Text>, Options)
+  | status  // show what's still open
 
 Command is cli.Cli
+
+data Options is cli.Cli {
+  dry_run: Bool,  // print the messages, and send and save nothing
+}
 
 fn load(file: cli.File) {
   rows = query_file.parse(io.read(file.path())) catch Problem(e) {
@@ -39,6 +47,22 @@ fn load(file: cli.File) {
   )
 }
 
+fn send(names: [Text], options: Options) {
+  settings = config.read()
+  _lock = book.lock()
+  var saved = read_loaded_book()
+  for name in names { _ = saved.require_chapter(name) }
+  due = saved.chapters_where(
+    chapter => chapter.is_first_message_due() and (names.is_empty() or names.has(chapter.name))
+  )
+  if due.is_empty() {
+    return Console.print("No first message is waiting to be sent.")
+  }
+
+  if options.dry_run { return sending.preview(settings, saved, due) }
+  sending.send(settings, edit saved, due, sending.today())
+}
+
 // An empty book most likely means the wrong folder, which mustn't look like "nothing is open".
 fn read_loaded_book() -> Book {
   saved = book.read()
@@ -52,6 +76,7 @@ fn read_loaded_book() -> Book {
 fn run(command: Command) {
   match command {
     :load(file) => load(file)
+    :send(names, options) => send(names, options)
     :status => Console.print(summary.describe(read_loaded_book()).trim_end())
   }
 }
@@ -61,7 +86,7 @@ fn main() -> u8 {
   run(command) catch e {
     return match e {
       Problem(problem) => io.report(1, "chaser: {system.unquoted_line(problem.message)}")
-      io.Error(reason) => io.report(1, "chaser: {reason}")
+      else => io.report(1, "chaser: {e}")
     }
   }
 
