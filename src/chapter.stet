@@ -1,6 +1,7 @@
 // One chapter's queries and its thread of messages, with the rules for changing them.
 import json { Json }
 import time
+import ./cadence { Cadence }
 
 // The copyeditor's number for a query. It's unique within its chapter.
 pub type Number = Int where it >= 1
@@ -54,8 +55,45 @@ pub fn Chapter.times_sent(self, number: Number) -> Int {
   @messages.count(message => message.listed.has(number))
 }
 
-pub fn Chapter.is_first_message_due(self) -> Bool {
-  @messages.is_empty() and @queries.any(query => not query.is_answered)
+// Returns how many times the author has been reminded of the query, after first being asked.
+pub fn Chapter.times_chased(self, number: Number) -> Int { max(@times_sent(number) - 1, 0) }
+
+pub fn Chapter.has_open_query(self) -> Bool { @queries.any(query => not query.is_answered) }
+
+pub fn Chapter.is_first_message_due(self) -> Bool { @messages.is_empty() and @has_open_query() }
+
+// Returns the days between the last two messages, or none if there's been no reminder.
+fn Chapter.previous_gap(self) -> Int? {
+  count = @messages.size
+  if count < 2 { return none }
+  time.days_between(@messages[count - 2].sent_on, @messages[count - 1].sent_on)
+}
+
+// Returns 0 or less if a reminder is due, and none if the chapter isn't being chased.
+pub fn Chapter.days_until_reminder(self, cadence: Cadence, today: time.Date) -> Int? {
+  last = try @messages.last()
+  if not @has_open_query() { return none }
+  cadence.next_gap(@messages.size - 1, @previous_gap()) - time.days_between(last.sent_on, today)
+}
+
+pub fn Chapter.is_reminder_due(self, cadence: Cadence, today: time.Date) -> Bool {
+  claim if result { @may_be_reminded(cadence.floor_days, today) }
+
+  // The author never waits longer than last time, unless the floor has been raised above that.
+  claim if @messages.size >= 2 and (any query in @queries { not query.is_answered }) {
+    spec last = @messages[@messages.size - 1].sent_on.day_number()
+    spec waited_before = last - @messages[@messages.size - 2].sent_on.day_number()
+    if today.day_number() - last >= max(waited_before, cadence.floor_days) { result }
+  }
+
+  @days_until_reminder(cadence, today) is some(days) and days <= 0
+}
+
+// The chapter has been sent, it has an open query, and the floor has passed since its last message.
+pub spec fn Chapter.may_be_reminded(self, floor_days: Int, today: time.Date) -> Bool {
+  @messages.size > 0
+    and (any query in @queries { not query.is_answered })
+    and today.day_number() - @messages[@messages.size - 1].sent_on.day_number() >= floor_days
 }
 
 pub fn Chapter.record(edit self, take message: Message) { @messages.push(message) }

@@ -2,13 +2,19 @@
 import json { Json }
 import settings
 import smtp
+import ./cadence { Cadence }
 
 pub type Address = Text
   where smtp.Address.parse_international(it) is not none, "isn't an email address"
 
 pub data Person is Json { name: Text, email: Address }
 
-pub data Config is Json { title: Text, editor: Person, author: Person }
+pub data Config is Json {
+  title: Text,
+  editor: Person,
+  author: Person,
+  cadence: Cadence = Cadence {},
+}
 
 pub fn read() -> Config { settings.json_file<Config>("chaser.json") }
 
