@@ -1,0 +1,80 @@
+fn found(text: Str) -> Text {
+  find(text).map(answer => "{answer.number}={answer.text}").join("; ")
+}
+
+const quoted = """
+  On Monday, Ed <ed@press.example> wrote:
+  > Dear Ann,
+  >
+  > [Q1] 1987 or 1978?
+  >
+  > [Q2] Is Smyth the Smith of
+  > p. 2?
+  >
+  > Thank you,
+  """
+
+test "a label picks out a query" {
+  line = each("Q3: yes", "q3:yes", " AQ3. yes", "Q3) yes", "Q3 - yes", "Q3 — yes", "Q3\u{a0}: yes")
+  expect found("Hello,\n{line}\n\nBest,\nAnn") == "3=yes"
+}
+
+test "an answer runs to the end of its paragraph, or to the next label" {
+  expect found("Q1: 1978,\r\nI think.\r\nQ2:\r\nYes.\r\n\r\nAnn\r\n{quoted}")
+    == "1=1978, I think.; 2=Yes."
+}
+
+test "mentioning a query doesn't answer it" {
+  line = each(
+    "I'll look next week.",
+    "Q3 is hard",
+    "About Q3: not yet",
+    "Q3:",
+    "Q3.1: yes",
+    "Q3-5: yes",
+    "3: yes",
+    "Q0: yes",
+    "FAQ3: yes",
+    "Q99999999999999999999: yes",
+    "> Q3: yes",
+    ">> Q3: yes",
+  )
+  expect found("{line}\n\nAnn\n\n{quoted}") == ""
+}
+
+test "an answer may be written into the quoted message" {
+  expect found(quoted.replace("1978?\n>", "1978?\n\n1978.\n")) == "1=1978."
+  expect found(quoted.replace("p. 2?\n>", "p. 2?\n>\nYes.\n\nHe is.\n")) == "2=Yes."
+  expect found(quoted.replace("1978?", "1978?\nQ1: 1978.")) == "1=1978."
+}
+
+test "a remark below the quoted message answers nothing" {
+  expect found("{quoted}\n\nI'll look next week.") == ""
+  expect found("> [Q1] 1987 or 1978?\n\nI'll look at them all next week.") == ""
+  expect found("> [Q1] 1987 or 1978?\n\nOne for now:\nQ2: Yes.\n\n> Thank you,") == "2=Yes."
+}
+
+test "a quoted line that was wrapped without its mark answers nothing" {
+  expect found(quoted.replace("> p. 2?", each("p. 2?", "Q1: the same man?"))) == ""
+}
+
+test "nothing counts in a signature, or in an earlier message that has no marks" {
+  start = each(
+    "-- ",
+    "-----Original Message-----",
+    "From: Ed",
+    "*From:* Ed",
+    "De : Ed",
+    "[Q1] Compare",
+    "---------- Forwarded message ---------",
+  )
+  expect found("Q1: 1978.\n{start}\n\nQ2: could you say more?") == "1=1978."
+}
+
+test "a quoted text never answers anything" (text: Text) {
+  expect found(text.lines().map(line => "> Q1: {line}\n> {line}").join("\n")) == ""
+}
+
+test "any text can be read" (text: Text) {
+  expect find("Q1: yes\n\n{text}")[0] == Answer { number: 1, text: "yes" }
+}
