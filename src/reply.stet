@@ -1,0 +1,42 @@
+// Reads what the chaser needs from a message in the editor's mailbox.
+import extra/mime
+import ./answers { Answer }
+
+// What the header says. That's enough to pass over most of a mailbox.
+pub data Heading {
+  id: Text,  // empty if the message has none
+  sender: Text,
+  date: Text,
+  refers_to: List<Text>,  // the nearest message first
+  is_automatic: Bool,
+}
+
+pub fn read_heading(message: [u8]) -> Heading {
+  headers = mime.Headers.parse(message)
+  senders = mime.parse_mailboxes_lossy(headers.get("from") else [])
+  Heading {
+    id: message_ids(headers, "message-id").first() else "",
+    sender: senders.first()?.address else "nobody",
+    date: headers.get_text("date") else "no date",
+    refers_to: message_ids(headers, "in-reply-to") + message_ids(headers, "references").reversed(),
+    is_automatic: is_automatic(headers),
+  }
+}
+
+fn message_ids(headers: mime.Headers, field: Str) -> List<Text> {
+  mime.parse_message_ids(headers.get(field) else [])
+}
+
+// Recognizes an out-of-office reply (RFC 3834).
+fn is_automatic(headers: mime.Headers) -> Bool {
+  submitted = headers.get_text("auto-submitted") else "no"
+  not submitted.lower_ascii().starts_with("no") or headers.get("x-autoreply") is not none
+}
+
+// Attachments, and messages that are attached, aren't read.
+pub fn read_answers(message: [u8]) -> List<Answer> {
+  // A flaw in the message can only hide some of its text, which leaves a query open.
+  (root, _flaws) = mime.parse(message, mime.Limits {})
+  parts = root.body_parts("text/plain").filter(part => part.headers.content_type() == "text/plain")
+  answers.find(parts.map(part => part.text_lossy()).join("\n\n"))
+}

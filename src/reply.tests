@@ -1,0 +1,56 @@
+test "the header says who wrote a message, and what it refers to" {
+  message = """
+    FROM: "Lee, Ann" <ann@home.example>
+    Message-Id: <r@home>
+    Date: Mon, 1 Mar 2027 10:00:00 +0000
+    References: <a@x>
+     <b@x>
+    In-Reply-To: <c@x> (Ed's message)
+
+    In-Reply-To: <d@x>
+    """
+  expect read_heading(message) == Heading {
+    id: "r@home",
+    sender: "ann@home.example",
+    date: "Mon, 1 Mar 2027 10:00:00 +0000",
+    refers_to: ["c@x", "b@x", "a@x"],
+    is_automatic: false,
+  }
+}
+
+test "an out-of-office reply is recognized" {
+  expect read_heading("{each("Auto-Submitted: auto-replied", "X-Autoreply: yes")}\n\n").is_automatic
+  expect not read_heading("Auto-Submitted: No\n\n").is_automatic
+}
+
+const multipart = """
+  Content-Type: multipart/mixed; boundary=b
+
+  --b
+  Content-Type: text/plain; charset=iso-8859-1
+  Content-Transfer-Encoding: quoted-printable
+
+  Q1: Caf=E9 is ri=
+  ght.
+  --b
+  Content-Type: message/rfc822
+
+  Subject: An older message
+
+  Q2: Not this.
+  --b--
+  """
+
+test "the body is decoded, and what's attached is left out" {
+  expect read_answers(multipart) == [Answer { number: 1, text: "Café is right." }]
+  expect read_answers("Content-Transfer-Encoding: base64\n\nUTI6IFllcw==")
+    == [Answer { number: 2, text: "Yes" }]
+}
+
+test "a damaged message can be read" (position: u8, new_byte: u8?) {
+  var message = copy multipart.bytes
+  at = Int(position) % message.size
+  if new_byte is some(byte) { message[at] = byte } else { message.truncate(at) }
+  expect read_heading(message).refers_to.is_empty()
+  expect read_answers(message).all(answer => not answer.text.is_empty())
+}
