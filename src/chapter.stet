@@ -13,7 +13,17 @@ pub fn parse_number(text: Str) -> Number? {
   Number.of(try digits.parse_digits(10))
 }
 
-pub data Query is Json { number: Number, location: Text, text: Text, is_answered: Bool = false }
+pub data Query is Json {
+  number: Number,
+  location: Text,
+  text: Text,
+  is_answered: Bool = false,
+  // These are kept so that the same mailbox can be read again, and change nothing.
+  answers: List<Received> = [],
+}
+
+// An answer, and the Message-ID of the reply that it came in.
+pub data Received is Json { reply_id: Text, text: Text }
 
 pub fn Query.label(self) -> Text { "Q{@number}" }
 
@@ -125,4 +135,35 @@ pub fn Chapter.load_query(edit self, number: Number, location: Str, text: Str) -
   query.location = location
   query.text = text
   :corrected
+}
+
+pub type Taken = answered | seen_before | not_asked
+
+// Takes an answer from a reply that refers to the messages in `refers_to`. The query has to have
+// been asked by then, or a mistyped number in an old reply would close a query that's loaded later.
+pub fn Chapter.take_answer(
+  edit self,
+  refers_to: [Text],
+  number: Number,
+  answer: Received,
+) -> Taken {
+  // A reply counts only if it refers to a message that the chaser sent.
+  claim if not (any message in @messages { refers_to.has(message.id) }) { result is :not_asked }
+  claim if result is not :answered { identical(self, old self) }
+
+  // It closes the query that it names, and touches no other.
+  claim if result is :answered {
+    any query in @queries { query.number == number and query.is_answered }
+  }
+
+  claim @messages == old @messages and @queries.size == (old @queries).size
+  claim every at, query in old @queries { query.number == number or @queries[at] == query }
+
+  referred = @messages.find_last_where(message => refers_to.has(message.id)) else return :not_asked
+  if not @messages[..referred + 1].any(message => message.listed.has(number)) { return :not_asked }
+  edit query = @queries.first_where(query => query.number == number) else return :not_asked
+  if query.answers.has(answer) { return :seen_before }
+  query.answers.push(answer)
+  query.is_answered = true
+  :answered
 }

@@ -29,6 +29,25 @@ test "a query isn't chased by the message that first lists it" {
   expect sample.times_chased(1) == 2 and sample.times_chased(3) == 0
 }
 
+fn yes() -> Received { Received { reply_id: "r@x", text: "Yes" } }
+
+test "an answer counts once, in a reply to any of the chapter's messages" {
+  var sample = chased_on([0, 7])
+  sent: Text = each("day0@x", "day7@x")
+  expect sample.take_answer(["other@x"], 1, yes()) is :not_asked
+  expect sample.take_answer(["other@x", sent], 1, yes()) is :answered
+  expect sample.take_answer([sent], 1, yes()) is :seen_before
+  expect sample.open_queries().map(query => query.number) == [2]
+}
+
+test "a reply can't answer a query that was asked later" {
+  var sample = chased_on([0])
+  _ = sample.load_query(3, "", "How?")
+  sample.send_on(7)
+  expect sample.take_answer(["day0@x"], 3, yes()) is :not_asked
+  expect sample.take_answer(["day7@x", "day0@x"], 3, yes()) is :answered
+}
+
 type FewDays = Int where 1 <= it <= 20
 
 test "daily runs shorten each gap, down to the floor" (

@@ -4,6 +4,7 @@ import io
 import system
 import ./book { Book }
 import ./config
+import ./mailbox
 import ./problem { Problem }
 import ./query_file
 import ./sending
@@ -14,6 +15,8 @@ type Command =
   | load(queries: cli.File)  // add the queries in a CSV file
   // send the first message for these chapters, or for all that need one
   | send(chapters: List<Text>, Options)
+  // mark the queries that are answered in an mbox file
+  | read(mailbox: cli.File)
   | status  // show what's still open
 
 Command is cli.Cli
@@ -63,6 +66,15 @@ fn send(names: [Text], options: Options) {
   sending.send(settings, edit saved, due, sending.today())
 }
 
+fn read(file: cli.File) {
+  settings = config.read()
+  _lock = book.lock()
+  var saved = read_loaded_book()
+  report = mailbox.read(settings, file, edit saved)
+  saved.save()
+  Console.print(report)
+}
+
 // An empty book most likely means the wrong folder, which mustn't look like "nothing is open".
 fn read_loaded_book() -> Book {
   saved = book.read()
@@ -77,6 +89,7 @@ fn run(command: Command) {
   match command {
     :load(file) => load(file)
     :send(names, options) => send(names, options)
+    :read(file) => read(file)
     :status => Console.print(summary.describe(read_loaded_book()).trim_end())
   }
 }

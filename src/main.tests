@@ -159,3 +159,91 @@ test "wrong settings send nothing" with scenarios {
     expect inbox().is_empty()
   })
 }
+
+// Returns an entry for an mbox file.
+fn mail_from(sender: Str, headers: Str, text: Str) -> Text {
+  "From x Mon Mar  1 10:00:00 2027\nFrom: {sender}\nDate: 1 Mar 2027\n{headers}\n\n{text}\n\n"
+}
+
+fn replying_to(sent: Int) -> Text { "In-Reply-To: {inbox()[sent].header("message-id")}" }
+
+// Returns the author's reply to the message at that position in the inbox.
+fn reply_to(sent: Int, text: Str) -> Text {
+  mail_from("Ann <Ann@Home.example>", replying_to(sent), text)
+}
+
+fn read_mail(messages: [Text]) -> Text {
+  write_file("in.mbox", messages.join(""))
+  output("read in.mbox")
+}
+
+test "a reply answers the queries that it names, in its own chapter" with scenarios {
+  with_book(() => {
+    _ = output("send")
+    expect read_mail([reply_to(0, "Q1: 1978.")]) == """
+      Chapter 1: Q1 answered: 1978.
+      Read 1 message, and found 1 new answer.
+      """
+    expect output("read in.mbox") == "Read 1 message, and found 0 new answers."
+    expect output("status").contains("Chapter 1: 1 of 2 open")
+    expect output("status").contains("Preface: 1 of 1 open")
+  })
+}
+
+test "a reply to the editor's own follow-up counts, by its References" with scenarios {
+  with_book(() => {
+    _ = output("send")
+    headers = "In-Reply-To: <own@press.example>\nReferences: {inbox()[1].header("message-id")} <own@press.example>"
+    expect read_mail([mail_from("ann@home.example", headers, "Q1: May.")])
+      .contains("Preface: Q1 answered")
+  })
+}
+
+test "only the author's own reply to one of the chaser's messages counts" with scenarios {
+  with_book(() => {
+    _ = output("send")
+    id = inbox()[0].header("message-id")
+    expect read_mail([
+      mail_from(
+        "ann@home.example",
+        "Subject: Re: {inbox()[0].header("subject")}",
+        "Q1: 1978. {id}",
+      ),
+      mail_from("ann@home.example", "In-Reply-To: {id.replace("<", "<x")}", "Q1: 1978."),
+      mail_from("ann@home.example", "{replying_to(0)}\nAuto-Submitted: auto-replied", "Q1: away"),
+      mail_from("ed@press.example", replying_to(0), "Q1: could you check?"),
+    ]) == "Read 4 messages, and found 0 new answers."
+  })
+}
+
+test "the editor is told of replies that couldn't be used, while the chapter is open"
+    with scenarios {
+  with_book(() => {
+    _ = output("send")
+    unclear = [
+      reply_to(1, "Next week!"),
+      reply_to(1, "Q8: May."),
+      mail_from("ann@work.example", replying_to(1), "Q1: May."),
+    ]
+    expect read_mail(unclear) == """
+      Preface: check the reply from Ann@Home.example (1 Mar 2027): no answer was found in it.
+      Preface: check the reply from Ann@Home.example (1 Mar 2027): it answers Q8, which it wasn't asked.
+      Preface: check the reply from ann@work.example (1 Mar 2027): that isn't the author's address.
+      Read 3 messages, and found 0 new answers.
+      """
+
+    write_file(
+      "chaser.json",
+      config_json.replace(`"Ann",`, `"Ann", "other_emails": ["ann@work.example"],`),
+    )
+    expect read_mail(unclear)
+      == "Preface: Q1 answered: May.\nRead 3 messages, and found 1 new answer."
+  })
+}
+
+test "a reply can't put control characters on the editor's terminal" with scenarios {
+  with_book(() => {
+    _ = output("send")
+    expect read_mail([reply_to(0, "Q1: \u{1b}[2J")]).contains("answered: \u{fffd}[2J")
+  })
+}

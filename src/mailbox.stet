@@ -1,0 +1,100 @@
+// Goes through an exported mailbox, and marks the queries that the author has answered.
+import cli
+import io
+import printf
+import extra/mbox
+import ./book { Book }
+import ./chapter { Chapter, Received }
+import ./config { Config }
+import ./problem { Problem }
+import ./reply { Heading }
+
+// What the editor is told.
+data Findings { answers: List<Text> = [], doubts: List<Doubt> = [] }
+
+// A reply that the editor should read, since the chaser couldn't use it.
+data Doubt { chapter: Text, text: Text }
+
+// Changes the book without saving it, and returns a report.
+pub fn read(config: Config, file: cli.File, edit saved: Book) -> Text {
+  threads = chapters_by_message_id(saved)
+  var findings = Findings {}, count = 0
+  for_each_message(file, message => {
+    count += 1
+    heading = reply.read_heading(message)
+    at = heading.refers_to.filter_map(id => threads.get(id)).first() else return
+    read_reply(config, heading, message, edit saved.chapters[at], edit findings)
+  })
+
+  report(findings, saved, count)
+}
+
+fn chapters_by_message_id(saved: Book) -> Map<Text, Int> {
+  var threads = Map<Text, Int>()
+  for at, chapter in saved.chapters {
+    for message in chapter.messages { threads[message.id] = at }
+  }
+
+  threads
+}
+
+fn for_each_message(file: cli.File, handle: fn([u8])) {
+  var source = io.reader(file.path()), reader = mbox.Reader.new()
+  loop {
+    next = reader.next(() => source.next()) catch e {
+      fail Problem { message: "can't read the mailbox {file.text()}: {e}" }
+    }
+
+    handle((next else break).bytes)
+  }
+}
+
+fn read_reply(
+  config: Config,
+  heading: Heading,
+  message: [u8],
+  edit chapter: Chapter,
+  edit findings: Findings,
+) {
+  if not config.author.writes_from(heading.sender) {
+    // An export often has the editor's own mail too. Anything else, such as a bounce, is news.
+    if not config.editor.writes_from(heading.sender) {
+      findings.doubt(chapter, heading, "that isn't the author's address")
+    }
+
+    return
+  }
+
+  if heading.is_automatic { return }
+  found = reply.read_answers(message)
+  if found.is_empty() {
+    findings.doubt(chapter, heading, "no answer was found in it")
+  }
+
+  for answer in found {
+    received = Received { reply_id: heading.id, text: answer.text }
+    match chapter.take_answer(heading.refers_to, answer.number, received) {
+      :answered =>
+        findings.answers.push("{chapter.heading()}: Q{answer.number} answered: {answer.text}")
+      :not_asked =>
+        findings.doubt(chapter, heading, "it answers Q{answer.number}, which it wasn't asked")
+      :seen_before => {}
+    }
+  }
+}
+
+fn Findings.doubt(edit self, chapter: Chapter, heading: Heading, reason: Str) {
+  text = "{chapter.heading()}: check the reply from {heading.sender} ({heading.date}): {reason}."
+  @doubts.push(Doubt { chapter: chapter.name, text })
+}
+
+// A doubt is repeated at each reading, so that it can't be missed, until its chapter drops out.
+fn report(findings: Findings, saved: Book, count: Int) -> Text {
+  open =
+    Set.of(saved.chapters.filter(chapter => chapter.has_open_query()).map(chapter => chapter.name))
+  doubts = findings.doubts.filter(doubt => open.has(doubt.chapter)).map(doubt => doubt.text)
+  var text = ""
+  for line in findings.answers + doubts { text.add("{printf.replace_control_chars(line)}\n") }
+  found = findings.answers.size.with_noun("new answer", "new answers")
+  text + "Read {count.with_noun("message", "messages")}, and found {found}."
+}
