@@ -16,16 +16,6 @@ pub fn Book.require_chapter(self, name: Str) -> Int {
   @find_chapter(name) else fail Problem { message: "there's no chapter called {name}" }
 }
 
-// Returns the positions of the chapters that pass the test.
-pub fn Book.chapters_where(self, is_wanted: fn(Chapter) -> Bool) -> List<Int> {
-  var found = List<Int>()
-  for at, chapter in @chapters {
-    if is_wanted(chapter) { found.push(at) }
-  }
-
-  found
-}
-
 // Returns the position of the chapter, which is added at the end if it's new.
 pub fn Book.find_or_add_chapter(edit self, name: Str) -> Int {
   if @find_chapter(name) is some(at) { return at }

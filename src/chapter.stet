@@ -87,7 +87,9 @@ pub fn Chapter.days_until_reminder(self, cadence: Cadence, today: time.Date) -> 
 }
 
 pub fn Chapter.is_reminder_due(self, cadence: Cadence, today: time.Date) -> Bool {
-  claim if result { @may_be_reminded(cadence.floor_days, today) }
+  claim if result {
+    @messages.size > 0 and @may_be_sent(cadence.floor_days, today)
+  }
 
   // The author never waits longer than last time, unless the floor has been raised above that.
   claim if @messages.size >= 2 and (any query in @queries { not query.is_answered }) {
@@ -99,11 +101,12 @@ pub fn Chapter.is_reminder_due(self, cadence: Cadence, today: time.Date) -> Bool
   @days_until_reminder(cadence, today) is some(days) and days <= 0
 }
 
-// The chapter has been sent, it has an open query, and the floor has passed since its last message.
-pub spec fn Chapter.may_be_reminded(self, floor_days: Int, today: time.Date) -> Bool {
-  @messages.size > 0
-    and (any query in @queries { not query.is_answered })
-    and today.day_number() - @messages[@messages.size - 1].sent_on.day_number() >= floor_days
+// The chapter has an open query, and the floor has passed since its last message, if it has one.
+pub spec fn Chapter.may_be_sent(self, floor_days: Int, today: time.Date) -> Bool {
+  (any query in @queries { not query.is_answered })
+    and if @messages.last() is some(last) {
+      today.day_number() - last.sent_on.day_number() >= floor_days
+    }
 }
 
 pub fn Chapter.record(edit self, take message: Message) { @messages.push(message) }

@@ -1,3 +1,5 @@
+import time
+import ./answers
 import ./config { Person }
 
 fn sample_config() -> Config {
@@ -42,4 +44,45 @@ test "the first message lists the chapter's queries" {
     Ed Itor
 
     """
+}
+
+test "a reminder is a reply to the original, and lists what's still open" {
+  var sample = sample_chapter()
+  for id in ["first@x", "second@x"] {
+    sent_on = time.Date { year: 2027, month: 1, day: 7 + 7 * sample.messages.size }
+    sample.record(chapter.Message { id, subject: "About {id}", sent_on, listed: [1, 7] })
+  }
+
+  _ = sample.take_answer(["second@x"], 7, chapter.Received { reply_id: "r@x", text: "Ellen" })
+  _ = sample.load_query(2, "", "Source?")
+  expect write(sample_config(), sample).preview() == """
+    To: ann@home.example
+    Subject: Re: About first@x
+    In-Reply-To: <first@x>
+    References: <first@x>
+
+    Dear Ann,
+
+    This is reminder 2 about Tides, Chapter 4, which still has 2
+    queries waiting for your answer. I first wrote on 2027-01-07.
+
+    [Q1] (p. 3) 1987 or 1978?
+
+    [Q2] New: Source?
+
+    To answer, reply to this message, and begin a line with the
+    query's number and a colon, as in "Q#: your answer".
+
+    Thank you,
+    Ed Itor
+
+    """
+}
+
+test "a letter that comes back in a reply doesn't answer itself" {
+  var sample = sample_chapter()
+  _ = sample.load_query(2, "", "{"x".repeat(each(1..70))} Q1: see above. Q7 - and below.")
+  mark = each("", "> ", ">", ">> ")
+  copied = write(sample_config(), sample).mail.text.lines().map(line => "{mark}{line}").join("\n")
+  expect answers.find("Soon!\n\n{copied}\n\nSent from my phone").is_empty()
 }

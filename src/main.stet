@@ -5,10 +5,14 @@ import system
 import ./book { Book }
 import ./config
 import ./mailbox
+import ./outbox
 import ./problem { Problem }
 import ./query_file
-import ./sending
+import ./sending { Batch }
 import ./summary
+
+// `deliver` is the only way to send mail, so its rules hold for every command.
+claim never uses network except [outbox.deliver]
 
 // Sends a copyeditor's queries to the author, and chases them until they're answered.
 type Command =
@@ -17,6 +21,8 @@ type Command =
   | send(chapters: List<Text>, Options)
   // mark the queries that are answered in an mbox file
   | read(mailbox: cli.File)
+  // read an mbox file, and then send the reminders that are due. Run this daily
+  | chase(mailbox: cli.File, Options)
   | status  // show what's still open
 
 Command is cli.Cli
@@ -55,15 +61,9 @@ fn send(names: [Text], options: Options) {
   _lock = book.lock()
   var saved = read_loaded_book()
   for name in names { _ = saved.require_chapter(name) }
-  due = saved.chapters_where(
-    chapter => chapter.is_first_message_due() and (names.is_empty() or names.has(chapter.name))
-  )
-  if due.is_empty() {
-    return Console.print("No first message is waiting to be sent.")
-  }
-
-  if options.dry_run { return sending.preview(settings, saved, due) }
-  sending.send(settings, edit saved, due, sending.today())
+  batch = Batch.first_messages(copy names)
+  if options.dry_run { return sending.preview(settings, saved, batch) }
+  sending.send(settings, edit saved, batch)
 }
 
 fn read(file: cli.File) {
@@ -73,6 +73,19 @@ fn read(file: cli.File) {
   report = mailbox.read(settings, file, edit saved)
   saved.save()
   Console.print(report)
+}
+
+fn chase(file: cli.File, options: Options) {
+  // Nobody is reminded unless the whole mailbox has been read.
+  claim before sending.send(_, _, _) { mailbox.read returned _ }
+
+  settings = config.read()
+  _lock = book.lock()
+  var saved = read_loaded_book()
+  Console.print(mailbox.read(settings, file, edit saved))
+  if options.dry_run { return sending.preview(settings, saved, :reminders) }
+  saved.save()
+  sending.send(settings, edit saved, :reminders)
 }
 
 // An empty book most likely means the wrong folder, which mustn't look like "nothing is open".
@@ -90,6 +103,7 @@ fn run(command: Command) {
     :load(file) => load(file)
     :send(names, options) => send(names, options)
     :read(file) => read(file)
+    :chase(file, options) => chase(file, options)
     :status => Console.print(summary.describe(read_loaded_book()).trim_end())
   }
 }

@@ -1,6 +1,6 @@
 // These tests run the real main on a simulated machine.
 import server/scenarios {
-  CommandResult, check_all_or_nothing, check_concurrent, checkpoint, mail_relay_address,
+  CommandResult, check_all_or_nothing, check_concurrent, checkpoint, mail_relay_address, move_clock,
   OutgoingCall, read_file, run_command, set_peer, write_file,
 }
 
@@ -22,7 +22,11 @@ const config_json = `
 // Runs the scene in a folder whose queries have been loaded.
 fn with_book(scene: fn()) {
   settings: [Str] = ["SMTP={mail_relay_address("smtp")}", "TZ=UTC"]
-  files: [(Str, [u8])] = [("queries.csv", queries_csv), ("chaser.json", config_json)]
+  files: [(Str, [u8])] = [
+    ("queries.csv", queries_csv),
+    ("chaser.json", config_json),
+    ("in.mbox", ""),
+  ]
   scenarios.run(main, autostart: false, settings: settings, files: files, () => {
     expect output("load queries.csv") == "Queries: 3 new, 0 corrected, 0 unchanged."
     scene()
@@ -113,9 +117,9 @@ test "two loads at once lose nothing" with scenarios {
 
 test "each chapter gets one first message" with scenarios {
   with_book(() => {
-    expect output("send Preface") == "Preface: sent Q1."
-    expect output("send") == "Chapter 1: sent Q1, Q2."
-    expect output("send") == "No first message is waiting to be sent."
+    expect output("send Preface") == "Sent the first message for Preface (Q1)."
+    expect output("send") == "Sent the first message for Chapter 1 (Q1, Q2)."
+    expect output("send") == "Nothing is due to be sent."
     expect complaint("send 9") == "there's no chapter called 9"
     expect inbox().map(mail => mail.header("subject"))
       == ["Tides, Preface: copyeditor's queries", "Tides, Chapter 1: copyeditor's queries"]
@@ -143,9 +147,10 @@ test "a query that's been sent keeps its wording" with scenarios {
 test "what the mail server didn't take is sent by the next run" with scenarios {
   with_book(() => {
     set_peer("smtp", each(scenarios.PeerResponse.down, :status(451), :status(550)))
-    expect complaint("send").contains("wasn't sent")
+    expect complaint("send").starts_with("couldn't send the first message for Chapter 1")
     set_peer("smtp", :ok)
-    expect output("send") == "Chapter 1: sent Q1, Q2.\nPreface: sent Q1."
+    expect output("send")
+      == "Sent the first message for Chapter 1 (Q1, Q2).\nSent the first message for Preface (Q1)."
   })
 }
 
@@ -245,5 +250,89 @@ test "a reply can't put control characters on the editor's terminal" with scenar
   with_book(() => {
     _ = output("send")
     expect read_mail([reply_to(0, "Q1: \u{1b}[2J")]).contains("answered: \u{fffd}[2J")
+  })
+}
+
+// Runs the chaser on each of these days, and returns those on which it sent anything.
+fn chase_daily(first: Int, last: Int) -> List<Int> {
+  var days = List<Int>()
+  for day in first..=last {
+    // The editor doesn't run it at quite the same time each day.
+    move_clock(if day % 2 == 0 { 25h } else { 23h })
+    before = inbox().size
+    _ = output("chase in.mbox")
+    if inbox().size > before { days.push(day) }
+  }
+
+  days
+}
+
+test "reminders come closer together, in the chapter's thread, until all is answered"
+    with scenarios {
+  with_book(() => {
+    _ = output("send 1")
+    expect chase_daily(1, 12) == [7, 12]
+    write_file("in.mbox", reply_to(1, "Q1: 1978."))
+    expect chase_daily(13, 20) == [15, 17, 19]
+    write_file("in.mbox", reply_to(0, "Q2: Yes."))
+    expect chase_daily(21, 30) == []
+
+    original = inbox()[0].header("message-id")
+    for earlier, reminder in inbox()[1..] {
+      expect reminder.header("in-reply-to") == original
+        and reminder.header("references") == original
+      expect reminder.header("subject") == "Re: Tides, Chapter 1: copyeditor's queries"
+      expect reminder.body.contains("[Q2]") and reminder.body.contains("[Q1]") == (earlier < 2)
+    }
+
+    expect Set.of(inbox().map(mail => mail.header("message-id"))).size == 6
+  })
+}
+
+test "after missed days there's one reminder, and the cadence goes on from it" with scenarios {
+  with_book(() => {
+    _ = output("send Preface")
+    move_clock(24h * 40)
+    expect output("chase in.mbox").ends_with("Sent reminder 1 for Preface (Q1).")
+    expect output("chase in.mbox").ends_with("Nothing is due to be sent.")
+    expect chase_daily(1, 8) == [5, 8]
+  })
+}
+
+test "nobody is reminded if the mailbox can't be read" with scenarios {
+  with_book(() => {
+    _ = output("send")
+    move_clock(24h * 7)
+    expect complaint("chase none.mbox").contains("no such file")
+    expect complaint("chase queries.csv").starts_with("can't read the mailbox queries.csv")
+    expect inbox().size == 2
+  })
+}
+
+test "a dry run of the chase takes account of new answers, and changes nothing" with scenarios {
+  with_book(() => {
+    _ = output("send")
+    move_clock(24h * 7)
+    write_file("in.mbox", reply_to(1, "Q1: May."))
+    before = read_file("chaser-data/book.json")
+    expect output("chase in.mbox --dry-run").ends_with("Dry run: 1 message would be sent.")
+    expect inbox().size == 2 and read_file("chaser-data/book.json") == before
+  })
+}
+
+test "the cadence can be set, within its rules" with scenarios {
+  with_book(() => {
+    with_cadence = config_json.replace(
+      `"Tides",`,
+      `"Tides", "cadence": {"first_gap_days": 4, "shorten_by_days": 1, "floor_days": 3},`,
+    )
+    write_file("chaser.json", with_cadence)
+    _ = output("send")
+    expect chase_daily(1, 10) == [4, 7, 10]
+
+    write_file("chaser.json", with_cadence.replace("3", "5"))
+    expect complaint("chase in.mbox").contains("floor_days is above first_gap_days")
+    write_file("chaser.json", with_cadence.replace("3", "0"))
+    expect complaint("chase in.mbox").contains("must be 1 to 3650")
   })
 }

@@ -7,7 +7,8 @@ import uuid
 import server/mail
 import ./book { Book }
 import ./chapter { Message }
-import ./letter { Letter }
+import ./config { Config }
+import ./letter
 import ./problem { Problem }
 
 // TLS is required, except to a server on this machine that needs no login.
@@ -24,25 +25,36 @@ pub fn mail_server() -> mail.Relay {
 // Each case but the first holds the reason.
 pub type Outcome = sent | refused(Text) | server_down(Text) | perhaps_sent(Text)
 
-// Sends the letter for the chapter at `at`. The message is saved just before the server gets its
-// last line. So a crash can lose a message, which the next reminder makes up for, but can't send
-// one twice or leave a reply with nothing to refer to.
+// Sends the next message of the chapter at `at`. It's saved just before the server gets its last
+// line. So a crash can lose a message, which the next reminder makes up for, but can't send one
+// twice or leave a reply with nothing to refer to.
 pub fn deliver(
   server: mail.Relay,
+  config: Config,
   edit saved: Book,
-  at: Int,
-  letter: Letter,
+  at: Size,
   today: time.Date,
 ) -> Outcome {
-  id = new_message_id(letter.mail.sender.address)
-  email = smtp.Mail { ..letter.mail, message_id: id }
+  proved require at < saved.chapters.size
+  proved require saved.chapters[at].may_be_sent(config.cadence.floor_days, today)
+  claim saved.chapters.size == (old saved).chapters.size
+  claim before mail.try_send_smtp_if(_, _, sent, _, _, _) {
+    letter.is_in_thread(sent, (old saved).chapters[at])
+  }
+
+  claim mail.try_send_smtp_if.calls.size <= 1
+  claim never uses network except [mail.try_send_smtp_if]
+
+  next = letter.write(config, saved.chapters[at])
+  id = new_message_id(next.mail.sender.address)
+  email = smtp.Mail { ..next.mail, message_id: id }
   var is_recorded = false
   verdict = mail.try_send_smtp_if(server, "", email, confirm: () => {
     saved.chapters[at].record(Message {
       id,
-      subject: letter.mail.subject,
+      subject: next.mail.subject,
       sent_on: today,
-      listed: letter.listed,
+      listed: next.listed,
     })
 
     is_recorded = true

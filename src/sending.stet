@@ -4,6 +4,7 @@ import system
 import time
 import zone
 import ./book { Book }
+import ./chapter { Chapter }
 import ./config { Config }
 import ./letter
 import ./outbox
@@ -11,38 +12,61 @@ import ./problem { Problem }
 
 pub fn today() -> time.Date { zone.local(system.time_zone()).to_local(Clock.now()).date }
 
-// `due` has the positions of the chapters.
-pub fn preview(config: Config, saved: Book, due: [Int]) {
-  for at in due {
-    Console.print(letter.write(config, saved.chapters[at]).preview())
-  }
+// What a command sends. An empty list of chapter names stands for all of them.
+pub type Batch = first_messages(List<Text>) | reminders
 
+fn Batch.includes(self, chapter: Chapter, config: Config, day: time.Date) -> Bool {
+  match self {
+    :first_messages(names) =>
+      chapter.is_first_message_due() and (names.is_empty() or names.has(chapter.name))
+    :reminders => chapter.is_reminder_due(config.cadence, day)
+  }
+}
+
+pub fn preview(config: Config, saved: Book, batch: Batch) {
+  day = today()
+  due = saved.chapters.filter(chapter => batch.includes(chapter, config, day))
+  for chapter in due { Console.print(letter.write(config, chapter).preview()) }
   Console.print("Dry run: {due.size.with_noun("message", "messages")} would be sent.")
 }
 
 // A refused message doesn't hold up the other chapters, but trouble with the server ends the run.
-pub fn send(config: Config, edit saved: Book, due: [Int], day: time.Date) {
+pub fn send(config: Config, edit saved: Book, batch: Batch) {
   server = outbox.mail_server()
-  var refusals = 0
-  for at in due {
-    heading = saved.chapters[at].heading()
-    next = letter.write(config, saved.chapters[at])
-    match outbox.deliver(server, edit saved, at, next, day) {
-      :sent => Console.print("{heading}: sent {next.listed.map(number => "Q{number}").join(", ")}.")
+  var due = 0, refused = 0
+  for at in 0..saved.chapters.size {
+    day = today()  // A slow run may pass midnight.
+    if not batch.includes(saved.chapters[at], config, day) { continue }
+    due += 1
+    what = describe_next(saved.chapters[at])
+    match outbox.deliver(server, config, edit saved, at, day) {
+      :sent => Console.print("Sent {what}.")
       :refused(reason) => {
-        refusals += 1
-        io.print_error("chaser: {heading} wasn't sent: {reason}")
+        refused += 1
+        io.print_error("chaser: couldn't send {what}: {reason}")
       }
       :server_down(reason) => fail Problem {
-        message: "stopped at {heading}, which wasn't sent: {reason}",
+        message: "couldn't send {what}, and stopped: {reason}",
       }
       :perhaps_sent(reason) => fail Problem {
-        message: "stopped at {heading}, which may have been sent, and won't be sent again: {reason}",
+        message: "stopped at {what}, which may have been sent, and won't be sent again: {reason}",
       }
     }
   }
 
-  if refusals > 0 {
-    fail Problem { message: "{refusals} of {due.size} not sent. Run this again to retry" }
+  if refused > 0 {
+    fail Problem { message: "{refused} of {due} not sent. Run this again to retry" }
   }
+
+  if due == 0 { Console.print("Nothing is due to be sent.") }
+}
+
+fn describe_next(chapter: Chapter) -> Text {
+  kind = if chapter.messages.is_empty() {
+    "the first message"
+  } else {
+    "reminder {chapter.messages.size}"
+  }
+
+  "{kind} for {chapter.heading()} ({chapter.open_queries().map(query => query.label()).join(", ")})"
 }
