@@ -23,12 +23,17 @@ type Command =
   | read(mailbox: cli.File)
   // read an mbox file, and then send the reminders that are due. Run this daily
   | chase(mailbox: cli.File, Options)
-  | status  // show what's still open
+  // show what's still open, and how often it's been chased
+  | status(View)
 
 Command is cli.Cli
 
 data Options is cli.Cli {
   dry_run: Bool,  // print the messages, and send and save nothing
+}
+
+data View is cli.Cli {
+  all: Bool,  // show the answered queries too
 }
 
 fn load(file: cli.File) {
@@ -88,6 +93,11 @@ fn chase(file: cli.File, options: Options) {
   sending.send(settings, edit saved, :reminders)
 }
 
+fn status(view: View) {
+  saved = read_loaded_book()
+  Console.print(summary.describe(saved, config.read().cadence, sending.today(), view.all))
+}
+
 // An empty book most likely means the wrong folder, which mustn't look like "nothing is open".
 fn read_loaded_book() -> Book {
   saved = book.read()
@@ -104,7 +114,7 @@ fn run(command: Command) {
     :send(names, options) => send(names, options)
     :read(file) => read(file)
     :chase(file, options) => chase(file, options)
-    :status => Console.print(summary.describe(read_loaded_book()).trim_end())
+    :status(view) => status(view)
   }
 }
 
