@@ -170,3 +170,10 @@ pub fn Chapter.take_answer(
   query.is_answered = true
   :answered
 }
+
+// Marks a query on the editor's word, and returns false if the chapter has no such query.
+pub fn Chapter.mark_by_hand(edit self, number: Number, is_answered: Bool) -> Bool {
+  edit query = @queries.first_where(query => query.number == number) else return false
+  query.is_answered = is_answered
+  true
+}

@@ -3,6 +3,7 @@ import cli
 import io
 import system
 import ./book { Book }
+import ./chapter
 import ./config
 import ./mailbox
 import ./outbox
@@ -13,6 +14,9 @@ import ./summary
 
 // `deliver` is the only way to send mail, so its rules hold for every command.
 claim never uses network except [outbox.deliver]
+
+// Apart from the editor's own `close` and `reopen`, only `take_answer` marks a query.
+claim never uses chapter.Chapter.mark_by_hand except [mark]
 
 // Sends a copyeditor's queries to the author, and chases them until they're answered.
 type Command =
@@ -25,6 +29,10 @@ type Command =
   | chase(mailbox: cli.File, Options)
   // show what's still open, and how often it's been chased
   | status(View)
+  // stop chasing a query that was settled some other way
+  | close(chapter: Text, query: Text)
+  // chase a query again, if its answer didn't settle it
+  | reopen(chapter: Text, query: Text)
 
 Command is cli.Cli
 
@@ -98,6 +106,18 @@ fn status(view: View) {
   Console.print(summary.describe(saved, config.read().cadence, sending.today(), view.all))
 }
 
+fn mark(name: Str, label: Str, is_answered: Bool) {
+  _lock = book.lock()
+  var saved = read_loaded_book()
+  at = saved.require_chapter(name)
+  heading = saved.chapters[at].heading()
+  missing = Problem { message: "{heading} has no query {label}" }
+  number = chapter.parse_number(label) else fail missing
+  if not saved.chapters[at].mark_by_hand(number, is_answered) { fail missing }
+  saved.save()
+  Console.print("{heading}: Q{number} is {if is_answered { "closed" } else { "open" }}.")
+}
+
 // An empty book most likely means the wrong folder, which mustn't look like "nothing is open".
 fn read_loaded_book() -> Book {
   saved = book.read()
@@ -115,6 +135,8 @@ fn run(command: Command) {
     :read(file) => read(file)
     :chase(file, options) => chase(file, options)
     :status(view) => status(view)
+    :close(name, label) => mark(name, label, is_answered: true)
+    :reopen(name, label) => mark(name, label, is_answered: false)
   }
 }
 

@@ -369,3 +369,27 @@ test "status shows what's open, and how many times each query has been chased" w
       """
   })
 }
+
+test "a query that the editor closes isn't sent or chased" with scenarios {
+  with_book(() => {
+    expect output("close 1 Q2") == "Chapter 1: Q2 is closed."
+    expect output("close Preface 1") == "Preface: Q1 is closed."
+    expect output("send") == "Sent the first message for Chapter 1 (Q1)."
+    _ = output("close 1 1")
+    expect chase_daily(1, 8) == []
+    expect complaint("close 1 9") == "Chapter 1 has no query 9"
+    expect complaint("reopen 1 x") == "Chapter 1 has no query x"
+  })
+}
+
+test "a reopened query is chased until there's a new answer" with scenarios {
+  with_book(() => {
+    _ = output("send Preface")
+    stalling = [reply_to(0, "Q1: I'll check."), reply_to(0, "Q1: Still checking.")]
+    _ = read_mail(stalling)
+    expect output("reopen Preface Q1") == "Preface: Q1 is open."
+    expect chase_daily(1, 8) == [7]
+    expect read_mail(stalling + [reply_to(1, "Q1: May.")]).contains("Q1 answered: May.")
+    expect chase_daily(9, 14) == []
+  })
+}
