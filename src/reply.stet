@@ -1,6 +1,7 @@
 // Reads what the chaser needs from a message in the editor's mailbox.
 import extra/mime
 import ./answers { Answer }
+import ./html_text
 
 // What the header says. That's enough to pass over most of a mailbox.
 pub data Heading {
@@ -37,6 +38,10 @@ fn is_automatic(headers: mime.Headers) -> Bool {
 pub fn read_answers(message: [u8]) -> List<Answer> {
   // A flaw in the message can only hide some of its text, which leaves a query open.
   (root, _flaws) = mime.parse(message, mime.Limits {})
-  parts = root.body_parts("text/plain").filter(part => part.headers.content_type() == "text/plain")
-  answers.find(parts.map(part => part.text_lossy()).join("\n\n"))
+  answers.find(root.body_parts("text/plain").map(part => plain_text(part)).join("\n\n"))
+}
+
+fn plain_text(part: mime.Part) -> Text {
+  text = part.text_lossy()
+  if part.headers.content_type() == "text/html" { html_text.to_plain(text) } else { text }
 }

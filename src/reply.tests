@@ -54,3 +54,24 @@ test "a damaged message can be read" (position: u8, new_byte: u8?) {
   expect read_heading(message).refers_to.is_empty()
   expect read_answers(message).all(answer => not answer.text.is_empty())
 }
+
+fn answers_in_html(source: Str) -> Text {
+  found = read_answers("Content-Type: text/html; charset=utf-8\n\n{source}")
+  found.map(answer => "{answer.number}={answer.text}").join("; ")
+}
+
+test "a reply that's only HTML is read as it looks" {
+  expect answers_in_html(
+    "<style>\nQ9: x</style><div><b>Q1:</b>&nbsp;A &amp;\nB</div><div>Q2: No</div><div><br></div>Ann"
+  ) == "1=A & B; 2=No"
+  expect answers_in_html("<p>Q1: Yes</p><p>Ann</p><hr><b>From:</b> Ed<p>Q2: Well?</p>") == "1=Yes"
+  expect answers_in_html(
+    "<blockquote>[Q1] Why?</blockquote>Because.<blockquote>Thank you</blockquote>"
+  ) == "1=Because."
+}
+
+test "what's quoted in HTML isn't an answer" {
+  expect answers_in_html("Soon<blockquote><blockquote>[Q1] Why?</blockquote>Q1: Well?<br>Q2: And?")
+    == ""
+  expect answers_in_html("</blockquote><blockquote>Q1: Well?</blockquote>") == ""
+}
