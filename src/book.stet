@@ -26,7 +26,11 @@ pub fn Book.find_or_add_chapter(edit self, name: Str) -> Int {
 // A command that saves holds this from before it reads, so that two runs take turns.
 pub fn lock() -> io.Lock {
   io.make_folders("chaser-data")
-  io.lock("chaser-data/")
+  held = io.lock("chaser-data/")
+
+  // A run that was killed may have left a save that a power cut could still undo.
+  io.sync("chaser-data")
+  held
 }
 
 // Returns an empty book if nothing has been saved yet.

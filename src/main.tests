@@ -1,4 +1,5 @@
 // These tests run the real main on a simulated machine.
+import tasks
 import server/scenarios {
   CommandResult, check_all_or_nothing, check_concurrent, checkpoint, mail_relay_address, move_clock,
   OutgoingCall, read_file, run_command, set_peer, write_file,
@@ -391,5 +392,60 @@ test "a reopened query is chased until there's a new answer" with scenarios {
     expect chase_daily(1, 8) == [7]
     expect read_mail(stalling + [reply_to(1, "Q1: May.")]).contains("Q1 answered: May.")
     expect chase_daily(9, 14) == []
+  })
+}
+
+fn copies_for(chapter_name: Str) -> Int {
+  inbox().count(mail => mail.header("subject").contains(chapter_name))
+}
+
+test "whatever fails, no first message goes twice, and every one can be answered" with scenarios {
+  with_book(() => {
+    _ = simulate(() => run_command("send"))
+    _ = output("send")
+    expect copies_for("Chapter 1") <= 1 and copies_for("Preface") <= 1
+
+    // A message that never arrived is pointed out to the editor.
+    expect inbox().size + output("status").count("didn't confirm") >= 2
+    replies = List.filled_by(inbox().size, sent => reply_to(sent, "Q1: Yes."))
+    expect read_mail(replies).count("Q1 answered") == replies.size
+  })
+}
+
+test "whatever fails, no reminder goes twice, and the chase goes on" with scenarios {
+  with_book(() => {
+    _ = output("send")
+    write_file("in.mbox", reply_to(1, "Q1: May."))
+    move_clock(24h * 7)
+    _ = simulate(() => run_command("chase in.mbox"))
+    _ = output("chase in.mbox")
+    expect copies_for("Chapter 1") <= 2 and copies_for("Preface") == 1
+    expect copies_for("Chapter 1") == 2 or output("status").contains("didn't confirm")
+
+    move_clock(24h * 5)
+    expect output("chase in.mbox").ends_with("Sent reminder 2 for Chapter 1 (Q1, Q2).")
+  })
+}
+
+test "a message that the server never confirmed isn't sent again" with scenarios {
+  with_book(() => {
+    set_peer("smtp", :drop)
+    expect complaint("send 1").contains("may have been sent, and won't be sent again")
+    set_peer("smtp", :ok)
+    expect output("send 1") == "Nothing is due to be sent."
+    expect output("status").contains("the mail server didn't confirm it")
+  })
+}
+
+test "runs at the same time send each message once, and lose no change" with scenarios {
+  with_book(() => {
+    _ = simulate(only: [], () => tasks.map_index(2, _ => output("send")))
+    expect inbox().size == 2
+
+    move_clock(24h * 7)
+    commands: List<Text> = ["chase in.mbox", "close 1 2", "chase in.mbox"]
+    _ = simulate(only: [], () => tasks.map_index(3, at => output(commands[at])))
+    expect copies_for("Chapter 1") == 2 and copies_for("Preface") == 2
+    expect output("status").contains("Chapter 1: 1 of 2 open")
   })
 }
