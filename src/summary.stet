@@ -51,5 +51,5 @@ fn totals(book: Book) -> Text {
   chapters = book.chapters.size.with_noun("chapter", "chapters")
   open_queries = book.chapters.sum(chapter => chapter.open_queries().size)
   open_chapters = book.chapters.count(chapter => chapter.has_open_query())
-  "Open: {open_queries} of {queries}, in {open_chapters} of {chapters}."
+  "Open: {open_queries.with_commas()} of {queries}, in {open_chapters} of {chapters}."
 }
