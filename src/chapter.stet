@@ -48,6 +48,14 @@ pub type Chapter {
   pub readonly queries: List<Query> = [],
   pub readonly messages: List<Message> = [],  // the original, and then each reminder
 }
+  // Only an answer, or the editor, closes a query.
+  claim every method except [take_answer, mark_by_hand] {
+    every query in @queries {
+      if query.is_answered {
+        (old @queries).any(was => was.number == query.number and was.is_answered)
+      }
+    }
+  }
 
 pub Chapter is Json
 
@@ -152,6 +160,13 @@ pub fn Chapter.take_answer(
 ) -> Taken {
   // A reply counts only if it refers to a message that the chaser sent.
   claim if not (any message in @messages { refers_to.has(message.id) }) { result is :not_asked }
+
+  // An answer to a query that such a message listed is never turned away.
+  claim if (any message in @messages { refers_to.has(message.id) and message.listed.has(number) })
+      and (any query in old @queries { query.number == number }) {
+    result is not :not_asked
+  }
+
   claim if result is not :answered { identical(self, old self) }
 
   // It closes the query that it names, and touches no other.

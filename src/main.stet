@@ -70,6 +70,8 @@ fn load(file: cli.File) {
 }
 
 fn send(names: [Text], options: Options) {
+  claim if options.dry_run { outbox.deliver never called and Book.save never called }
+
   settings = config.read()
   _lock = book.lock()
   var saved = read_loaded_book()
@@ -90,7 +92,8 @@ fn read(file: cli.File) {
 
 fn chase(file: cli.File, options: Options) {
   // Nobody is reminded unless the whole mailbox has been read.
-  claim before sending.send(_, _, _) { mailbox.read returned _ }
+  claim before outbox.deliver(_, _, _, _, _) { mailbox.read returned _ }
+  claim if options.dry_run { outbox.deliver never called and Book.save never called }
 
   settings = config.read()
   _lock = book.lock()

@@ -40,6 +40,7 @@ pub fn deliver(
   claim saved.chapters.size == (old saved).chapters.size
   claim before mail.try_send_smtp_if(_, _, sent, _, _, _) {
     letter.is_in_thread(sent, (old saved).chapters[at])
+      and sent.text == letter.write(config, (old saved).chapters[at]).mail.text
   }
 
   claim mail.try_send_smtp_if.calls.size <= 1
