@@ -8,9 +8,10 @@ import ./chapter { Number }
 pub data Answer { number: Number, text: Text }
 
 // An answer is a paragraph in the author's own words. Either it begins with a label such as "Q3:",
-// or it's been written into the quoted message, below that query.
-pub fn find(text: Str) -> List<Answer> {
-  blocks = split_into_blocks(text)
+// or it's been written into the quoted message, below that query. Reading stops where the author
+// turns to one of the `other_chapters`, whose queries have the same numbers.
+pub fn find(text: Str, other_chapters: [Text] = []) -> List<Answer> {
+  blocks = split_into_blocks(text, other_chapters.map(heading => " {unicode.lower(heading)}"))
   var answers = List<Answer>()
   for at, block in blocks {
     number = match block.kind {
@@ -45,7 +46,7 @@ fn query_above(blocks: [Block], at: Int) -> Number? {
   none
 }
 
-fn split_into_blocks(text: Str) -> List<Block> {
+fn split_into_blocks(text: Str, other_headings: [Text]) -> List<Block> {
   var blocks = List<Block>()
   var open: Kind? = none  // the kind of the last block, until a blank line ends it
   for raw_line in text.lines() {
@@ -66,6 +67,8 @@ fn split_into_blocks(text: Str) -> List<Block> {
     } else if split_label(line) is some((number, rest)) and may_label(open, number) {
       open = :labeled(number)
       blocks.push(Block { kind: :labeled(number), words: unicode.words(rest) })
+    } else if ends_with_heading(line, other_headings) {
+      break
     } else if open is none {
       open = :unlabeled
       blocks.push(Block { kind: :unlabeled, words: unicode.words(line) })
@@ -102,6 +105,12 @@ fn split_label(line: Str) -> (Number, Str)? {
   }
 
   none
+}
+
+// Recognizes "Chapter 2" and "And for chapter 2:". Each heading is in lower case, after a space.
+fn ends_with_heading(line: Str, headings: [Text]) -> Bool {
+  bare = " {unicode.lower(unicode.trim_where(line, c => c is ':' | '*' | ' '))}"
+  headings.any(heading => bare.ends_with(heading))
 }
 
 const from_in_other_words: List<Text> = ["from", "von", "de", "da", "van", "fra", "från", "od"]

@@ -78,3 +78,9 @@ test "a quoted text never answers anything" (text: Text) {
 test "any text can be read" (text: Text) {
   expect find("Q1: yes\n\n{text}")[0] == Answer { number: 1, text: "yes" }
 }
+
+test "answers under another chapter's heading aren't this chapter's" {
+  heading = each("Chapter 2", "*CHAPTER 2:*", "And for chapter 2:", "Preface")
+  text = "Chapter 12:\nQ1: As in Chapter 2\n{each("", "\n")}{heading}\nQ2: No."
+  expect find(text, ["Chapter 2", "Preface"]) == [Answer { number: 1, text: "As in Chapter 2" }]
+}

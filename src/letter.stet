@@ -8,7 +8,7 @@ import ./config { Config }
 // Short enough that a mail program won't wrap the lines again when it quotes them.
 const line_width = 66.0
 
-const how_to_answer = "To answer, reply to this message, and begin a line with the query's number and a colon, as in \"Q#: your answer\"."
+const how_to_answer = "To answer, reply to this message, and begin a line with the query's number and a colon, as in \"Q#: your answer\". Please answer each chapter in its own reply."
 
 // A chapter's next message, and the numbers of the queries that it lists.
 pub data Letter { mail: smtp.Mail, listed: List<Number> }

@@ -38,7 +38,8 @@ test "the first message lists the chapter's queries" {
     map. Which is right?
 
     To answer, reply to this message, and begin a line with the
-    query's number and a colon, as in "Q#: your answer".
+    query's number and a colon, as in "Q#: your answer". Please answer
+    each chapter in its own reply.
 
     Thank you,
     Ed Itor
@@ -71,7 +72,8 @@ test "a reminder is a reply to the original, and lists what's still open" {
     [Q2] New: Source?
 
     To answer, reply to this message, and begin a line with the
-    query's number and a colon, as in "Q#: your answer".
+    query's number and a colon, as in "Q#: your answer". Please answer
+    each chapter in its own reply.
 
     Thank you,
     Ed Itor

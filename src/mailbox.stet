@@ -23,7 +23,14 @@ pub fn read(config: Config, file: cli.File, edit saved: Book) -> Text {
     count += 1
     heading = reply.read_heading(message)
     at = heading.refers_to.filter_map(id => threads.get(id)).first() else return
-    read_reply(config, heading, message, edit saved.chapters[at], edit findings)
+    name = saved.chapters[at].name
+    others = saved.chapters.filter_map(chapter => if chapter.name == name {
+      none
+    } else {
+      chapter.heading()
+    })
+
+    read_reply(config, heading, message, others, edit saved.chapters[at], edit findings)
   })
 
   report(findings, saved, count)
@@ -53,6 +60,7 @@ fn read_reply(
   config: Config,
   heading: Heading,
   message: [u8],
+  other_chapters: [Text],
   edit chapter: Chapter,
   edit findings: Findings,
 ) {
@@ -66,7 +74,7 @@ fn read_reply(
   }
 
   if heading.is_automatic { return }
-  found = reply.read_answers(message)
+  found = reply.read_answers(message, other_chapters)
   if found.is_empty() {
     findings.doubt(chapter, heading, "no answer was found in it")
   }

@@ -449,3 +449,12 @@ test "runs at the same time send each message once, and lose no change" with sce
     expect output("status").contains("Chapter 1: 1 of 2 open")
   })
 }
+
+test "an answer meant for another chapter closes nothing in this one" with scenarios {
+  with_book(() => {
+    _ = output("send")
+    _ = read_mail([reply_to(0, "Chapter 1\nQ2: Yes.\n\nPreface\nQ1: May.")])
+    expect output("status").contains("Q1  open  chased 0 times  (p. 3)")
+    expect output("status").contains("Open: 2 of 3 queries")
+  })
+}

@@ -35,10 +35,11 @@ fn is_automatic(headers: mime.Headers) -> Bool {
 }
 
 // Attachments, and messages that are attached, aren't read.
-pub fn read_answers(message: [u8]) -> List<Answer> {
+pub fn read_answers(message: [u8], other_chapters: [Text] = []) -> List<Answer> {
   // A flaw in the message can only hide some of its text, which leaves a query open.
   (root, _flaws) = mime.parse(message, mime.Limits {})
-  answers.find(root.body_parts("text/plain").map(part => plain_text(part)).join("\n\n"))
+  text = root.body_parts("text/plain").map(part => plain_text(part)).join("\n\n")
+  answers.find(text, other_chapters)
 }
 
 fn plain_text(part: mime.Part) -> Text {
