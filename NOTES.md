@@ -22,3 +22,27 @@
    References begins with it.
 6. A reply counts as an answer only if it refers to a message that this tool sent.
 7. No message goes out unless it's been recorded, so a crash never makes the author get it twice.
+
+## Other rules
+- If the mail server may have taken a message but didn't confirm it, it counts as sent. The run
+  stops, `status` says so, and the next reminder lists the open queries in full as usual.
+- A message that the server refuses is tried again at the next run, and holds up no other chapter.
+- `chase` never sends a chapter's first message.
+- A query that's loaded after its chapter was sent goes out in the next reminder, marked "New". The
+  message that first lists a query doesn't count as chasing it.
+- Loading a query again corrects it until it's been sent. After that, other wording is refused. A
+  file with any mistake loads nothing, and loading never removes a query.
+- A chapter's name has to be spelled the same way each time. A query's number may be 3, Q3 or AQ3.
+- References holds only the original message, since that's every reminder's parent.
+- Each setting of the cadence is 1 to 3,650 days, and the floor can't be above the first gap.
+- A reply can't answer a query that was first sent after the message that it replies to.
+- A label is `Q3` or `AQ3`, in either case, followed by a colon, a full stop, a closing parenthesis
+  or a dash with spaces around it. The answer has to begin in the same paragraph.
+- An unlabeled answer counts only if the quoted message goes on below it.
+- Quoted text, attachments and automatic replies never answer anything. Nor does what follows a
+  signature's `--`, an earlier message copied without `>` marks, or a line that ends with another
+  chapter's heading.
+- After `reopen`, only an answer that hasn't been read before closes the query again.
+- A reply that couldn't be used, or that's from someone other than the author or the editor, is
+  pointed out at every reading until its chapter drops out.
+- A mailbox that has a message of over 256 MiB can't be read.
