@@ -99,11 +99,11 @@ pub fn Chapter.is_reminder_due(self, cadence: Cadence, today: time.Date) -> Bool
     @messages.size > 0 and @may_be_sent(cadence.floor_days, today)
   }
 
-  // The author never waits longer than last time, unless the floor has been raised above that.
+  // The author waits less than last time, unless the floor doesn't allow that.
   claim if @messages.size >= 2 and (any query in @queries { not query.is_answered }) {
     spec last = @messages[@messages.size - 1].sent_on.day_number()
     spec waited_before = last - @messages[@messages.size - 2].sent_on.day_number()
-    if today.day_number() - last >= max(waited_before, cadence.floor_days) { result }
+    if today.day_number() - last >= max(waited_before - 1, cadence.floor_days) { result }
   }
 
   @days_until_reminder(cadence, today) is some(days) and days <= 0
