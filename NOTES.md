@@ -1,21 +1,13 @@
 # Notes
 
 ## Open questions about the spec
-- **What if a daily run is missed?** Then a gap can be longer than the one before it, and the only
-  way to avoid that is to stop chasing for good. The late reminder goes out at the next run, and the
-  next gap is counted from that day. The same goes for a chapter that dropped out and has an open
-  query again.
-- **What if the floor is raised above a chapter's last gap?** The two rules about gaps then
-  contradict each other. The floor wins, since it protects the author.
-- **What is a gap measured in?** Calendar days in the editor's time zone. If it were hours, a daily
-  run that started a minute early would put a reminder off by a day, and lengthen the gap.
-- **Does any reply answer the whole chapter?** No. A reply answers only the queries that it picks
-  out, as README.md describes, since "I'll look next week" mustn't close anything. In doubt, a query
-  stays open.
+None.
 
 ## Rules that must always hold
-1. The author never waits longer for a reminder than for the one before it.
-2. The author is never reminded sooner than the floor allows.
+1. A reminder never falls due after a longer gap than the one before it. A missed daily run, a
+   revived chapter or a raised floor may still lengthen a gap.
+2. The author is never reminded sooner than the floor allows, even if it's been raised above the
+   chapter's last gap.
 3. The author hears no more about a chapter once all of its queries are answered.
 4. A reminder lists all the queries that are still open, and no others.
 5. Every reminder is a reply to its chapter's original message: In-Reply-To names that message, and
@@ -24,6 +16,11 @@
 7. No message goes out unless it's been recorded, so a crash never makes the author get it twice.
 
 ## Other rules
+- Gaps are calendar days in the editor's time zone.
+- A late reminder goes out at the next run, and the next gap is counted from that day. The same goes
+  for a chapter that dropped out and has an open query again.
+- A reply answers only the queries that it picks out, and never the whole chapter. In doubt, a query
+  stays open.
 - If the mail server may have taken a message but didn't confirm it, it counts as sent. The run
   stops, `status` says so, and the next reminder lists the open queries in full as usual.
 - A message that the server refuses is tried again at the next run, and holds up no other chapter.
