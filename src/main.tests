@@ -458,3 +458,48 @@ test "an answer meant for another chapter closes nothing in this one" with scena
     expect output("status").contains("Open: 2 of 3 queries")
   })
 }
+
+// Chapter 1 has Q1 to Q3, Chapter 2 has Q1 and Q2, and the Preface has Q1. All have been sent, and
+// Chapter 1's message is the first in the inbox.
+fn with_three_chapters(scene: fn()) {
+  with_book(() => {
+    write_file("more.csv", "chapter,number,query\n1,3,Page numbers?\n2,1,Source?\n2,2,OK to cut?\n")
+    _ = output("load more.csv")
+    _ = output("send")
+    scene()
+  })
+}
+
+test "answers after a turn to another chapter close nothing" with scenarios {
+  turn = each("\nChapter 2 answers:", "\nCh. 2", "\nNow for chapter 2.", "Ch. 2 (The Flood)")
+  with_three_chapters(() => {
+    report = read_mail([reply_to(0, "Q3: pp. 4-9.\n{turn}\nQ1: Hume.\nQ2: Cut it.")])
+    expect report.starts_with("Chapter 1: Q3 answered: pp. 4-9.\n")
+    expect output("status").contains("Chapter 1: 2 of 3 open")
+    expect output("status").contains("Open: 5 of 6 queries")
+  })
+}
+
+test "a mention in an answer isn't a turn, and a turn hides no unlabeled answer" with scenarios {
+  with_three_chapters(() => {
+    text = """
+      Chapter 1 answers, as I have no chapter 20 yet:
+
+      Q1: 1978, the date that I
+      also give in chapter 2, near the end.
+      Q2: Smith.
+
+      I'll do chapter 2 next week.
+
+      Ann
+      """
+    inline =
+      "Answers below, with chapter 2 to follow.\n\n> [Q3] Page numbers?\n\npp. 4-9.\n\n> Thank you,"
+    expect read_mail([reply_to(0, text), reply_to(0, inline)]) == """
+      Chapter 1: Q1 answered: 1978, the date that I also give in chapter 2, near the end.
+      Chapter 1: Q2 answered: Smith.
+      Chapter 1: Q3 answered: pp. 4-9.
+      Read 2 messages, and found 3 new answers.
+      """
+  })
+}
