@@ -1,3 +1,5 @@
+import ./drafts { Part }
+
 fn found(text: Str) -> Text {
   find(text).map(answer => "{answer.number}={answer.text}").join("; ")
 }
@@ -83,4 +85,17 @@ test "answers under another chapter's heading aren't this chapter's" {
   heading = each("Chapter 2", "*CHAPTER 2:*", "And for chapter 2:", "Preface")
   text = "Chapter 12:\nQ1: As in Chapter 2\n{each("", "\n")}{heading}\nQ2: No."
   expect find(text, ["Chapter 2", "Preface"]) == [Answer { number: 1, text: "As in Chapter 2" }]
+}
+
+test "labeled answers are taken up to the first turn, and others up to the first heading" (
+  parts: List<Part>,
+) {
+  var meant = List<Number>()
+  for at, part in parts {
+    turns = parts[..at].filter(earlier => earlier.turns_to() is not none)
+    if part is :labeled(_) and turns.is_empty() { meant.push(at + 1) }
+    if part is :under_query(_) and not turns.any(turn => turn is :heading(_)) { meant.push(at + 1) }
+  }
+
+  expect find(drafts.write(parts), ["Chapter 2", "Preface"]).map(answer => answer.number) == meant
 }

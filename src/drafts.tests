@@ -1,0 +1,54 @@
+// Builds replies to Chapter 1 out of parts whose meaning is known, so that a test can tell what the
+// author meant without reading the text. The book's other chapters are 2 and Preface.
+
+// The ways to name another chapter, and words that only look like one. Those have no heading.
+pub table Name | text: Str           | heading: Str {
+  full         | "Chapter 2"         | "Chapter 2"
+  short        | "CHAP 2"            | "Chapter 2"
+  dotted       | "Ch.\u{a0} 2"       | "Chapter 2"
+  joined       | "ch2"               | "Chapter 2"
+  titled       | "preface"           | "Preface"
+  both         | "PREFACE and ch. 2" | "Preface"
+  own          | "Chapter 1"         | ""
+  longer       | "chapter 20"        | ""
+  inside_word  | "March 2"           | ""
+  plural       | "prefaces"          | ""
+}
+
+pub type Part =
+  | labeled(Name)      // an answer that mentions the name
+  | under_query(Name)  // the same with no label, written into the quoted message
+  | quotation(Name)
+  | remark(Name)   // a paragraph that mentions the name
+  | opening(Name)  // a line that begins with the name
+  | heading(Name)  // a line that ends with the chapter's heading
+
+// Each answer has its own number, which is its position in `parts`, counted from 1.
+pub fn write(parts: [Part]) -> Text {
+  var text = ""
+  for at, part in parts {
+    number = at + 1
+    text.add(match part {
+      :labeled(name) => "Q{number}: As in {name.text}\nand in {name.text}, too.\n"
+      :under_query(name) => "> [Q{number}] Why?\n\nAs in {name.text}, too.\n\n> Thank you,\n"
+      :quotation(name) => "> {name.text}\n"
+      :remark(name) => "\nThat's all,\nso now for {name.text}.\n"
+      :opening(name) => "{name.text} (The Flood)\n"
+      :heading(name) => "And for {name.heading}:\n"
+    })
+  }
+
+  text
+}
+
+// Returns the heading of the chapter that the author turns to here.
+pub fn Part.turns_to(self) -> Str? {
+  match self {
+    :labeled(_) | :under_query(_) | :quotation(_) => none
+    :remark(name) | :opening(name) | :heading(name) => if name.heading.is_empty() {
+      none
+    } else {
+      name.heading
+    }
+  }
+}
