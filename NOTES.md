@@ -1,7 +1,8 @@
 # Notes
 
 ## Open questions about the spec
-None.
+- **Whose is a line with no `>`, directly below a quoted one?** It may be the author's, or the
+  wrapped end of the quotation. If it names another chapter it turns, so that queries stay open.
 
 ## Rules that must always hold
 1. A reminder never falls due after a longer gap than the one before it. A missed daily run, a
@@ -14,6 +15,8 @@ None.
    References begins with it.
 6. A reply counts as an answer only if it refers to a message that this tool sent.
 7. No message goes out unless it's been recorded, so a crash never makes the author get it twice.
+8. An answer that the author labeled after turning to another chapter never closes a query in this
+   one.
 
 ## Other rules
 - Gaps are calendar days in the editor's time zone.
@@ -37,8 +40,9 @@ None.
   or a dash with spaces around it. The answer has to begin in the same paragraph.
 - An unlabeled answer counts only if the quoted message goes on below it.
 - Quoted text, attachments and automatic replies never answer anything. Nor does what follows a
-  signature's `--`, an earlier message copied without `>` marks, or a line that ends with another
-  chapter's heading.
+  signature's `--`, or an earlier message copied without `>` marks.
+- Leading zeros in a chapter's number don't matter in a reply, and nor do stars for bold at the start
+  of a line. Of two names that begin at the same place, the longer is meant.
 - After `reopen`, only an answer that hasn't been read before closes the query again.
 - A reply that couldn't be used, or that's from someone other than the author or the editor, is
   pointed out at every reading until its chapter drops out.

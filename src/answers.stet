@@ -4,32 +4,52 @@
 // text could be read either way, it isn't an answer.
 import unicode
 import ./chapter { Number }
+import ./chapter_names { Names }
 
 pub data Answer { number: Number, text: Text }
 
 // An answer is a paragraph in the author's own words. Either it begins with a label such as "Q3:",
-// or it's been written into the quoted message, below that query. Reading stops where the author
-// turns to one of the `other_chapters`, whose queries have the same numbers.
+// or it's been written into the quoted message, below that query.
+//
+// The author turns to one of the `other_chapters` by naming it outside an answer. Its queries have
+// the same numbers, so no label counts after that.
 pub fn find(text: Str, other_chapters: [Text] = []) -> List<Answer> {
-  blocks = split_into_blocks(text, other_chapters.map(heading => " {unicode.lower(heading)}"))
-  var answers = List<Answer>()
+  blocks = split_into_blocks(text, other_chapters)
+  var answers = List<Answer>(), has_turned = false
   for at, block in blocks {
-    number = match block.kind {
-      :labeled(number) => number
-      :unlabeled => query_above(blocks, at) else continue
-      :quoted_query(_) | :other_quote => continue
+    number = query_answered(blocks, at) else {
+      if block.first_named is not none { has_turned = true }
+      continue
     }
 
-    if not block.words.is_empty() { answers.push(Answer { number, text: block.words.join(" ") }) }
+    if block.words.is_empty() or (has_turned and block.kind is :labeled(_)) { continue }
+    answers.push(Answer { number, text: block.words.join(" ") })
   }
 
   answers
 }
 
 // A paragraph, or the part of one that's of a single kind.
-data Block { kind: Kind, words: List<Str> }
+data Block {
+  kind: Kind,
+  words: List<Str> = [],
+  first_named: Text? = none,  // the first other chapter that's named in a line without a ">"
+}
 
-type Kind = labeled(Number) | unlabeled | quoted_query(Number) | other_quote
+type Kind =
+  | labeled(Number)
+  | unlabeled
+  | quoted_query(Number)
+  | other_quote
+  | turn  // It begins with another chapter's name.
+
+fn query_answered(blocks: [Block], at: Int) -> Number? {
+  match blocks[at].kind {
+    :labeled(number) => number
+    :unlabeled => query_above(blocks, at)
+    :quoted_query(_) | :other_quote | :turn => none
+  }
+}
 
 // Returns the query that an unlabeled block was written under. The quotation has to go on below it,
 // or it might be a closing remark about the whole message.
@@ -39,14 +59,16 @@ fn query_above(blocks: [Block], at: Int) -> Number? {
     match block.kind {
       :quoted_query(_) | :other_quote => return number
       :labeled(_) => return none
-      :unlabeled => {}
+      :unlabeled | :turn => {}
     }
   }
 
   none
 }
 
-fn split_into_blocks(text: Str, other_headings: [Text]) -> List<Block> {
+fn split_into_blocks(text: Str, other_chapters: [Text]) -> List<Block> {
+  names = Names(other_chapters)
+  endings = other_chapters.map(heading => " {unicode.lower(heading)}")
   var blocks = List<Block>()
   var open: Kind? = none  // the kind of the last block, until a blank line ends it
   for raw_line in text.lines() {
@@ -56,26 +78,44 @@ fn split_into_blocks(text: Str, other_headings: [Text]) -> List<Block> {
 
     if content.is_empty() {
       open = none
-    } else if line.starts_with(">") {
+      continue
+    }
+
+    is_in_quote = open is some(:quoted_query(_) | :other_quote)
+    if line.starts_with(">") {
       if entry_number(content) is some(number) {
         open = :quoted_query(number)
-        blocks.push(Block { kind: :quoted_query(number), words: [] })
-      } else if open is not some(:quoted_query(_) | :other_quote) {
+        blocks.push(Block { kind: :quoted_query(number) })
+      } else if not is_in_quote {
         open = :other_quote
-        blocks.push(Block { kind: :other_quote, words: [] })
+        blocks.push(Block { kind: :other_quote })
       }
-    } else if split_label(line) is some((number, rest)) and may_label(open, number) {
+
+      continue
+    }
+
+    mention = names.first_in(line)
+    begins_with_name = mention?.begins_line else false
+    if not begins_with_name
+        and split_label(line) is some((number, rest))
+        and may_label(open, number) {
       open = :labeled(number)
       blocks.push(Block { kind: :labeled(number), words: unicode.words(rest) })
-    } else if ends_with_heading(line, other_headings) {
-      break
-    } else if open is none {
-      open = :unlabeled
-      blocks.push(Block { kind: :unlabeled, words: unicode.words(line) })
-    } else {
-      // Directly below a quoted line, this may be its end, which was wrapped without a ">".
-      blocks[blocks.size - 1].words.append(unicode.words(line))
+      continue
     }
+
+    if ends_with_heading(line, endings) { break }
+
+    // Directly below a quoted line, this may be its end, which was wrapped without a ">".
+    if open is none or (begins_with_name and not is_in_quote) {
+      kind: Kind = if begins_with_name { :turn } else { :unlabeled }
+      open = kind
+      blocks.push(Block { kind })
+    }
+
+    edit block = blocks[blocks.size - 1]
+    block.words.append(unicode.words(line))
+    if block.first_named is none { block.first_named = mention?.heading }
   }
 
   blocks

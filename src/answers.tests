@@ -1,7 +1,7 @@
 import ./drafts { Part }
 
 fn found(text: Str) -> Text {
-  find(text).map(answer => "{answer.number}={answer.text}").join("; ")
+  find(text, ["Chapter 2", "Preface"]).map(answer => "{answer.number}={answer.text}").join("; ")
 }
 
 const quoted = """
@@ -85,6 +85,28 @@ test "answers under another chapter's heading aren't this chapter's" {
   heading = each("Chapter 2", "*CHAPTER 2:*", "And for chapter 2:", "Preface")
   text = "Chapter 12:\nQ1: As in Chapter 2\n{each("", "\n")}{heading}\nQ2: No."
   expect find(text, ["Chapter 2", "Preface"]) == [Answer { number: 1, text: "As in Chapter 2" }]
+}
+
+test "a line that begins with another chapter's name is never part of an answer" {
+  expect found("Q1: 1978.\nCh. 2 has it\nwrong.\nQ2: Yes.") == "1=1978."
+  expect found("Q1:\nCh. 2 has it.") == ""
+  expect found("> [Q1] When?\n\n1978.\nCh. 2 has it\nwrong.\n\n> Thank you,") == "1=1978."
+  expect found("> [Q1] When?\n\nCh. 2 first.\n\nHume.\n\n> Thank you,") == ""
+}
+
+test "a remark below a quoted query turns, if it isn't that query's answer" {
+  expect found("> [Q1] When?\n\nNow for chapter 2.\nQ2: Cut it.\n\n> Thank you,") == ""
+  expect found("> [Q1] When?\n\n1978.\n\nNow for chapter 2.\n\n> Thank you,\nQ2: Cut it.")
+    == "1=1978."
+}
+
+test "a name directly below a quoted line turns, and an unlabeled answer still counts" {
+  line = each("Now for chapter 2.", "chapter 2 says?")
+  expect found("> [Q1] When?\n{line}\n\n1978.\n\n> Thank you,\n\nQ2: Cut it.") == "1=1978."
+}
+
+test "turning back to this chapter doesn't make labels count again" {
+  expect found("Ch. 2 first.\nQ1: Hume.\n\nChapter 1\nQ2: Yes.") == ""
 }
 
 test "labeled answers are taken up to the first turn, and others up to the first heading" (

@@ -1,0 +1,72 @@
+// Finds where a line of a reply names a chapter.
+import unicode
+
+pub type Names {
+  headings_by_number: Map<Int, Text>,
+  titles: List<Title>,  // the longest first, so that "Appendix" doesn't hide "Appendix B"
+}
+
+data Title { key: Text, heading: Text }
+
+// Each heading is either like "Chapter 3", or the name of a chapter that has no number.
+pub fn Names.new(headings: [Text]) -> Names {
+  var names = Names { headings_by_number: Map(), titles: [] }
+  for heading in headings {
+    key = key_of(heading)
+    if split_numbered(key) is some((number, "")) {
+      names.headings_by_number[number] = heading
+    } else {
+      names.titles.push(Title { key, heading })
+    }
+  }
+
+  names.titles.sort_by(title => -title.key.size)
+  names
+}
+
+pub data Mention { heading: Text, begins_line: Bool }
+
+// Returns the first chapter that the line names, in any case and in whole words.
+pub fn Names.first_in(self, line: Str) -> Mention? {
+  key = key_of(line)
+  var is_after_word = false
+  for (at, c) in unicode.char_indices(key) {
+    if not is_after_word and @at_start_of(key[at..]) is some(heading) {
+      // A mail program writes bold text between stars.
+      return Mention { heading, begins_line: key[..at].trim_chars("*").is_empty() }
+    }
+
+    is_after_word = is_in_word(c)
+  }
+
+  none
+}
+
+fn Names.at_start_of(self, text: Str) -> Text? {
+  for title in @titles {
+    if text.strip_prefix(title.key) is some(rest) and is_word_end(rest) { return title.heading }
+  }
+
+  (number, rest) = try split_numbered(text)
+  if is_word_end(rest) { @headings_by_number.get(number) } else { none }
+}
+
+// Splits "chapter 3", "chap. 3" or "ch3" into its number and what follows.
+fn split_numbered(text: Str) -> (Int, Str)? {
+  after_word =
+    try (text.strip_prefix("chapter") else text.strip_prefix("chap") else text.strip_prefix("ch"))
+  (digits, rest) =
+    unicode.split_prefix_where(after_word.trim_prefix(".").trim_start(), c => c.is_digit())
+  (try digits.parse_digits(10), rest)
+}
+
+// Evens out case, spacing and the ways to type an accent.
+fn key_of(text: Str) -> Text { unicode.name_key(unicode.words(text).join(" ")) }
+
+fn is_word_end(rest: Str) -> Bool { not (rest.chars.first() is some(c) and is_in_word(c)) }
+
+fn is_in_word(c: Char) -> Bool {
+  unicode.is_letter(c)
+    or unicode.is_digit(c)
+    or unicode.category(c) is :nonspacing_mark | :spacing_mark
+}
