@@ -25,6 +25,13 @@ pub data Query is Json {
 // An answer, and the Message-ID of the reply that it came in.
 pub data Received is Json { reply_id: Text, text: Text }
 
+// A saved answer may run on into a line that has since come to be read as a turn to another
+// chapter. The same reply then gives just its first words, which are nothing new.
+fn Received.covers(self, answer: Received) -> Bool {
+  if @reply_id != answer.reply_id { return false }
+  @text == answer.text or (not @reply_id.is_empty() and @text.starts_with("{answer.text} "))
+}
+
 pub fn Query.label(self) -> Text { "Q{@number}" }
 
 // Returns the text, after its place in the manuscript if that was given.
@@ -180,7 +187,7 @@ pub fn Chapter.take_answer(
   referred = @messages.find_last_where(message => refers_to.has(message.id)) else return :not_asked
   if not @messages[..referred + 1].any(message => message.listed.has(number)) { return :not_asked }
   edit query = @queries.first_where(query => query.number == number) else return :not_asked
-  if query.answers.has(answer) { return :seen_before }
+  if query.answers.any(earlier => earlier.covers(answer)) { return :seen_before }
   query.answers.push(answer)
   query.is_answered = true
   :answered

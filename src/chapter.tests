@@ -40,6 +40,14 @@ test "an answer counts once, in a reply to any of the chapter's messages" {
   expect sample.open_queries().map(query => query.number) == [2]
 }
 
+test "the start of an earlier answer is new, unless it's known to be from the same reply" {
+  (earlier_id, id) = each(("r@x", "r@x"), ("other@x", "r@x"), ("", ""))
+  var sample = chased_on([0])
+  _ = sample.take_answer(["day0@x"], 1, Received { reply_id: earlier_id, text: "Yes I think" })
+  taken = sample.take_answer(["day0@x"], 1, Received { reply_id: id, text: "Yes" })
+  expect (taken is :seen_before) == (earlier_id == "r@x")
+}
+
 test "a reply can't answer a query that was asked later" {
   var sample = chased_on([0])
   _ = sample.load_query(3, "", "How?")

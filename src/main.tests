@@ -503,3 +503,18 @@ test "a mention in an answer isn't a turn, and a turn hides no unlabeled answer"
       """
   })
 }
+
+test "an old answer doesn't close a reopened query when a turn has come to shorten it"
+    with scenarios {
+  with_book(() => {
+    _ = output("send")
+    headers = "{replying_to(0)}\nMessage-ID: <r1@home.example>"
+    stalling = mail_from("ann@home.example", headers, "Q1: I'll check.\nCh. 2 is on its way.")
+    expect read_mail([stalling]).contains("Q1 answered: I'll check. Ch. 2 is on its way.")
+    _ = output("reopen 1 Q1")
+
+    write_file("more.csv", "chapter,number,query\n2,1,Source?\n")
+    _ = output("load more.csv")
+    expect read_mail([stalling]) == "Read 1 message, and found 0 new answers."
+  })
+}
