@@ -518,3 +518,42 @@ test "an old answer doesn't close a reopened query when a turn has come to short
     expect read_mail([stalling]) == "Read 1 message, and found 0 new answers."
   })
 }
+
+fn turn_report(heading: Str) -> Text {
+  "Chapter 1: check the reply from Ann@Home.example (1 Mar 2027): it turns to {heading}, and the answers after that weren't taken."
+}
+
+test "the editor is told once of a reply whose answers were passed over" with scenarios {
+  turn = each("\nChapter 2", "\nChapter 2 answers:", "Ch. 2 (The Flood)")
+  with_three_chapters(() => {
+    expect read_mail([reply_to(0, "Q3: pp. 4-9.\n{turn}\nQ1: Hume.\nQ2: Cut it.")]) == """
+      Chapter 1: Q3 answered: pp. 4-9.
+      {turn_report("Chapter 2")}
+      Read 1 message, and found 1 new answer.
+      """
+    expect output("chase in.mbox").starts_with("{turn_report("Chapter 2")}\nRead 1 message")
+  })
+}
+
+test "the first chapter that's named is given, in place of \"no answer was found\"" with scenarios {
+  with_three_chapters(() => {
+    text = "I began with the preface, and will do chapter 2 later.\n\nQ1: 3 May 2023."
+    expect read_mail([reply_to(0, text)])
+      == "{turn_report("Preface")}\nRead 1 message, and found 0 new answers."
+  })
+}
+
+test "a turn is pointed out until both chapters have dropped out" with scenarios {
+  with_three_chapters(() => {
+    text = "Q1: 1978.\nQ2: Smith.\nQ3: pp. 4-9.\n\nPreface\nQ1: 3 May 2023."
+    expect read_mail([reply_to(0, text)]) == """
+      Chapter 1: Q1 answered: 1978.
+      Chapter 1: Q2 answered: Smith.
+      Chapter 1: Q3 answered: pp. 4-9.
+      {turn_report("Preface")}
+      Read 1 message, and found 3 new answers.
+      """
+    expect output("close Preface Q1") == "Preface: Q1 is closed."
+    expect output("read in.mbox") == "Read 1 message, and found 0 new answers."
+  })
+}
