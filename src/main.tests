@@ -1,5 +1,6 @@
 // These tests run the real main on a simulated machine.
 import tasks
+import ./drafts { Part }
 import server/scenarios {
   CommandResult, check_all_or_nothing, check_concurrent, checkpoint, mail_relay_address, move_clock,
   OutgoingCall, read_file, run_command, set_peer, write_file,
@@ -555,5 +556,33 @@ test "a turn is pointed out until both chapters have dropped out" with scenarios
       """
     expect output("close Preface Q1") == "Preface: Q1 is closed."
     expect output("read in.mbox") == "Read 1 message, and found 0 new answers."
+  })
+}
+
+test "any reply with a labeled answer after a turn is pointed out, while either chapter is open" (
+  parts: List<Part>,
+  is_done: [Bool; 3],
+) with scenarios {
+  with_three_chapters(() => {
+    for at, (name, count) in [("1", 3), ("2", 2), ("Preface", 1)] {
+      if not is_done[at] { continue }
+      for number in 1..=count { _ = output("close {name} {number}") }
+    }
+
+    report = read_mail([reply_to(0, drafts.write(parts))])
+    status = output("status")  // It lists only the chapters that have an open query.
+    var expected = List<Text>()
+    for at, part in parts {
+      heading = part.turns_to() else continue
+      is_open = status.contains("Chapter 1:") or status.contains("{heading}:")
+      if is_open and parts[at..].any(later => later is :labeled(_)) {
+        expected.push(turn_report(heading))
+      }
+
+      break
+    }
+
+    expect report.lines().filter(line => line.contains("it turns to")).join("\n")
+      == expected.join("\n")
   })
 }
