@@ -17,6 +17,8 @@
 7. No message goes out unless it's been recorded, so a crash never makes the author get it twice.
 8. An answer that the author labeled after turning to another chapter never closes a query in this
    one.
+9. When such answers are passed over, the editor is told, for as long as either chapter has an open
+   query.
 
 ## Other rules
 - Gaps are calendar days in the editor's time zone.
@@ -43,7 +45,9 @@
   signature's `--`, or an earlier message copied without `>` marks.
 - Leading zeros in a chapter's number don't matter in a reply, and nor do stars for bold at the start
   of a line. Of two names that begin at the same place, the longer is meant.
+- A divider that names another chapter, such as `----- Ch. 2 -----`, counts as that chapter's heading,
+  and not as the start of an earlier message.
 - After `reopen`, only an answer that hasn't been read before closes the query again.
 - A reply that couldn't be used, or that's from someone other than the author or the editor, is
-  pointed out at every reading until its chapter drops out.
+  pointed out at every reading until its chapter drops out, and any that it's said to turn to.
 - A mailbox that has a message of over 256 MiB can't be read.

@@ -8,25 +8,46 @@ import ./chapter_names { Names }
 
 pub data Answer { number: Number, text: Text }
 
+pub data Found {
+  answers: List<Answer> = [],
+  // The heading of the first chapter that the author turned to, if a labeled answer came after
+  // that.
+  passed_over_for: Text? = none,
+}
+
 // An answer is a paragraph in the author's own words. Either it begins with a label such as "Q3:",
 // or it's been written into the quoted message, below that query.
 //
 // The author turns to one of the `other_chapters` by naming it outside an answer. Its queries have
 // the same numbers, so no label counts after that.
-pub fn find(text: Str, other_chapters: [Text] = []) -> List<Answer> {
+pub fn find(text: Str, other_chapters: [Text] = []) -> Found {
   blocks = split_into_blocks(text, other_chapters)
-  var answers = List<Answer>(), has_turned = false
+
+  // What's quoted below another chapter's heading may be that chapter's message.
+  first_heading = blocks.find_where(block => block.kind is :heading) else blocks.size
+  var found = Found {}
+  var turned_to: Text? = none
   for at, block in blocks {
-    number = query_answered(blocks, at) else {
-      if block.first_named is not none { has_turned = true }
+    answered = match block.kind {
+      :labeled(number) => some(number)
+      :unlabeled => query_above(blocks[..first_heading], at)
+      :quoted_query(_) | :other_quote | :turn | :heading => none
+    }
+
+    number = answered else {
+      if turned_to is none { turned_to = block.first_named }
       continue
     }
 
-    if block.words.is_empty() or (has_turned and block.kind is :labeled(_)) { continue }
-    answers.push(Answer { number, text: block.words.join(" ") })
+    if block.words.is_empty() { continue }
+    if block.kind is :labeled(_) and turned_to is not none {
+      found.passed_over_for = turned_to
+    } else {
+      found.answers.push(Answer { number, text: block.words.join(" ") })
+    }
   }
 
-  answers
+  found
 }
 
 // A paragraph, or the part of one that's of a single kind.
@@ -41,15 +62,8 @@ type Kind =
   | unlabeled
   | quoted_query(Number)
   | other_quote
-  | turn  // It begins with another chapter's name.
-
-fn query_answered(blocks: [Block], at: Int) -> Number? {
-  match blocks[at].kind {
-    :labeled(number) => number
-    :unlabeled => query_above(blocks, at)
-    :quoted_query(_) | :other_quote | :turn => none
-  }
-}
+  | turn     // Its first line begins with another chapter's name.
+  | heading  // Its first line ends with another chapter's heading, or is a divider that names one.
 
 // Returns the query that an unlabeled block was written under. The quotation has to go on below it,
 // or it might be a closing remark about the whole message.
@@ -59,7 +73,7 @@ fn query_above(blocks: [Block], at: Int) -> Number? {
     match block.kind {
       :quoted_query(_) | :other_quote => return number
       :labeled(_) => return none
-      :unlabeled | :turn => {}
+      :unlabeled | :turn | :heading => {}
     }
   }
 
@@ -74,7 +88,8 @@ fn split_into_blocks(text: Str, other_chapters: [Text]) -> List<Block> {
   for raw_line in text.lines() {
     line = unicode.trim(raw_line)
     content = unicode.trim_where(line, c => c == '>' or c.is_space())
-    if ends_own_words(line) { break }
+    mention = if line.starts_with(">") { none } else { names.first_in(line) }
+    if ends_own_words(line) or (is_divider(line) and mention is none) { break }
 
     if content.is_empty() {
       open = none
@@ -94,25 +109,27 @@ fn split_into_blocks(text: Str, other_chapters: [Text]) -> List<Block> {
       continue
     }
 
-    mention = names.first_in(line)
     begins_with_name = mention?.begins_line else false
     if not begins_with_name
         and split_label(line) is some((number, rest))
-        and may_label(open, number) {
+        and may_label(open, blocks, number) {
       open = :labeled(number)
       blocks.push(Block { kind: :labeled(number), words: unicode.words(rest) })
       continue
     }
 
-    if ends_with_heading(line, endings) { break }
-
-    // Directly below a quoted line, this may be its end, which was wrapped without a ">".
-    if open is none or (begins_with_name and not is_in_quote) {
-      kind: Kind = if begins_with_name { :turn } else { :unlabeled }
-      open = kind
-      blocks.push(Block { kind })
+    if mention is not none and (is_divider(line) or ends_with_heading(line, endings)) {
+      open = :heading
+      blocks.push(Block { kind: :heading })
+    } else if begins_with_name and not is_in_quote {
+      open = :turn
+      blocks.push(Block { kind: :turn })
+    } else if open is none {
+      open = :unlabeled
+      blocks.push(Block { kind: :unlabeled })
     }
 
+    // Directly below a quoted line, this may be its end, which was wrapped without a ">".
     edit block = blocks[blocks.size - 1]
     block.words.append(unicode.words(line))
     if block.first_named is none { block.first_named = mention?.heading }
@@ -121,9 +138,11 @@ fn split_into_blocks(text: Str, other_chapters: [Text]) -> List<Block> {
   blocks
 }
 
-// In the middle of a quoted query, another query's label is likelier to be part of its wording.
-fn may_label(open: Kind?, number: Number) -> Bool {
-  if open is some(:quoted_query(quoted)) { quoted == number } else { true }
+// In the middle of a quoted query, another query's label is likelier to be part of its wording,
+// unless the author has just turned to another chapter.
+fn may_label(open: Kind?, blocks: [Block], number: Number) -> Bool {
+  some(:quoted_query(quoted)) = open else return true
+  quoted == number or blocks[blocks.size - 1].first_named is not none
 }
 
 // Reads the "[Q3]" that begins a query in the chaser's own messages.
@@ -153,13 +172,17 @@ fn ends_with_heading(line: Str, headings: [Text]) -> Bool {
   headings.any(heading => bare.ends_with(heading))
 }
 
+// Recognizes "-----Original Message-----", and the author's own "----- Chapter 2 -----".
+fn is_divider(line: Str) -> Bool {
+  line.starts_with("-----") and line.chars.any(c => unicode.is_letter(c))
+}
+
 const from_in_other_words: List<Text> = ["from", "von", "de", "da", "van", "fra", "från", "od"]
 
 // Whether a signature begins here, or an earlier message that's been copied without ">" marks, as
 // Outlook does.
 fn ends_own_words(line: Str) -> Bool {
   if line == "--" or entry_number(line) is not none { return true }
-  if line.starts_with("-----") and line.chars.any(c => unicode.is_letter(c)) { return true }
   (name, some(_)) = line.cut(':') else return false
   from_in_other_words.has(unicode.lower(unicode.trim_where(name, c => c == '*' or c.is_space())))
 }

@@ -1,7 +1,9 @@
 import ./drafts { Part }
 
 fn found(text: Str) -> Text {
-  find(text, ["Chapter 2", "Preface"]).map(answer => "{answer.number}={answer.text}").join("; ")
+  find(text, ["Chapter 2", "Preface"]).answers
+    .map(answer => "{answer.number}={answer.text}")
+    .join("; ")
 }
 
 const quoted = """
@@ -78,13 +80,14 @@ test "a quoted text never answers anything" (text: Text) {
 }
 
 test "any text can be read" (text: Text) {
-  expect find("Q1: yes\n\n{text}")[0] == Answer { number: 1, text: "yes" }
+  expect find("Q1: yes\n\n{text}").answers[0] == Answer { number: 1, text: "yes" }
 }
 
 test "answers under another chapter's heading aren't this chapter's" {
   heading = each("Chapter 2", "*CHAPTER 2:*", "And for chapter 2:", "Preface")
   text = "Chapter 12:\nQ1: As in Chapter 2\n{each("", "\n")}{heading}\nQ2: No."
-  expect find(text, ["Chapter 2", "Preface"]) == [Answer { number: 1, text: "As in Chapter 2" }]
+  expect find(text, ["Chapter 2", "Preface"]).answers
+    == [Answer { number: 1, text: "As in Chapter 2" }]
 }
 
 test "a line that begins with another chapter's name is never part of an answer" {
@@ -109,6 +112,26 @@ test "turning back to this chapter doesn't make labels count again" {
   expect found("Ch. 2 first.\nQ1: Hume.\n\nChapter 1\nQ2: Yes.") == ""
 }
 
+fn passed_over_for(text: Str) -> Text? { find(text, ["Chapter 2", "Preface"]).passed_over_for }
+
+test passed_over_for {
+  "Q1: As in the preface.\nCh. 2, then the preface\nQ2: No." => "Chapter 2"
+  "Hello,\nthe preface is done.\nChapter 2\nQ2: No." => "Preface"
+  "> [Q3] Pages?\nChapter 2 answers:\nQ1: Hume."     => "Chapter 2"
+  "> [Q3] Pages?\nNow for chapter 2.\nQ1: Hume."     => "Chapter 2"
+  "Q1: 1978.\n----- Ch. 2 -----\nQ1: Hume."          => "Chapter 2"
+  "Q1: 1978.\n\nI'll do chapter 2 next week."        => none
+  "Chapter 2\nQ1:"                                   => none
+  "Chapter 2\n> Q1: Hume."                           => none
+  "Chapter 2\n-- \nQ1: Hume."                        => none
+  "Chapter 2\n-----Original Message-----\nQ1: Hume." => none
+}
+
+test "an unlabeled answer needs the quotation to go on before another chapter's heading" {
+  heading = each("Chapter 2", "----- Ch. 2 -----")
+  expect found("> [Q1] When?\n\nSoon.\n\n{heading}\n> [Q2] Cut?\n\nYes.\n\n> Thank you,") == ""
+}
+
 test "labeled answers are taken up to the first turn, and others up to the first heading" (
   parts: List<Part>,
 ) {
@@ -119,5 +142,6 @@ test "labeled answers are taken up to the first turn, and others up to the first
     if part is :under_query(_) and not turns.any(turn => turn is :heading(_)) { meant.push(at + 1) }
   }
 
-  expect find(drafts.write(parts), ["Chapter 2", "Preface"]).map(answer => answer.number) == meant
+  expect find(drafts.write(parts), ["Chapter 2", "Preface"]).answers.map(answer => answer.number)
+    == meant
 }

@@ -86,5 +86,5 @@ test "a letter that comes back in a reply doesn't answer itself" {
   _ = sample.load_query(2, "", "{"x".repeat(each(1..70))} Q1: see above. Q7 - and below.")
   mark = each("", "> ", ">", ">> ")
   copied = write(sample_config(), sample).mail.text.lines().map(line => "{mark}{line}").join("\n")
-  expect answers.find("Soon!\n\n{copied}\n\nSent from my phone").is_empty()
+  expect answers.find("Soon!\n\n{copied}\n\nSent from my phone").answers.is_empty()
 }

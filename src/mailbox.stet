@@ -12,8 +12,11 @@ import ./reply { Heading }
 // What the editor is told.
 data Findings { answers: List<Text> = [], doubts: List<Doubt> = [] }
 
-// A reply that the editor should read, since the chaser couldn't use it.
-data Doubt { chapter: Text, text: Text }
+// A reply that the editor should read, since the chaser couldn't use all of it.
+data Doubt {
+  chapters: List<Text>,  // the headings of those that it concerns
+  text: Text,
+}
 
 // Changes the book without saving it, and returns a report.
 pub fn read(config: Config, file: cli.File, edit saved: Book) -> Text {
@@ -75,11 +78,14 @@ fn read_reply(
 
   if heading.is_automatic { return }
   found = reply.read_answers(message, other_chapters)
-  if found.is_empty() {
+  if found.passed_over_for is some(other) {
+    reason = "it turns to {other}, and the answers after that weren't taken"
+    findings.doubt(chapter, heading, reason, other_chapters: [other])
+  } else if found.answers.is_empty() {
     findings.doubt(chapter, heading, "no answer was found in it")
   }
 
-  for answer in found {
+  for answer in found.answers {
     received = Received { reply_id: heading.id, text: answer.text }
     match chapter.take_answer(heading.refers_to, answer.number, received) {
       :answered =>
@@ -91,16 +97,25 @@ fn read_reply(
   }
 }
 
-fn Findings.doubt(edit self, chapter: Chapter, heading: Heading, reason: Str) {
+fn Findings.doubt(
+  edit self,
+  chapter: Chapter,
+  heading: Heading,
+  reason: Str,
+  other_chapters: [Text] = [],
+) {
   text = "{chapter.heading()}: check the reply from {heading.sender} ({heading.date}): {reason}."
-  @doubts.push(Doubt { chapter: chapter.name, text })
+  @doubts.push(Doubt { chapters: [chapter.heading()] + other_chapters, text })
 }
 
-// A doubt is repeated at each reading, so that it can't be missed, until its chapter drops out.
+// A doubt is repeated at each reading, so that it can't be missed, until its chapters drop out.
 fn report(findings: Findings, saved: Book, count: Int) -> Text {
-  open =
-    Set.of(saved.chapters.filter(chapter => chapter.has_open_query()).map(chapter => chapter.name))
-  doubts = findings.doubts.filter(doubt => open.has(doubt.chapter)).map(doubt => doubt.text)
+  open = Set.of(
+    saved.chapters.filter(chapter => chapter.has_open_query()).map(chapter => chapter.heading())
+  )
+  doubts = findings.doubts
+    .filter(doubt => doubt.chapters.any(heading => open.has(heading)))
+    .map(doubt => doubt.text)
   var text = ""
   for line in findings.answers + doubts { text.add("{printf.replace_control_chars(line)}\n") }
   found = findings.answers.size.with_noun("new answer", "new answers")

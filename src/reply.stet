@@ -1,6 +1,6 @@
 // Reads what the chaser needs from a message in the editor's mailbox.
 import extra/mime
-import ./answers { Answer }
+import ./answers { Found }
 import ./html_text
 
 // What the header says. That's enough to pass over most of a mailbox.
@@ -35,7 +35,7 @@ fn is_automatic(headers: mime.Headers) -> Bool {
 }
 
 // Attachments, and messages that are attached, aren't read.
-pub fn read_answers(message: [u8], other_chapters: [Text] = []) -> List<Answer> {
+pub fn read_answers(message: [u8], other_chapters: [Text] = []) -> Found {
   // A flaw in the message can only hide some of its text, which leaves a query open.
   (root, _flaws) = mime.parse(message, mime.Limits {})
   text = root.body_parts("text/plain").map(part => plain_text(part)).join("\n\n")

@@ -1,3 +1,5 @@
+import ./answers { Answer }
+
 test "the header says who wrote a message, and what it refers to" {
   message = """
     FROM: "Lee, Ann" <ann@home.example>
@@ -42,8 +44,8 @@ const multipart = """
   """
 
 test "the body is decoded, and what's attached is left out" {
-  expect read_answers(multipart) == [Answer { number: 1, text: "Café is right." }]
-  expect read_answers("Content-Transfer-Encoding: base64\n\nUTI6IFllcw==")
+  expect read_answers(multipart).answers == [Answer { number: 1, text: "Café is right." }]
+  expect read_answers("Content-Transfer-Encoding: base64\n\nUTI6IFllcw==").answers
     == [Answer { number: 2, text: "Yes" }]
 }
 
@@ -52,12 +54,12 @@ test "a damaged message can be read" (position: u8, new_byte: u8?) {
   at = Int(position) % message.size
   if new_byte is some(byte) { message[at] = byte } else { message.truncate(at) }
   expect read_heading(message).refers_to.is_empty()
-  expect read_answers(message).all(answer => not answer.text.is_empty())
+  expect read_answers(message).answers.all(answer => not answer.text.is_empty())
 }
 
 fn answers_in_html(source: Str) -> Text {
   found = read_answers("Content-Type: text/html; charset=utf-8\n\n{source}")
-  found.map(answer => "{answer.number}={answer.text}").join("; ")
+  found.answers.map(answer => "{answer.number}={answer.text}").join("; ")
 }
 
 test "a reply that's only HTML is read as it looks" {
