@@ -29,10 +29,12 @@ with open("replies.mbox", "wb") as file:
     for message in server.inbox:
         answers = "\n".join(f"Q{number}: Yes." for number in range(1, 51))
         file.write(start + reply_to(message, answers).as_bytes() + b"\n")
-    rambling = "On the whole, yes.\n\n" * 200_000
+    rambling = "On the whole, yes.\n\n" * 200_000 + "Now for ch. 50.\n\nQ100: Yes."
     file.write(start + reply_to(server.inbox[0], rambling).as_bytes() + b"\n")
 
 pass_days(7)
-assert "Read 100,051 messages, and found 2,500 new answers." in timed("chase", "replies.mbox")
+printed = timed("chase", "replies.mbox")
+assert "Read 100,051 messages, and found 2,500 new answers." in printed
+assert printed.count("it turns to Chapter 50,") == 1
 assert len(server.inbox) == 100
 assert timed("status").endswith("Open: 2,500 of 5,000 queries, in 50 of 50 chapters.\n")
