@@ -47,7 +47,8 @@
   of a line. Of two names that begin at the same place, the longer is meant.
 - A divider that names another chapter, such as `----- Ch. 2 -----`, counts as that chapter's heading,
   and not as the start of an earlier message.
-- After `reopen`, only an answer that hasn't been read before closes the query again.
+- After `reopen`, only an answer that hasn't been read before closes the query again. The first
+  words of an answer that's been read from the same reply aren't a new one.
 - A reply that couldn't be used, or that's from someone other than the author or the editor, is
-  pointed out at every reading until its chapter drops out, and any that it's said to turn to.
+  pointed out at every reading until its chapter drops out. Rule 9 may keep it there for longer.
 - A mailbox that has a message of over 256 MiB can't be read.
