@@ -55,6 +55,9 @@ pub type Chapter {
   pub readonly queries: List<Query> = [],
   pub readonly messages: List<Message> = [],  // the original, and then each reminder
 }
+  // No two queries share a number, so an answer to one can't leave its twin open.
+  claim every at in 1..@queries.size { @queries[at - 1].number < @queries[at].number }
+
   // Only an answer, or the editor, closes a query.
   claim every method except [take_answer, mark_by_hand] {
     every query in @queries {
@@ -64,7 +67,32 @@ pub type Chapter {
     }
   }
 
+  // Only the editor reopens one.
+  claim every method except [mark_by_hand] {
+    every was in old @queries {
+      if was.is_answered { @has_answered(was.number) }
+    }
+  }
+
+  // No query is ever removed, and one that's been sent keeps its wording.
+  claim every method { @keeps_queries(old self) }
+
 pub Chapter is Json
+
+pub spec fn Chapter.has_answered(self, number: Int) -> Bool {
+  any query in @queries { query.number == number and query.is_answered }
+}
+
+pub spec fn Chapter.keeps_queries(self, earlier: Chapter) -> Bool {
+  every was in earlier.queries {
+    any query in @queries {
+      query.number == was.number
+        and if (any message in earlier.messages { message.listed.has(was.number) }) {
+          query.location == was.location and query.text == was.text
+        }
+    }
+  }
+}
 
 pub fn Chapter.new(name: Str) -> Chapter { Chapter { name } }
 
@@ -141,7 +169,7 @@ pub type Loaded = added | corrected | unchanged | already_sent
 // answer to the old wording would close the new.
 pub fn Chapter.load_query(edit self, number: Number, location: Str, text: Str) -> Loaded {
   at = @queries.find_where(query => query.number == number) else {
-    place = @queries.count(query => query.number < number)
+    place = @queries.find_where(query => query.number > number) else @queries.size
     @queries.insert(place, Query { number, location, text })
     return :added
   }
@@ -195,6 +223,11 @@ pub fn Chapter.take_answer(
 
 // Marks a query on the editor's word, and returns false if the chapter has no such query.
 pub fn Chapter.mark_by_hand(edit self, number: Number, is_answered: Bool) -> Bool {
+  claim result == (any query in old @queries { query.number == number })
+  claim if result { @has_answered(number) == is_answered }
+  claim @queries.size == (old @queries).size
+  claim every at, query in old @queries { query.number == number or @queries[at] == query }
+
   edit query = @queries.first_where(query => query.number == number) else return false
   query.is_answered = is_answered
   true

@@ -102,6 +102,14 @@ test "a damaged record is never overwritten" with scenarios {
   })
 }
 
+test "a record in which two queries share a number counts as damaged" with scenarios {
+  with_book(() => {
+    record = read_file("chaser-data/book.json") else ""
+    write_file("chaser-data/book.json", record.replace(`"number": 2`, `"number": 1`))
+    expect complaint("status").starts_with("chaser-data/book.json can't be read")
+  })
+}
+
 test "whatever fails, a file is loaded whole or not at all" with scenarios {
   with_book(() => {
     write_file("more.csv", "chapter,number,query\n1,3,Source?\n2,1,Title?\n")
