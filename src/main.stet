@@ -3,6 +3,7 @@ import cli
 import io
 import system
 import ./book { Book }
+import ./calendar
 import ./chapter
 import ./config
 import ./mailbox
@@ -106,7 +107,7 @@ fn chase(file: cli.File, options: Options) {
 
 fn status(view: View) {
   saved = read_loaded_book()
-  Console.print(summary.describe(saved, config.read().cadence, sending.today(), view.all))
+  Console.print(summary.describe(saved, config.read().cadence, calendar.now().day, view.all))
 }
 
 fn mark(name: Str, label: Str, is_answered: Bool) {

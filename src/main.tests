@@ -299,6 +299,20 @@ test "reminders come closer together, in the chapter's thread, until all is answ
   })
 }
 
+test "days are counted in the editor's time zone, and not in hours" with scenarios {
+  with_book(() => {
+    move_clock(5h + 30m)  // It's now 14:30 UTC, which is 23:30 in Japan.
+    _ = output("TZ=JST-9 send Preface")
+    expect inbox()[0].header("date").starts_with("Mon, 01 Mar 2027 14:30")
+    move_clock(24h * 6)
+    expect output("TZ=JST-9 chase in.mbox").ends_with("Nothing is due to be sent.")
+    move_clock(1h)
+    expect output("chase in.mbox").ends_with("Nothing is due to be sent.")
+    expect output("TZ=JST-9 chase in.mbox").ends_with("Sent reminder 1 for Preface (Q1).")
+    expect output("status").contains("Last sent 2027-03-08.")
+  })
+}
+
 test "after missed days there's one reminder, and the cadence goes on from it" with scenarios {
   with_book(() => {
     _ = output("send Preface")

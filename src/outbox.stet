@@ -2,10 +2,10 @@
 import error
 import settings
 import smtp
-import time
 import uuid
 import server/mail
 import ./book { Book }
+import ./calendar { Now }
 import ./chapter { Message }
 import ./config { Config }
 import ./letter
@@ -33,10 +33,10 @@ pub fn deliver(
   config: Config,
   edit saved: Book,
   at: Size,
-  today: time.Date,
+  now: Now,
 ) -> Outcome {
   proved require at < saved.chapters.size
-  proved require saved.chapters[at].may_be_sent(config.cadence.floor_days, today)
+  proved require saved.chapters[at].may_be_sent(config.cadence.floor_days, now.day)
   claim saved.chapters.size == (old saved).chapters.size
   claim before mail.try_send_smtp_if(_, _, sent, _, _, _) {
     letter.is_in_thread(sent, (old saved).chapters[at])
@@ -50,11 +50,11 @@ pub fn deliver(
   id = new_message_id(next.mail.sender.address)
   email = smtp.Mail { ..next.mail, message_id: id }
   var is_recorded = false
-  verdict = mail.try_send_smtp_if(server, "", email, confirm: () => {
+  verdict = mail.try_send_smtp_if(server, "", email, date: now.moment, confirm: () => {
     saved.chapters[at].record(Message {
       id,
       subject: next.mail.subject,
-      sent_on: today,
+      sent_on: now.day,
       listed: next.listed,
     })
 

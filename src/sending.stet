@@ -1,16 +1,13 @@
 // Goes through the book's chapters, and sends or previews the messages that are due.
 import io
-import system
 import time
-import zone
 import ./book { Book }
+import ./calendar
 import ./chapter { Chapter }
 import ./config { Config }
 import ./letter
 import ./outbox
 import ./problem { Problem }
-
-pub fn today() -> time.Date { zone.local(system.time_zone()).to_local(Clock.now()).date }
 
 // What a command sends. An empty list of chapter names stands for all of them.
 pub type Batch = first_messages(List<Text>) | reminders
@@ -24,7 +21,7 @@ fn Batch.includes(self, chapter: Chapter, config: Config, day: time.Date) -> Boo
 }
 
 pub fn preview(config: Config, saved: Book, batch: Batch) {
-  day = today()
+  day = calendar.now().day
   due = saved.chapters.filter(chapter => batch.includes(chapter, config, day))
   for chapter in due { Console.print(letter.write(config, chapter).preview()) }
   Console.print("Dry run: {due.size.with_noun("message", "messages")} would be sent.")
@@ -35,11 +32,11 @@ pub fn send(config: Config, edit saved: Book, batch: Batch) {
   server = outbox.mail_server()
   var due = 0, refused = 0
   for at in 0..saved.chapters.size {
-    day = today()  // A slow run may pass midnight.
-    if not batch.includes(saved.chapters[at], config, day) { continue }
+    now = calendar.now()  // A slow run may pass midnight.
+    if not batch.includes(saved.chapters[at], config, now.day) { continue }
     due += 1
     what = describe_next(saved.chapters[at])
-    match outbox.deliver(server, config, edit saved, at, day) {
+    match outbox.deliver(server, config, edit saved, at, now) {
       :sent => Console.print("Sent {what}.")
       :refused(reason) => {
         refused += 1
