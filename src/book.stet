@@ -33,11 +33,11 @@ pub fn lock() -> io.Lock {
   held
 }
 
+fn path() -> Path { "chaser-data/book.json" }
+
 // Returns an empty book if nothing has been saved yet.
 pub fn read() -> Book {
-  saved = io.read("chaser-data/book.json") catch io.Error { reason: :missing, .. } {
-    return Book {}
-  }
+  saved = io.read(path()) catch io.Error { reason: :missing, .. } { return Book {} }
 
   json.decode_saved<Book>(saved) catch e {
     fail Problem { message: "chaser-data/book.json can't be read: {e}" }
@@ -45,5 +45,7 @@ pub fn read() -> Book {
 }
 
 pub fn Book.save(self) {
-  io.save("chaser-data/book.json", json.pretty(json.encode(self)))
+  claim if succeeds { io.save(path(), json.pretty(json.encode(self))) returned _ }
+
+  io.save(path(), json.pretty(json.encode(self)))
 }

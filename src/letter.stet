@@ -16,6 +16,9 @@ pub data Letter { mail: smtp.Mail, listed: List<Number> }
 // Writes the chapter's first message, or a reminder once that's been sent.
 pub fn write(config: Config, chapter: Chapter) -> Letter {
   claim is_in_thread(result.mail, chapter)
+  claim is_for_author(result.mail, config)
+  claim result.listed
+    == chapter.queries.filter(query => not query.is_answered).map(query => query.number)
 
   // The text is made from the open queries, all of them and no others.
   claim before body(_, _, listed, _) {
@@ -59,6 +62,13 @@ pub spec fn is_in_thread(mail: smtp.Mail, chapter: Chapter) -> Bool {
     and in_reply_to.value == "<{original.id}>"
     and references.name == "References"
     and references.value.starts_with("<{original.id}>")
+}
+
+pub spec fn is_for_author(mail: smtp.Mail, config: Config) -> Bool {
+  [to] = mail.to else return false
+  smtp.Address.parse_international(config.author.email) == to.address
+    and mail.cc.is_empty()
+    and mail.bcc.is_empty()
 }
 
 // `new` has the numbers of the queries that were loaded after the chapter's last message.

@@ -450,6 +450,17 @@ test "whatever fails, no reminder goes twice, and the chase goes on" with scenar
   })
 }
 
+// The proofs take it on trust that the mail library asks before it sends a message's last line.
+test "a message isn't completed if its record can't be saved" with scenarios {
+  with_book(() => {
+    scenarios.set_disk_fault(:full)
+    expect complaint("send").contains("book.json")
+    expect inbox().is_empty()
+    scenarios.set_disk_fault(:ok)
+    expect output("send").count("Sent the first message") == 2
+  })
+}
+
 test "a message that the server never confirmed isn't sent again" with scenarios {
   with_book(() => {
     set_peer("smtp", :drop)
