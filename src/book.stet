@@ -23,6 +23,34 @@ pub fn Book.find_or_add_chapter(edit self, name: Str) -> Int {
   @chapters.size - 1
 }
 
+// No chapter, query or message of the earlier book has been lost or rewritten.
+pub spec fn Book.continues(self, earlier: Book) -> Bool {
+  @chapters.size >= earlier.chapters.size and every at, was in earlier.chapters {
+    @chapters[at].name == was.name
+      and @chapters[at].keeps_queries(was)
+      and @chapters[at].keeps_messages(was)
+  }
+}
+
+pub spec fn Book.has_answered(self, at: Int, number: Int) -> Bool {
+  @chapters.get(at) is some(chapter) and chapter.has_answered(number)
+}
+
+// What sending does to a book.
+pub spec fn Book.only_adds_messages(self, earlier: Book) -> Bool {
+  @chapters.size == earlier.chapters.size and every at, was in earlier.chapters {
+    @chapters[at].name == was.name
+      and @chapters[at].queries == was.queries
+      and @chapters[at].keeps_messages(was)
+  }
+}
+
+// What reading replies does to a book.
+pub spec fn Book.only_adds_answers(self, earlier: Book) -> Bool {
+  @chapters.size == earlier.chapters.size
+    and every at, was in earlier.chapters { @chapters[at].only_adds_answers(was) }
+}
+
 // A command that saves holds this from before it reads, so that two runs take turns.
 pub fn lock() -> io.Lock {
   io.make_folders("chaser-data")

@@ -94,6 +94,24 @@ pub spec fn Chapter.keeps_queries(self, earlier: Chapter) -> Bool {
   }
 }
 
+// The earlier messages are all there as they were, so the original is still the first.
+pub spec fn Chapter.keeps_messages(self, earlier: Chapter) -> Bool {
+  @messages.size >= earlier.messages.size
+    and every at, message in earlier.messages { @messages[at] == message }
+}
+
+pub spec fn Chapter.only_adds_answers(self, earlier: Chapter) -> Bool {
+  @name == earlier.name
+    and @messages == earlier.messages
+    and @queries.size == earlier.queries.size
+    and every at, was in earlier.queries {
+      @queries[at].number == was.number
+        and @queries[at].location == was.location
+        and @queries[at].text == was.text
+        and if was.is_answered { @queries[at].is_answered }
+    }
+}
+
 pub fn Chapter.new(name: Str) -> Chapter { Chapter { name } }
 
 // Returns "Chapter 3" for a numbered chapter, and just the name for one such as "Preface".
@@ -209,7 +227,7 @@ pub fn Chapter.take_answer(
     any query in @queries { query.number == number and query.is_answered }
   }
 
-  claim @messages == old @messages and @queries.size == (old @queries).size
+  claim @only_adds_answers(old self)
   claim every at, query in old @queries { query.number == number or @queries[at] == query }
 
   referred = @messages.find_last_where(message => refers_to.has(message.id)) else return :not_asked

@@ -20,9 +20,13 @@ data Doubt {
 
 // Changes the book without saving it, and returns a report.
 pub fn read(config: Config, file: cli.File, edit saved: Book) -> Text {
+  claim saved.only_adds_answers(old saved)
+
   threads = chapters_by_message_id(saved)
   var findings = Findings {}, count = 0
   for_each_message(file, message => {
+    invariant saved.only_adds_answers(old saved)
+
     count += 1
     heading = reply.read_heading(message)
     at = heading.refers_to.filter_map(id => threads.get(id)).first() else return
@@ -67,6 +71,8 @@ fn read_reply(
   edit chapter: Chapter,
   edit findings: Findings,
 ) {
+  claim chapter.only_adds_answers(old chapter)
+
   if not config.author.writes_from(heading.sender) {
     // An export often has the editor's own mail too. Anything else, such as a bounce, is news.
     if not config.editor.writes_from(heading.sender) {
@@ -86,6 +92,8 @@ fn read_reply(
   }
 
   for answer in found.answers {
+    invariant chapter.only_adds_answers(old chapter)
+
     received = Received { reply_id: heading.id, text: answer.text }
     match chapter.take_answer(heading.refers_to, answer.number, received) {
       :answered =>

@@ -4,7 +4,7 @@ import io
 import system
 import ./book { Book }
 import ./calendar
-import ./chapter
+import ./chapter { Chapter }
 import ./config
 import ./mailbox
 import ./outbox
@@ -16,8 +16,51 @@ import ./summary
 // `deliver` is the only way to send mail, so its rules hold for every command.
 claim never uses network except [outbox.deliver]
 
+// Only `deliver` changes a chapter's messages.
+claim never uses Chapter.record except [outbox.deliver]
+claim never uses Chapter.withdraw_last_message except [outbox.deliver]
+
 // Apart from the editor's own `close` and `reopen`, only `take_answer` marks a query.
-claim never uses chapter.Chapter.mark_by_hand except [mark]
+claim never uses Chapter.mark_by_hand except [mark]
+
+// `Book.save` is the only way to change the record, so the rules on it hold for every command.
+claim never uses files except [files.read, book.lock, Book.save]
+
+// A command that saves has read the record since it took the lock.
+claim before Book.save(_) {
+  book.lock returned _ and after book.lock returned _ { book.read returned _ }
+}
+
+// No query or message is ever lost from the record, so a chapter's original message stays first.
+claim before Book.save(now) { last book.read returned was and now.continues(was) }
+
+// Nor does a run lose a message that it has sent, or an answer that it has read.
+claim before Book.save(now) {
+  every outbox.deliver(_, _, after_sending, _, _) returned _ {
+    now.only_adds_messages(after_sending)
+  }
+}
+
+claim before Book.save(now) {
+  every mailbox.read(_, _, after_reading) returned _ { now.only_adds_messages(after_reading) }
+}
+
+// An answered query stays answered until the editor reopens it.
+claim before Book.save(now) {
+  last book.read returned was and every at, earlier in was.chapters {
+    every query in earlier.queries {
+      if query.is_answered {
+        now.has_answered(at, query.number) or is_marked_by_hand(earlier.name, query.number, false)
+      }
+    }
+  }
+}
+
+spec fn is_marked_by_hand(name: Str, number: Int, is_answered: Bool) -> Bool {
+  any Chapter.mark_by_hand(marked, marked_number, marked_as) returned true {
+    marked.name == name and marked_number == number and marked_as == is_answered
+  }
+}
 
 // Sends a copyeditor's queries to the author, and chases them until they're answered.
 type Command =
@@ -111,6 +154,10 @@ fn status(view: View) {
 }
 
 fn mark(name: Str, label: Str, is_answered: Bool) {
+  claim before Chapter.mark_by_hand(marked, number, marked_as) {
+    marked.name == name and chapter.parse_number(label) == number and marked_as == is_answered
+  }
+
   _lock = book.lock()
   var saved = read_loaded_book()
   at = saved.require_chapter(name)
@@ -133,6 +180,10 @@ fn read_loaded_book() -> Book {
 }
 
 fn run(command: Command) {
+  claim before mark(name, label, is_answered) {
+    command == if is_answered { Command.close(name, label) } else { Command.reopen(name, label) }
+  }
+
   match command {
     :load(file) => load(file)
     :send(names, options) => send(names, options)

@@ -73,7 +73,8 @@ pub fn deliver(
     last Book.save(latest) returned _ and latest == saved
   }
 
-  claim saved.chapters.size == (old saved).chapters.size
+  claim saved.only_adds_messages(old saved)
+  claim before Book.save(book) { book.only_adds_messages(old saved) }
 
   next = letter.write(config, saved.chapters[at])
   id = new_message_id(next.mail.sender.address)

@@ -32,6 +32,11 @@ pub fn send(config: Config, edit saved: Book, batch: Batch) {
   server = outbox.mail_server()
   var due = 0, refused = 0
   for at in 0..saved.chapters.size {
+    invariant saved.only_adds_messages(old saved)
+    invariant every outbox.deliver(_, _, after_sending, _, _) returned _ {
+      saved.only_adds_messages(after_sending)
+    }
+
     now = calendar.now()  // A slow run may pass midnight.
     if not batch.includes(saved.chapters[at], config, now.day) { continue }
     due += 1
