@@ -220,6 +220,29 @@ pub fn Chapter.take_answer(
     result is not :not_asked
   }
 
+  // The query was asked in the message that's referred to, or in an earlier one.
+  claim if result is :answered {
+    any at, message in @messages {
+      refers_to.has(message.id) and any asked in 0..=at { @messages[asked].listed.has(number) }
+    }
+  }
+
+  // Only an answer from a reply that's been read before is passed over as old. The same answer
+  // never counts twice, or it would undo a `reopen`.
+  claim if result is :seen_before {
+    any query in @queries {
+      query.number == number and query.answers.any(earlier => earlier.reply_id == answer.reply_id)
+    }
+  }
+
+  claim if result is :answered {
+    every at, was in old @queries {
+      if was.number == number {
+        not was.answers.has(answer) and @queries[at].answers == was.answers + [answer]
+      }
+    }
+  }
+
   claim if result is not :answered { identical(self, old self) }
 
   // It closes the query that it names, and touches no other.

@@ -25,5 +25,9 @@ pub fn Person.mailbox(self) -> smtp.Mailbox {
 }
 
 pub fn Person.writes_from(self, address: Str) -> Bool {
+  claim result
+    == (unicode.equals_no_case(@email, address)
+      or any other in @other_emails { unicode.equals_no_case(other, address) })
+
   ([@email] + @other_emails).any(own => unicode.equals_no_case(own, address))
 }

@@ -21,15 +21,38 @@ data Doubt {
 // Changes the book without saving it, and returns a report.
 pub fn read(config: Config, file: cli.File, edit saved: Book) -> Text {
   claim saved.only_adds_answers(old saved)
+  claim every at, was in (old saved).chapters { is_closed_by_answers(saved.chapters[at], was) }
+
+  // An answer is one that was found in the author's own reply, and comes with that reply's
+  // references.
+  claim before Chapter.take_answer(_, refers_to, number, received) {
+    last reply.read_heading(headed) returned heading
+      and last reply.read_answers(message, _) returned found
+      and message == headed
+      and config.author.writes_from(heading.sender)
+      and not heading.is_automatic
+      and refers_to == heading.refers_to
+      and received.reply_id == heading.id
+      and found.answers.any(answer => answer.number == number and answer.text == received.text)
+  }
 
   threads = chapters_by_message_id(saved)
+  var source = io.reader(file.path()), reader = mbox.Reader.new()
   var findings = Findings {}, count = 0
-  for_each_message(file, message => {
+  loop {
     invariant saved.only_adds_answers(old saved)
+    invariant every at, was in (old saved).chapters {
+      is_closed_by_answers(saved.chapters[at], was)
+    }
 
+    next = reader.next(() => source.next()) catch e {
+      fail Problem { message: "can't read the mailbox {file.text()}: {e}" }
+    }
+
+    message = (next else break).bytes
     count += 1
     heading = reply.read_heading(message)
-    at = heading.refers_to.filter_map(id => threads.get(id)).first() else return
+    at = heading.refers_to.filter_map(id => threads.get(id)).first() else continue
     name = saved.chapters[at].name
     others = saved.chapters.filter_map(chapter => if chapter.name == name {
       none
@@ -38,9 +61,24 @@ pub fn read(config: Config, file: cli.File, edit saved: Book) -> Text {
     })
 
     read_reply(config, heading, message, others, edit saved.chapters[at], edit findings)
-  })
+  }
 
   report(findings, saved, count)
+}
+
+// Each query that's been closed since `earlier` had an answer taken for it.
+spec fn is_closed_by_answers(chapter: Chapter, earlier: Chapter) -> Bool {
+  every query in chapter.queries {
+    if query.is_answered {
+      earlier.has_answered(query.number) or is_answer_taken(chapter.name, query.number)
+    }
+  }
+}
+
+pub spec fn is_answer_taken(name: Str, number: Int) -> Bool {
+  any Chapter.take_answer(answered, _, answered_number, _) returned :answered {
+    answered.name == name and answered_number == number
+  }
 }
 
 fn chapters_by_message_id(saved: Book) -> Map<Text, Int> {
@@ -52,17 +90,6 @@ fn chapters_by_message_id(saved: Book) -> Map<Text, Int> {
   threads
 }
 
-fn for_each_message(file: cli.File, handle: fn([u8])) {
-  var source = io.reader(file.path()), reader = mbox.Reader.new()
-  loop {
-    next = reader.next(() => source.next()) catch e {
-      fail Problem { message: "can't read the mailbox {file.text()}: {e}" }
-    }
-
-    handle((next else break).bytes)
-  }
-}
-
 fn read_reply(
   config: Config,
   heading: Heading,
@@ -71,7 +98,13 @@ fn read_reply(
   edit chapter: Chapter,
   edit findings: Findings,
 ) {
-  claim chapter.only_adds_answers(old chapter)
+  claim chapter.only_adds_answers(old chapter) and is_closed_by_answers(chapter, old chapter)
+
+  // No answer in the author's reply is left out.
+  claim if config.author.writes_from(heading.sender) and not heading.is_automatic {
+    last reply.read_answers returned found
+      and every answer in found.answers { Chapter.take_answer(number: answer.number) called }
+  }
 
   if not config.author.writes_from(heading.sender) {
     // An export often has the editor's own mail too. Anything else, such as a bounce, is news.
@@ -91,8 +124,9 @@ fn read_reply(
     findings.doubt(chapter, heading, "no answer was found in it")
   }
 
-  for answer in found.answers {
-    invariant chapter.only_adds_answers(old chapter)
+  for at, answer in found.answers {
+    invariant chapter.only_adds_answers(old chapter) and is_closed_by_answers(chapter, old chapter)
+    invariant every done in found.answers[..at] { Chapter.take_answer(number: done.number) called }
 
     received = Received { reply_id: heading.id, text: answer.text }
     match chapter.take_answer(heading.refers_to, answer.number, received) {

@@ -22,6 +22,7 @@ claim never uses Chapter.withdraw_last_message except [outbox.deliver]
 
 // Apart from the editor's own `close` and `reopen`, only `take_answer` marks a query.
 claim never uses Chapter.mark_by_hand except [mark]
+claim never uses Chapter.take_answer except [mailbox.read]
 
 // `Book.save` is the only way to change the record, so the rules on it hold for every command.
 claim never uses files except [files.read, book.lock, Book.save]
@@ -51,6 +52,19 @@ claim before Book.save(now) {
     every query in earlier.queries {
       if query.is_answered {
         now.has_answered(at, query.number) or is_marked_by_hand(earlier.name, query.number, false)
+      }
+    }
+  }
+}
+
+// A query is closed only by an answer to it, or by the editor.
+claim before Book.save(now) {
+  last book.read returned was and every at, later in now.chapters {
+    every query in later.queries {
+      if query.is_answered {
+        was.has_answered(at, query.number)
+          or mailbox.is_answer_taken(later.name, query.number)
+          or is_marked_by_hand(later.name, query.number, true)
       }
     }
   }
