@@ -21,19 +21,63 @@ pub data Found {
 // The author turns to one of the `other_chapters` by naming it outside an answer. Its queries have
 // the same numbers, so no label counts after that.
 pub fn find(text: Str, other_chapters: [Text] = []) -> Found {
-  blocks = split_into_blocks(text, other_chapters)
+  pick_answers(split_into_blocks(text, other_chapters))
+}
+
+fn pick_answers(blocks: [Block]) -> Found {
+  // Each answer was written below its quoted query, or was labeled before any turn.
+  claim every answer in result.answers {
+    any at in 0..blocks.size { taken_answer(blocks, at) == answer.number }
+  }
+
+  // None of those is missed.
+  claim every at in 0..blocks.size {
+    if taken_answer(blocks, at) is some(number) { result.has_answer_to(number) }
+  }
+
+  // If a labeled answer is passed over, the first turn is reported, and otherwise nothing is.
+  claim (result.passed_over_for is not none)
+    == (any at in 0..blocks.size { is_passed_over(blocks, at) })
+  claim if result.passed_over_for is not none {
+    any at, block in blocks {
+      turns(blocks, at)
+        and not is_after_turn(blocks, at)
+        and block.first_named == result.passed_over_for
+    }
+  }
 
   // What's quoted below another chapter's heading may be that chapter's message.
   first_heading = blocks.find_where(block => block.kind is :heading) else blocks.size
   var found = Found {}
   var turned_to: Text? = none
   for at, block in blocks {
+    invariant (turned_to is not none) == is_after_turn(blocks, at)
+    invariant if turned_to is not none {
+      any first in 0..at {
+        turns(blocks, first)
+          and not is_after_turn(blocks, first)
+          and blocks[first].first_named == turned_to
+      }
+    }
+
+    invariant found.passed_over_for is none or found.passed_over_for == turned_to
+    invariant (found.passed_over_for is not none)
+      == (any done in 0..at { is_passed_over(blocks, done) })
+    invariant every answer in found.answers {
+      any done in 0..at { taken_answer(blocks, done) == answer.number }
+    }
+
+    invariant every done in 0..at {
+      if taken_answer(blocks, done) is some(number) { found.has_answer_to(number) }
+    }
+
     answered = match block.kind {
       :labeled(number) => some(number)
       :unlabeled => query_above(blocks[..first_heading], at)
       :quoted_query(_) | :other_quote | :turn | :heading => none
     }
 
+    prove answered == answered_query(blocks, at)
     number = answered else {
       if turned_to is none { turned_to = block.first_named }
       continue
@@ -48,6 +92,47 @@ pub fn find(text: Str, other_chapters: [Text] = []) -> Found {
   }
 
   found
+}
+
+// The query that the block is meant to answer, in whichever chapter.
+spec fn answered_query(blocks: [Block], at: Int) -> Number? {
+  kind = (try blocks.get(at)).kind
+  if kind is :labeled(number) { return number }
+  :quoted_query(number) = (try blocks.get(at - 1)).kind else return none
+  is_inside_quote = any below in at + 1..blocks.size {
+    blocks[below].kind is :quoted_query(_) | :other_quote
+      and (every between in at + 1..below { blocks[between].kind is not :labeled(_) })
+      and (every above in 0..below { blocks[above].kind is not :heading })
+  }
+
+  if kind is :unlabeled and is_inside_quote { number } else { none }
+}
+
+// The author names another chapter here, outside any answer.
+spec fn turns(blocks: [Block], at: Int) -> Bool {
+  blocks.get(at) is some(block)
+    and block.first_named is not none
+    and answered_query(blocks, at) is none
+}
+
+spec fn is_after_turn(blocks: [Block], at: Int) -> Bool {
+  any earlier in 0..at { turns(blocks, earlier) }
+}
+
+spec fn is_passed_over(blocks: [Block], at: Int) -> Bool {
+  blocks.get(at) is some(block)
+    and block.kind is :labeled(_)
+    and not block.words.is_empty()
+    and is_after_turn(blocks, at)
+}
+
+spec fn taken_answer(blocks: [Block], at: Int) -> Number? {
+  if (try blocks.get(at)).words.is_empty() or is_passed_over(blocks, at) { return none }
+  answered_query(blocks, at)
+}
+
+spec fn Found.has_answer_to(self, number: Int) -> Bool {
+  any answer in @answers { answer.number == number }
 }
 
 // A paragraph, or the part of one that's of a single kind.
