@@ -4,7 +4,7 @@
 // text could be read either way, it isn't an answer.
 import unicode
 import ./chapter { Number }
-import ./chapter_names { Names }
+import ./reply_lines { Line }
 
 pub data Answer { number: Number, text: Text }
 
@@ -21,7 +21,7 @@ pub data Found {
 // The author turns to one of the `other_chapters` by naming it outside an answer. Its queries have
 // the same numbers, so no label counts after that.
 pub fn find(text: Str, other_chapters: [Text] = []) -> Found {
-  pick_answers(split_into_blocks(text, other_chapters))
+  pick_answers(split_into_blocks(reply_lines.read(text, other_chapters)))
 }
 
 fn pick_answers(blocks: [Block]) -> Found {
@@ -165,59 +165,45 @@ fn query_above(blocks: [Block], at: Int) -> Number? {
   none
 }
 
-fn split_into_blocks(text: Str, other_chapters: [Text]) -> List<Block> {
-  names = Names(other_chapters)
-  endings = other_chapters.map(heading => " {unicode.lower(heading)}")
+fn split_into_blocks(lines: [Line]) -> List<Block> {
   var blocks = List<Block>()
   var open: Kind? = none  // the kind of the last block, until a blank line ends it
-  for raw_line in text.lines() {
-    line = unicode.trim(raw_line)
-    content = unicode.trim_where(line, c => c == '>' or c.is_space())
-    mention = if line.starts_with(">") { none } else { names.first_in(line) }
-    if ends_own_words(line) or (is_divider(line) and mention is none) { break }
-
-    if content.is_empty() {
-      open = none
-      continue
-    }
-
+  for line in lines {
     is_in_quote = open is some(:quoted_query(_) | :other_quote)
-    if line.starts_with(">") {
-      if entry_number(content) is some(number) {
+    match line {
+      :blank => open = none
+      :quoted_query(number) => {
         open = :quoted_query(number)
         blocks.push(Block { kind: :quoted_query(number) })
-      } else if not is_in_quote {
+      }
+      :other_quote => if not is_in_quote {
         open = :other_quote
         blocks.push(Block { kind: :other_quote })
       }
+      :unquoted(own) => {
+        if own.label is some((number, rest)) and may_label(open, blocks, number) {
+          open = :labeled(number)
+          blocks.push(Block { kind: :labeled(number), words: unicode.words(rest) })
+          continue
+        }
 
-      continue
+        if own.is_heading {
+          open = :heading
+          blocks.push(Block { kind: :heading })
+        } else if own.begins_with_name() and not is_in_quote {
+          open = :turn
+          blocks.push(Block { kind: :turn })
+        } else if open is none {
+          open = :unlabeled
+          blocks.push(Block { kind: :unlabeled })
+        }
+
+        // Directly below a quoted line, this may be its end, which was wrapped without a ">".
+        edit block = blocks[blocks.size - 1]
+        block.words.append(unicode.words(own.text))
+        if block.first_named is none { block.first_named = own.mention?.heading }
+      }
     }
-
-    begins_with_name = mention?.begins_line else false
-    if not begins_with_name
-        and split_label(line) is some((number, rest))
-        and may_label(open, blocks, number) {
-      open = :labeled(number)
-      blocks.push(Block { kind: :labeled(number), words: unicode.words(rest) })
-      continue
-    }
-
-    if mention is not none and (is_divider(line) or ends_with_heading(line, endings)) {
-      open = :heading
-      blocks.push(Block { kind: :heading })
-    } else if begins_with_name and not is_in_quote {
-      open = :turn
-      blocks.push(Block { kind: :turn })
-    } else if open is none {
-      open = :unlabeled
-      blocks.push(Block { kind: :unlabeled })
-    }
-
-    // Directly below a quoted line, this may be its end, which was wrapped without a ">".
-    edit block = blocks[blocks.size - 1]
-    block.words.append(unicode.words(line))
-    if block.first_named is none { block.first_named = mention?.heading }
   }
 
   blocks
@@ -228,46 +214,4 @@ fn split_into_blocks(text: Str, other_chapters: [Text]) -> List<Block> {
 fn may_label(open: Kind?, blocks: [Block], number: Number) -> Bool {
   some(:quoted_query(quoted)) = open else return true
   quoted == number or blocks[blocks.size - 1].first_named is not none
-}
-
-// Reads the "[Q3]" that begins a query in the chaser's own messages.
-fn entry_number(line: Str) -> Number? {
-  (digits, some(_)) = (try line.strip_prefix("[Q")).cut(']') else return none
-  Number.of(try digits.parse_digits(10))
-}
-
-// Splits "Q3: yes", "AQ3. yes", "q3) yes" or "Q3 - yes" into its number and what follows.
-fn split_label(line: Str) -> (Number, Str)? {
-  (label, after) = unicode.split_prefix_where(line, c => unicode.is_letter(c) or c.is_digit())
-  if label.parse_digits(10) is not none { return none }  // The author's own list may differ.
-  number = try chapter.parse_number(label)
-  if unicode.trim(after).strip_prefix(":") is some(rest) { return (number, rest) }
-
-  // The spaces tell these from "Q3.1" and "Q3-5".
-  for mark in [". ", ") ", " - ", " – ", " — "] {
-    if after.strip_prefix(mark) is some(rest) { return (number, rest) }
-  }
-
-  none
-}
-
-// Recognizes "Chapter 2" and "And for chapter 2:". Each heading is in lower case, after a space.
-fn ends_with_heading(line: Str, headings: [Text]) -> Bool {
-  bare = " {unicode.lower(unicode.trim_where(line, c => c is ':' | '*' | ' '))}"
-  headings.any(heading => bare.ends_with(heading))
-}
-
-// Recognizes "-----Original Message-----", and the author's own "----- Chapter 2 -----".
-fn is_divider(line: Str) -> Bool {
-  line.starts_with("-----") and line.chars.any(c => unicode.is_letter(c))
-}
-
-const from_in_other_words: List<Text> = ["from", "von", "de", "da", "van", "fra", "från", "od"]
-
-// Whether a signature begins here, or an earlier message that's been copied without ">" marks, as
-// Outlook does.
-fn ends_own_words(line: Str) -> Bool {
-  if line == "--" or entry_number(line) is not none { return true }
-  (name, some(_)) = line.cut(':') else return false
-  from_in_other_words.has(unicode.lower(unicode.trim_where(name, c => c == '*' or c.is_space())))
 }

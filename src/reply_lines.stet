@@ -1,0 +1,93 @@
+// Says what each line of a reply is, without looking at the lines around it.
+import unicode
+import ./chapter { Number }
+import ./chapter_names { Mention, Names }
+
+pub type Line = blank | quoted_query(Number) | other_quote | unquoted(Unquoted)
+
+pub data Unquoted {
+  text: Str,
+  label: (Number, Str)?,  // the query that it's labeled with, and what follows the label
+  mention: Mention?,      // the first other chapter that it names
+  is_heading: Bool,       // It ends with another chapter's heading, or is a divider that names one.
+}
+
+pub fn Unquoted.begins_with_name(self) -> Bool { @mention?.begins_line else false }
+
+// Stops where the author's own words end.
+pub fn read(text: Str, other_chapters: [Text]) -> List<Line> {
+  from text
+
+  names = Names(other_chapters)
+  endings = other_chapters.map(heading => " {unicode.lower(heading)}")
+  var lines = List<Line>()
+  for line in text.lines() {
+    lines.push(classify(unicode.trim(line), names, endings) else break)
+  }
+
+  lines
+}
+
+fn classify(line: Str, names: Names, endings: [Text]) -> Line? {
+  from line
+
+  // A quoted line never has a label, and any other keeps the chapter that it names.
+  claim if result is some(:unquoted(own)) {
+    not line.starts_with(">") and own.mention == names.first_in(line)
+  }
+
+  mention = if line.starts_with(">") { none } else { names.first_in(line) }
+  if ends_own_words(line) or (is_divider(line) and mention is none) { return none }
+
+  content = unicode.trim_where(line, c => c == '>' or c.is_space())
+  if content.is_empty() { return :blank }
+  if line.starts_with(">") {
+    return if entry_number(content) is some(number) { :quoted_query(number) } else { :other_quote }
+  }
+
+  label = if mention?.begins_line == true { none } else { split_label(line) }
+  is_heading = mention is not none and (is_divider(line) or ends_with_heading(line, endings))
+  :unquoted(Unquoted { text: line, label, mention, is_heading })
+}
+
+// Reads the "[Q3]" that begins a query in the chaser's own messages.
+fn entry_number(line: Str) -> Number? {
+  (digits, some(_)) = (try line.strip_prefix("[Q")).cut(']') else return none
+  Number.of(try digits.parse_digits(10))
+}
+
+// Splits "Q3: yes", "AQ3. yes", "q3) yes" or "Q3 - yes" into its number and what follows.
+fn split_label(line: Str) -> (Number, Str)? {
+  (label, after) = unicode.split_prefix_where(line, c => unicode.is_letter(c) or c.is_digit())
+  if label.parse_digits(10) is not none { return none }  // The author's own list may differ.
+  number = try chapter.parse_number(label)
+  if unicode.trim(after).strip_prefix(":") is some(rest) { return (number, rest) }
+
+  // The spaces tell these from "Q3.1" and "Q3-5".
+  for mark in [". ", ") ", " - ", " – ", " — "] {
+    if after.strip_prefix(mark) is some(rest) { return (number, rest) }
+  }
+
+  none
+}
+
+// Recognizes "Chapter 2" and "And for chapter 2:". Each heading is in lower case, after a space.
+fn ends_with_heading(line: Str, headings: [Text]) -> Bool {
+  bare = " {unicode.lower(unicode.trim_where(line, c => c is ':' | '*' | ' '))}"
+  headings.any(heading => bare.ends_with(heading))
+}
+
+// Recognizes "-----Original Message-----", and the author's own "----- Chapter 2 -----".
+fn is_divider(line: Str) -> Bool {
+  line.starts_with("-----") and line.chars.any(c => unicode.is_letter(c))
+}
+
+const from_in_other_words: List<Text> = ["from", "von", "de", "da", "van", "fra", "från", "od"]
+
+// Whether a signature begins here, or an earlier message that's been copied without ">" marks, as
+// Outlook does.
+fn ends_own_words(line: Str) -> Bool {
+  if line == "--" or entry_number(line) is not none { return true }
+  (name, some(_)) = line.cut(':') else return false
+  from_in_other_words.has(unicode.lower(unicode.trim_where(name, c => c == '*' or c.is_space())))
+}
