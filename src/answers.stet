@@ -2,6 +2,8 @@
 //
 // A missed answer costs the author one more reminder, but a false one loses a query. So where the
 // text could be read either way, it isn't an answer.
+part answer_terms
+
 import unicode
 import ./chapter { Number }
 import ./reply_lines { Line }
@@ -21,7 +23,26 @@ pub data Found {
 // The author turns to one of the `other_chapters` by naming it outside an answer. Its queries have
 // the same numbers, so no label counts after that.
 pub fn find(text: Str, other_chapters: [Text] = []) -> Found {
-  pick_answers(split_into_blocks(reply_lines.read(text, other_chapters)))
+  find_in_lines(reply_lines.read(text, other_chapters))
+}
+
+fn find_in_lines(lines: [Line]) -> Found {
+  // A query is never closed by a label that the author wrote below a turn to another chapter.
+  claim every answer in result.answers {
+    any at in 0..lines.size {
+      is_written_below(lines, at, answer.number)
+        or (label_at(lines, at) == answer.number and not is_below_plain_turn(lines, at))
+    }
+  }
+
+  // Nor is such an answer dropped in silence.
+  claim every at in 0..lines.size {
+    if is_plain_answer(lines, at) and is_below_plain_turn(lines, at) {
+      result.passed_over_for is not none
+    }
+  }
+
+  pick_answers(split_into_blocks(lines))
 }
 
 fn pick_answers(blocks: [Block]) -> Found {
@@ -94,50 +115,10 @@ fn pick_answers(blocks: [Block]) -> Found {
   found
 }
 
-// The query that the block is meant to answer, in whichever chapter.
-spec fn answered_query(blocks: [Block], at: Int) -> Number? {
-  kind = (try blocks.get(at)).kind
-  if kind is :labeled(number) { return number }
-  :quoted_query(number) = (try blocks.get(at - 1)).kind else return none
-  is_inside_quote = any below in at + 1..blocks.size {
-    blocks[below].kind is :quoted_query(_) | :other_quote
-      and (every between in at + 1..below { blocks[between].kind is not :labeled(_) })
-      and (every above in 0..below { blocks[above].kind is not :heading })
-  }
-
-  if kind is :unlabeled and is_inside_quote { number } else { none }
-}
-
-// The author names another chapter here, outside any answer.
-spec fn turns(blocks: [Block], at: Int) -> Bool {
-  blocks.get(at) is some(block)
-    and block.first_named is not none
-    and answered_query(blocks, at) is none
-}
-
-spec fn is_after_turn(blocks: [Block], at: Int) -> Bool {
-  any earlier in 0..at { turns(blocks, earlier) }
-}
-
-spec fn is_passed_over(blocks: [Block], at: Int) -> Bool {
-  blocks.get(at) is some(block)
-    and block.kind is :labeled(_)
-    and not block.words.is_empty()
-    and is_after_turn(blocks, at)
-}
-
-spec fn taken_answer(blocks: [Block], at: Int) -> Number? {
-  if (try blocks.get(at)).words.is_empty() or is_passed_over(blocks, at) { return none }
-  answered_query(blocks, at)
-}
-
-spec fn Found.has_answer_to(self, number: Int) -> Bool {
-  any answer in @answers { answer.number == number }
-}
-
 // A paragraph, or the part of one that's of a single kind.
 data Block {
   kind: Kind,
+  start: ProofOnly<Int>,  // the position of its first line
   words: List<Str> = [],
   first_named: Text? = none,  // the first other chapter that's named in a line without a ">"
 }
@@ -166,36 +147,47 @@ fn query_above(blocks: [Block], at: Int) -> Number? {
 }
 
 fn split_into_blocks(lines: [Line]) -> List<Block> {
+  claim covers(result, lines, lines.size)
+
   var blocks = List<Block>()
   var open: Kind? = none  // the kind of the last block, until a blank line ends it
-  for line in lines {
+  for at, line in lines {
+    invariant covers(blocks, lines, at)
+    invariant if open is some(kind) {
+      blocks.last() is some(last)
+        and last.kind == kind
+        and lines.get(at - 1) is not some(:blank)
+        and if kind is :labeled(_) { is_one_paragraph(lines, last.start, at) }
+    }
+
+    start: ProofOnly<Int> = proof_only(at)
     is_in_quote = open is some(:quoted_query(_) | :other_quote)
     match line {
       :blank => open = none
       :quoted_query(number) => {
         open = :quoted_query(number)
-        blocks.push(Block { kind: :quoted_query(number) })
+        blocks.push(Block { kind: :quoted_query(number), start })
       }
       :other_quote => if not is_in_quote {
         open = :other_quote
-        blocks.push(Block { kind: :other_quote })
+        blocks.push(Block { kind: :other_quote, start })
       }
       :unquoted(own) => {
         if own.label is some((number, rest)) and may_label(open, blocks, number) {
           open = :labeled(number)
-          blocks.push(Block { kind: :labeled(number), words: unicode.words(rest) })
+          blocks.push(Block { kind: :labeled(number), start, words: unicode.words(rest) })
           continue
         }
 
         if own.is_heading {
           open = :heading
-          blocks.push(Block { kind: :heading })
+          blocks.push(Block { kind: :heading, start })
         } else if own.begins_with_name() and not is_in_quote {
           open = :turn
-          blocks.push(Block { kind: :turn })
+          blocks.push(Block { kind: :turn, start })
         } else if open is none {
           open = :unlabeled
-          blocks.push(Block { kind: :unlabeled })
+          blocks.push(Block { kind: :unlabeled, start })
         }
 
         // Directly below a quoted line, this may be its end, which was wrapped without a ">".

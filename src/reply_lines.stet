@@ -36,6 +36,9 @@ fn classify(line: Str, names: Names, endings: [Text]) -> Line? {
     not line.starts_with(">") and own.mention == names.first_in(line)
   }
 
+  // A line that begins with another chapter's name has no label either.
+  claim if result is some(:unquoted(own)) and own.mention?.begins_line == true { own.label is none }
+
   mention = if line.starts_with(">") { none } else { names.first_in(line) }
   if ends_own_words(line) or (is_divider(line) and mention is none) { return none }
 
