@@ -36,6 +36,19 @@ pub fn read(config: Config, file: cli.File, edit saved: Book) -> Text {
       and found.answers.any(answer => answer.number == number and answer.text == received.text)
   }
 
+  // A reply is searched for the name of every chapter but its own.
+  claim before read_reply(_, _, _, others, own, _) {
+    every chapter in (old saved).chapters {
+      others.has(chapter.heading()) or chapter.name == own.name
+    }
+  }
+
+  // The report is made from every doubt that was raised, and the book as it's left.
+  claim before report(findings, _, _) { keeps_every_doubt(findings) }
+  claim if succeeds {
+    last report(_, reported, _) returned text and reported == saved and text == result
+  }
+
   threads = chapters_by_message_id(saved)
   var source = io.reader(file.path()), reader = mbox.Reader.new()
   var findings = Findings {}, count = 0
@@ -44,6 +57,8 @@ pub fn read(config: Config, file: cli.File, edit saved: Book) -> Text {
     invariant every at, was in (old saved).chapters {
       is_closed_by_answers(saved.chapters[at], was)
     }
+
+    invariant keeps_every_doubt(findings)
 
     next = reader.next(() => source.next()) catch e {
       fail Problem { message: "can't read the mailbox {file.text()}: {e}" }
@@ -81,6 +96,14 @@ pub spec fn is_answer_taken(name: Str, number: Int) -> Bool {
   }
 }
 
+spec fn keeps_every_doubt(findings: Findings) -> Bool {
+  every read_reply(_, _, _, _, _, so_far) returned _ { findings.keeps_doubts(so_far) }
+}
+
+spec fn Findings.keeps_doubts(self, earlier: Findings) -> Bool {
+  @doubts.size >= earlier.doubts.size and every at, doubt in earlier.doubts { @doubts[at] == doubt }
+}
+
 fn chapters_by_message_id(saved: Book) -> Map<Text, Int> {
   var threads = Map<Text, Int>()
   for at, chapter in saved.chapters {
@@ -104,6 +127,16 @@ fn read_reply(
   claim if config.author.writes_from(heading.sender) and not heading.is_automatic {
     last reply.read_answers returned found
       and every answer in found.answers { Chapter.take_answer(number: answer.number) called }
+  }
+
+  // If answers were passed over, that raises a doubt which concerns both chapters.
+  claim before reply.read_answers(_, others) { others == other_chapters }
+  claim findings.keeps_doubts(old findings)
+  claim every reply.read_answers(_, _) returned found {
+    if found.passed_over_for is some(other) {
+      findings.doubts.get((old findings).doubts.size) is some(doubt)
+        and doubt.chapters == [(old chapter).heading(), other]
+    }
   }
 
   if not config.author.writes_from(heading.sender) {
@@ -152,6 +185,14 @@ fn Findings.doubt(
 
 // A doubt is repeated at each reading, so that it can't be missed, until its chapters drop out.
 fn report(findings: Findings, saved: Book, count: Int) -> Text {
+  claim every doubt in findings.doubts {
+    if (any chapter in saved.chapters {
+      doubt.chapters.has(chapter.heading()) and chapter.queries.any(query => not query.is_answered)
+    }) {
+      result.contains(printf.replace_control_chars(doubt.text))
+    }
+  }
+
   open = Set.of(
     saved.chapters.filter(chapter => chapter.has_open_query()).map(chapter => chapter.heading())
   )
@@ -159,7 +200,13 @@ fn report(findings: Findings, saved: Book, count: Int) -> Text {
     .filter(doubt => doubt.chapters.any(heading => open.has(heading)))
     .map(doubt => doubt.text)
   var text = ""
-  for line in findings.answers + doubts { text.add("{printf.replace_control_chars(line)}\n") }
+  lines = findings.answers + doubts
+  for at, line in lines {
+    invariant every done in lines[..at] { text.contains(printf.replace_control_chars(done)) }
+
+    text.add("{printf.replace_control_chars(line)}\n")
+  }
+
   found = findings.answers.size.with_noun("new answer", "new answers")
   text + "Read {count.with_noun("message", "messages")}, and found {found}."
 }

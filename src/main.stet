@@ -140,6 +140,8 @@ fn send(names: [Text], options: Options) {
 }
 
 fn read(file: cli.File) {
+  claim if succeeds { is_report_printed() }
+
   settings = config.read()
   _lock = book.lock()
   var saved = read_loaded_book()
@@ -151,6 +153,8 @@ fn read(file: cli.File) {
 fn chase(file: cli.File, options: Options) {
   // Nobody is reminded unless the whole mailbox has been read.
   claim before outbox.deliver(_, _, _, _, _) { mailbox.read returned _ }
+  claim before outbox.deliver(_, _, _, _, _) { is_report_printed() }
+  claim if succeeds { is_report_printed() }
   claim if options.dry_run { outbox.deliver never called and Book.save never called }
 
   settings = config.read()
@@ -160,6 +164,10 @@ fn chase(file: cli.File, options: Options) {
   if options.dry_run { return sending.preview(settings, saved, :reminders) }
   saved.save()
   sending.send(settings, edit saved, :reminders)
+}
+
+spec fn is_report_printed() -> Bool {
+  last mailbox.read returned report and Console.print(report) called
 }
 
 fn status(view: View) {

@@ -36,6 +36,8 @@ fn is_automatic(headers: mime.Headers) -> Bool {
 
 // Attachments, and messages that are attached, aren't read.
 pub fn read_answers(message: [u8], other_chapters: [Text] = []) -> Found {
+  claim last answers.find(_, others) returned found and others == other_chapters and found == result
+
   // A flaw in the message can only hide some of its text, which leaves a query open.
   (root, _flaws) = mime.parse(message, mime.Limits {})
   text = root.body_parts("text/plain").map(part => plain_text(part)).join("\n\n")
