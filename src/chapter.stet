@@ -152,6 +152,11 @@ pub fn Chapter.is_reminder_due(self, cadence: Cadence, today: time.Date) -> Bool
     @messages.size > 0 and @may_be_sent(cadence.floor_days, today)
   }
 
+  // The first reminder comes after the first gap.
+  claim if @messages is [original] and (any query in @queries { not query.is_answered }) {
+    result == (today.day_number() - original.sent_on.day_number() >= cadence.first_gap_days)
+  }
+
   // The author waits less than last time, unless the floor doesn't allow that.
   claim if @messages.size >= 2 and (any query in @queries { not query.is_answered }) {
     spec last = @messages[@messages.size - 1].sent_on.day_number()

@@ -16,6 +16,11 @@ import ./summary
 // `deliver` is the only way to send mail, so its rules hold for every command.
 claim never uses network except [outbox.deliver]
 
+// It's given the editor's own settings, and a fresh reading of the clock.
+claim before outbox.deliver(_, settings, _, _, now) {
+  config.read returned settings and last calendar.now returned latest and latest == now
+}
+
 // Only `deliver` changes a chapter's messages.
 claim never uses Chapter.record except [outbox.deliver]
 claim never uses Chapter.withdraw_last_message except [outbox.deliver]
@@ -128,6 +133,16 @@ fn load(file: cli.File) {
 }
 
 fn send(names: [Text], options: Options) {
+  // It sends no reminder, and nothing for a chapter that wasn't asked for.
+  claim before outbox.deliver(_, _, loaded, at, _) {
+    loaded.chapters[at].messages.is_empty()
+      and (names.is_empty() or names.has(loaded.chapters[at].name))
+  }
+
+  claim if succeeds and not options.dry_run {
+    sending.send(batch: :first_messages(copy names)) returned _
+  }
+
   claim if options.dry_run { outbox.deliver never called and Book.save never called }
 
   settings = config.read()
@@ -155,6 +170,10 @@ fn chase(file: cli.File, options: Options) {
   claim before outbox.deliver(_, _, _, _, _) { mailbox.read returned _ }
   claim before outbox.deliver(_, _, _, _, _) { is_report_printed() }
   claim if succeeds { is_report_printed() }
+
+  // It sends no chapter's first message.
+  claim before outbox.deliver(_, _, loaded, at, _) { not loaded.chapters[at].messages.is_empty() }
+  claim if succeeds and not options.dry_run { sending.send(batch: :reminders) returned _ }
   claim if options.dry_run { outbox.deliver never called and Book.save never called }
 
   settings = config.read()

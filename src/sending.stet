@@ -29,12 +29,30 @@ pub fn preview(config: Config, saved: Book, batch: Batch) {
 
 // A refused message doesn't hold up the other chapters, but trouble with the server ends the run.
 pub fn send(config: Config, edit saved: Book, batch: Batch) {
+  // A run that succeeds has sent one message for each chapter that was due all the while.
+  claim if succeeds {
+    every at, was in (old saved).chapters {
+      if is_due_throughout(batch, was, config) { has_one_more_message(saved, at, was) }
+    }
+  }
+
   server = outbox.mail_server()
   var due = 0, refused = 0
   for at in 0..saved.chapters.size {
     invariant saved.only_adds_messages(old saved)
     invariant every outbox.deliver(_, _, after_sending, _, _) returned _ {
       saved.only_adds_messages(after_sending)
+    }
+
+    invariant every later in at..saved.chapters.size {
+      saved.chapters[later] == (old saved).chapters[later]
+    }
+
+    invariant refused >= 0
+    invariant if refused == 0 {
+      every done, was in (old saved).chapters[..at] {
+        if is_due_throughout(batch, was, config) { has_one_more_message(saved, done, was) }
+      }
     }
 
     now = calendar.now()  // A slow run may pass midnight.
@@ -61,6 +79,21 @@ pub fn send(config: Config, edit saved: Book, batch: Batch) {
   }
 
   if due == 0 { Console.print("Nothing is due to be sent.") }
+}
+
+spec fn is_due_throughout(batch: Batch, chapter: Chapter, config: Config) -> Bool {
+  every calendar.now() returned now {
+    match batch {
+      :first_messages(names) => chapter.messages.is_empty()
+        and (any query in chapter.queries { not query.is_answered })
+        and (names.is_empty() or names.has(chapter.name))
+      :reminders => chapter.is_reminder_due(config.cadence, now.day)
+    }
+  }
+}
+
+spec fn has_one_more_message(book: Book, at: Int, earlier: Chapter) -> Bool {
+  book.chapters.get(at) is some(chapter) and chapter.messages.size == earlier.messages.size + 1
 }
 
 fn describe_next(chapter: Chapter) -> Text {
