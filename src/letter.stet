@@ -83,8 +83,12 @@ fn body(config: Config, opening: Str, listed: [Query], new: [Number]) -> Text {
   text + paragraph(how_to_answer) + "Thank you,\n{config.editor.name}\n"
 }
 
+// A query may mention another as "[Q7]". If a line began with that, even after a ">", an answer
+// written below it would close Q7. So those words are tied to the one before while it's wrapped.
 fn paragraph(text: Str) -> Text {
-  wrapping.at_spaces(text, line_width, part => F64(unicode.display_width(part))).join("\n") + "\n\n"
+  tied = text.replace(" [Q", "\u{a0}[Q").replace(" >", "\u{a0}>")
+  lines = wrapping.at_spaces(tied, line_width, part => F64(unicode.display_width(part)))
+  lines.join("\n").replace("\u{a0}[Q", " [Q").replace("\u{a0}>", " >") + "\n\n"
 }
 
 // Returns what a dry run shows of the letter.

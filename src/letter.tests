@@ -88,3 +88,39 @@ test "a letter that comes back in a reply doesn't answer itself" {
   copied = write(sample_config(), sample).mail.text.lines().map(line => "{mark}{line}").join("\n")
   expect answers.find("Soon!\n\n{copied}\n\nSent from my phone").answers.is_empty()
 }
+
+// Words that a copyeditor might write, and that mean something in a reply.
+table Word  | text: Str {
+  short     | "why"
+  long      | "https://library.example/catalogue/tides-and-harbours/1978"
+  entry     | "[Q7]"
+  label     | "Q7:"
+  quote     | ">"
+  signature | "--"
+  header    | "From:"
+}
+
+// Returns the text of the sample chapter's first message, with a Q2 that has these words.
+fn text_with(words: [Word]) -> Text {
+  var sample = sample_chapter()
+  _ = sample.load_query(2, "", "See {words.map(word => word.text).join(" ")} here.")
+  write(sample_config(), sample).mail.text
+}
+
+test "a query is laid out word for word, in a paragraph of its own" (words: List<Word>) {
+  entries = text_with(words).split_text("\n\n").filter(part => part.starts_with("[Q"))
+  expect entries.map(entry => entry.first_bytes(4)) == ["[Q1]", "[Q2]", "[Q7]"]
+  expect entries[1].words().list() == ["[Q2]", "See"] + words.map(word => word.text) + ["here."]
+}
+
+test "an answer below a quoted query closes that query, whatever its wording" (words: List<Word>) {
+  quoted = text_with(words).lines().map(line => "> {line}").join("\n")
+  found = answers.find(quoted.replace("here.", "here.\n\nYes.\n"))
+  expect found.answers == [answers.Answer { number: 2, text: "Yes." }]
+}
+
+test "a mention of another query never begins a line" {
+  mention: List<Word> = each([Word.entry], [Word.quote, :entry])
+  words = List.filled(each(10..=16), Word.short) + mention
+  expect text_with(words).lines().count(line => line.trim_prefix("> ").starts_with("[Q7]")) == 1
+}
