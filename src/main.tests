@@ -214,6 +214,31 @@ test "a reply to the editor's own follow-up counts, by its References" with scen
   })
 }
 
+test "a reply that refers to two chapters answers only the one that it replies to" with scenarios {
+  with_book(() => {
+    _ = output("send")
+    ids = inbox().map(mail => mail.header("message-id"))
+    headers = each("In-Reply-To: {ids[1]}\nReferences: {ids[0]}", "References: {ids[0]} {ids[1]}")
+    expect read_mail([mail_from("ann@home.example", headers, "Q1: May.")])
+      == "Preface: Q1 answered: May.\nRead 1 message, and found 1 new answer."
+  })
+}
+
+test "a sender who only looks like the author answers nothing" with scenarios {
+  sender = each(
+    `"ann@home.example" <bob@else.example>`,
+    "bob@else.example (ann@home.example)",
+    "joann@home.example",
+    "ann@home.example.else.example",
+    "",
+  )
+  with_book(() => {
+    _ = output("send")
+    expect read_mail([mail_from(sender, replying_to(0), "Q1: 1978.")])
+      .ends_with("that isn't the author's address.\nRead 1 message, and found 0 new answers.")
+  })
+}
+
 test "only the author's own reply to one of the chaser's messages counts" with scenarios {
   with_book(() => {
     _ = output("send")
