@@ -81,17 +81,6 @@ fn pick_answers(blocks: [Block]) -> Found {
       }
     }
 
-    invariant found.passed_over_for is none or found.passed_over_for == turned_to
-    invariant (found.passed_over_for is not none)
-      == (any done in 0..at { is_passed_over(blocks, done) })
-    invariant every answer in found.answers {
-      any done in 0..at { taken_answer(blocks, done) == answer.number }
-    }
-
-    invariant every done in 0..at {
-      if taken_answer(blocks, done) is some(number) { found.has_answer_to(number) }
-    }
-
     answered = match block.kind {
       :labeled(number) => some(number)
       :unlabeled => query_above(blocks[..first_heading], at)

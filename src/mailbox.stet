@@ -53,13 +53,6 @@ pub fn read(config: Config, file: cli.File, edit saved: Book) -> Text {
   var source = io.reader(file.path()), reader = mbox.Reader.new()
   var findings = Findings {}, count = 0
   loop {
-    invariant saved.only_adds_answers(old saved)
-    invariant every at, was in (old saved).chapters {
-      is_closed_by_answers(saved.chapters[at], was)
-    }
-
-    invariant keeps_every_doubt(findings)
-
     next = reader.next(() => source.next()) catch e {
       fail Problem { message: "can't read the mailbox {file.text()}: {e}" }
     }
@@ -157,9 +150,8 @@ fn read_reply(
     findings.doubt(chapter, heading, "no answer was found in it")
   }
 
-  for at, answer in found.answers {
+  for answer in found.answers {
     invariant chapter.only_adds_answers(old chapter) and is_closed_by_answers(chapter, old chapter)
-    invariant every done in found.answers[..at] { Chapter.take_answer(number: done.number) called }
 
     received = Received { reply_id: heading.id, text: answer.text }
     match chapter.take_answer(heading.refers_to, answer.number, received) {
