@@ -23,7 +23,7 @@ pub fn Book.find_or_add_chapter(edit self, name: Str) -> Int {
   @chapters.size - 1
 }
 
-// No chapter, query or message of the earlier book has been lost or rewritten.
+// No chapter, query, answer or message of the earlier book has been lost or rewritten.
 pub spec fn Book.continues(self, earlier: Book) -> Bool {
   @chapters.size >= earlier.chapters.size and every at, was in earlier.chapters {
     @chapters[at].name == was.name

@@ -32,6 +32,10 @@ fn Received.covers(self, answer: Received) -> Bool {
   @text == answer.text or (not @reply_id.is_empty() and @text.starts_with("{answer.text} "))
 }
 
+spec fn Query.keeps_answers(self, earlier: Query) -> Bool {
+  every answer in earlier.answers { @answers.has(answer) }
+}
+
 pub fn Query.label(self) -> Text { "Q{@number}" }
 
 // Returns the text, after its place in the manuscript if that was given.
@@ -74,7 +78,7 @@ pub type Chapter {
     }
   }
 
-  // No query is ever removed, and one that's been sent keeps its wording.
+  // No query or answer is ever removed, and a query that's been sent keeps its wording.
   claim every method { @keeps_queries(old self) }
 
 pub Chapter is Json
@@ -87,6 +91,7 @@ pub spec fn Chapter.keeps_queries(self, earlier: Chapter) -> Bool {
   every was in earlier.queries {
     any query in @queries {
       query.number == was.number
+        and query.keeps_answers(was)
         and if (any message in earlier.messages { message.listed.has(was.number) }) {
           query.location == was.location and query.text == was.text
         }
@@ -108,6 +113,7 @@ pub spec fn Chapter.only_adds_answers(self, earlier: Chapter) -> Bool {
       @queries[at].number == was.number
         and @queries[at].location == was.location
         and @queries[at].text == was.text
+        and @queries[at].keeps_answers(was)
         and if was.is_answered { @queries[at].is_answered }
     }
 }

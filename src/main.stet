@@ -37,7 +37,7 @@ claim before Book.save(_) {
   book.lock returned _ and after book.lock returned _ { book.read returned _ }
 }
 
-// No query or message is ever lost from the record, so a chapter's original message stays first.
+// No query, answer or message is ever lost, so a chapter's original message stays first.
 claim before Book.save(now) { last book.read returned was and now.continues(was) }
 
 // Nor does a run lose a message that it has sent, or an answer that it has read.
