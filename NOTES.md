@@ -21,7 +21,8 @@
    query.
 
 ## Other rules
-- Gaps are calendar days in the editor's time zone.
+- Gaps are calendar days in the editor's time zone. A message counts for the day on which its
+  sending began, which is also the time in its Date header.
 - A late reminder goes out at the next run, and the next gap is counted from that day. The same goes
   for a chapter that dropped out and has an open query again.
 - A reply answers only the queries that it picks out, and never the whole chapter. In doubt, a query
@@ -44,11 +45,13 @@
 - Quoted text, attachments and automatic replies never answer anything. Nor does what follows a
   signature's `--`, or an earlier message copied without `>` marks.
 - Leading zeros in a chapter's number don't matter in a reply, and nor do stars for bold at the start
-  of a line. Of two names that begin at the same place, the longer is meant.
+  of a line. Of two other chapters' names that begin at the same place, the longer is meant. The
+  reply's own chapter isn't considered, so in Appendix B's thread, "Appendix B" names "Appendix".
 - A divider that names another chapter, such as `----- Ch. 2 -----`, counts as that chapter's heading,
   and not as the start of an earlier message.
 - After `reopen`, only an answer that hasn't been read before closes the query again. The first
   words of an answer that's been read from the same reply aren't a new one.
 - A reply that couldn't be used, or that's from someone other than the author or the editor, is
   pointed out at every reading until its chapter drops out. Rule 9 may keep it there for longer.
+- A record in which a chapter's queries are out of order, or share a number, is refused as damaged.
 - A mailbox that has a message of over 256 MiB can't be read.
