@@ -32,6 +32,11 @@ pub spec fn Book.continues(self, earlier: Book) -> Bool {
   }
 }
 
+pub proof fn continuing_is_transitive(first: Book, second: Book, third: Book) {
+  require second.continues(first), third.continues(second)
+  claim third.continues(first)
+}
+
 pub spec fn Book.has_answered(self, at: Int, number: Int) -> Bool {
   @chapters.get(at) is some(chapter) and chapter.has_answered(number)
 }

@@ -114,9 +114,16 @@ fn load(file: cli.File) {
 
   _lock = book.lock()
   var saved = book.read(), added = 0, corrected = 0
+  spec was = saved
   for row in rows {
+    // These steps keep the rules on `Book.save` quick to prove.
+    invariant saved.continues(was)
+
+    spec before_row = saved
     at = saved.find_or_add_chapter(row.chapter)
-    match saved.chapters[at].load_query(row.number, row.location, row.text) {
+    loaded = saved.chapters[at].load_query(row.number, row.location, row.text)
+    proof book.continuing_is_transitive(was, before_row, saved)
+    match loaded {
       :added => added += 1
       :corrected => corrected += 1
       :unchanged => {}
