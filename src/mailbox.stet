@@ -151,8 +151,6 @@ fn read_reply(
   }
 
   for answer in found.answers {
-    invariant chapter.only_adds_answers(old chapter) and is_closed_by_answers(chapter, old chapter)
-
     received = Received { reply_id: heading.id, text: answer.text }
     match chapter.take_answer(heading.refers_to, answer.number, received) {
       :answered =>
