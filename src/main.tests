@@ -578,6 +578,18 @@ test "an old answer doesn't close a reopened query when a turn has come to short
   })
 }
 
+test "an answer that an export cut short doesn't close a reopened query once it's whole"
+    with scenarios {
+  with_book(() => {
+    _ = output("send")
+    headers = "{replying_to(0)}\nMessage-ID: <r1@home.example>"
+    stalling = mail_from("ann@home.example", headers, "Q1: I'll check next week.")
+    expect read_mail([stalling.trim_suffix("xt week.\n\n")]).contains("answered: I'll check ne\n")
+    _ = output("reopen 1 Q1")
+    expect read_mail([stalling]) == "Read 1 message, and found 0 new answers."
+  })
+}
+
 fn turn_report(heading: Str) -> Text {
   "Chapter 1: check the reply from Ann@Home.example (1 Mar 2027): it turns to {heading}, and the answers after that weren't taken."
 }
