@@ -254,6 +254,14 @@ pub fn Chapter.take_answer(
     }
   }
 
+  // Nor does a reply close a query a second time, however its text has come to be read.
+  claim every at, was in old @queries {
+    if not answer.reply_id.is_empty()
+        and (any earlier in was.answers { earlier.reply_id == answer.reply_id }) {
+      @queries[at].is_answered == was.is_answered
+    }
+  }
+
   claim if result is not :answered { identical(self, old self) }
 
   // It closes the query that it names, and touches no other.
