@@ -49,8 +49,9 @@
   reply's own chapter isn't considered, so in Appendix B's thread, "Appendix B" names "Appendix".
 - A divider that names another chapter, such as `----- Ch. 2 -----`, counts as that chapter's heading,
   and not as the start of an earlier message.
-- After `reopen`, only an answer that hasn't been read before closes the query again. The first
-  words of an answer that's been read from the same reply aren't a new one.
+- After `reopen`, only a reply that hasn't answered the query before closes it again. A reply is
+  known by its Message-ID, or if it has none, by the answer's text. The first words of an answer
+  that's been read from the same reply aren't a new one.
 - A reply that couldn't be used, or that's from someone other than the author or the editor, is
   pointed out at every reading until its chapter drops out. Rule 9 may keep it there for longer.
 - A record in which a chapter's queries are out of order, or share a number, is refused as damaged.

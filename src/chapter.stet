@@ -32,6 +32,13 @@ fn Received.covers(self, answer: Received) -> Bool {
   @text == answer.text or (not @reply_id.is_empty() and @text.starts_with("{answer.text} "))
 }
 
+// A reply with no Message-ID can only be recognized by its text.
+fn Query.was_reopened_after(self, reply_id: Str) -> Bool {
+  not @is_answered
+    and not reply_id.is_empty()
+    and @answers.any(earlier => earlier.reply_id == reply_id)
+}
+
 spec fn Query.keeps_answers(self, earlier: Query) -> Bool {
   every answer in earlier.answers { @answers.has(answer) }
 }
@@ -276,6 +283,7 @@ pub fn Chapter.take_answer(
   if not @messages[..referred + 1].any(message => message.listed.has(number)) { return :not_asked }
   edit query = @queries.first_where(query => query.number == number) else return :not_asked
   if query.answers.any(earlier => earlier.covers(answer)) { return :seen_before }
+  if query.was_reopened_after(answer.reply_id) { return :seen_before }
   query.answers.push(answer)
   query.is_answered = true
   :answered
