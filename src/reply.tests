@@ -77,3 +77,19 @@ test "what's quoted in HTML isn't an answer" {
     == ""
   expect answers_in_html("</blockquote><blockquote>Q1: Well?</blockquote>") == ""
 }
+
+test "an answer below a quotation that keeps its line breaks closes the query just above it" {
+  (start, end) = each(("<pre>", "</pre>"), (`<div style="white-space: pre-wrap">`, "</div>"))
+  quoted = "<blockquote>{start}[Q2] Who?\n\n[Q3] Pages?\n{end}</blockquote>"
+  expect answers_in_html("{quoted}pp. 4-9<blockquote>Thank you</blockquote>") == "3=pp. 4-9"
+}
+
+test "a turn in an HTML heading or table is seen" {
+  turn = each(
+    "<h3>Now for chapter 2.</h3>",
+    "<table><tr><td>Chapter 2</td><td>answers</td></tr></table>",
+  )
+  found = read_answers("Content-Type: text/html\n\nQ3: Yes{turn}<div>Q1: Hume</div>", ["Chapter 2"])
+  expect found.answers == [Answer { number: 3, text: "Yes" }]
+  expect found.passed_over_for == "Chapter 2"
+}
