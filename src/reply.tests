@@ -1,4 +1,5 @@
 import ./answers { Answer }
+import ./drafts { Part }
 
 test "the header says who wrote a message, and what it refers to" {
   message = """
@@ -92,4 +93,32 @@ test "a turn in an HTML heading or table is seen" {
   found = read_answers("Content-Type: text/html\n\nQ3: Yes{turn}<div>Q1: Hume</div>", ["Chapter 2"])
   expect found.answers == [Answer { number: 3, text: "Yes" }]
   expect found.passed_over_for == "Chapter 2"
+}
+
+// The ways to put some text on a line of its own.
+table Layout   | start: Str                             | space: Str  | end: Str {
+  broken       | ""                                     | " "         | "<br>"
+  divided      | "<div>"                                | "\n"        | "</div>"
+  section      | "<section>"                            | " "         | "</section>"
+  item         | "<ul><li>"                             | " "         | "</li></ul>"
+  definition   | "<dl><dd>"                             | " "         | "</dd></dl>"
+  row          | "<tr><td>"                             | "</td><td>" | "</td></tr>"
+  styled       | `<span style="display: block">`        | " "         | "</span>"
+  preformatted | "<pre><b>"                             | " "         | "</b>\n</pre>"
+  kept         | `<span style="white-space: pre-wrap">` | " "         | "\n</span>"
+}
+
+test "a reply in HTML is read like the plain text that it looks like" (
+  parts: List<Part>,
+  layouts: [Layout; 3],
+) {
+  text = drafts.write(parts)
+  var source = "Content-Type: text/html; charset=utf-8\n\n"
+  for at, line in text.lines() {
+    layout = if line.is_empty() { Layout.broken } else { layouts[at % 3] }
+    source.add("{layout.start}{line.replace(">", "&gt;").replace(" ", layout.space)}{layout.end}")
+  }
+
+  others: List<Text> = ["Chapter 2", "Preface"]
+  expect read_answers(source, others) == answers.find(text, others)
 }
