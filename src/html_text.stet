@@ -2,21 +2,22 @@
 // phone's, send only HTML.
 import html
 import unicode
+import html/appearance
 
 // Each line inside a <blockquote> begins with ">".
 pub fn to_plain(source: Str) -> Text {
   var page = Page {}, is_hidden = false
   for token in html.tokenizer(source) {
     match token {
-      :text(text) => if not is_hidden { page.line.add(text) }
+      :text(text) => if not is_hidden { page.add(text) }
       :start(tag) => {
         is_hidden = hides_text(tag.name)
-        if tag.name == "br" { page.end_line() } else { page.cross_edge(tag.name) }
+        if tag.name == "br" { page.end_line() } else { page.enter(tag) }
         if tag.name == "blockquote" { page.quote_depth += 1 }
       }
       :end(name) => {
         is_hidden = false
-        page.cross_edge(name)
+        page.leave(name)
         if name == "blockquote" and page.quote_depth > 0 { page.quote_depth -= 1 }
       }
       :comment(_) => {}
@@ -27,7 +28,24 @@ pub fn to_plain(source: Str) -> Text {
   page.text
 }
 
-data Page { text: Text = "", line: Text = "", quote_depth: Int = 0 }
+data Page {
+  text: Text = "",
+  line: Text = "",
+  quote_depth: Int = 0,
+  open: List<Element> = [],  // the innermost last
+}
+
+data Element { name: Text, edge: Edge, keeps_line_breaks: Bool }
+
+fn Page.keeps_line_breaks(self) -> Bool { @open.last()?.keeps_line_breaks else false }
+
+fn Page.add(edit self, text: Str) {
+  if not @keeps_line_breaks() { return @line.add(text) }
+  for at, part in text.split('\n').list() {
+    if at > 0 { @end_line() }
+    @line.add(part)
+  }
+}
 
 fn Page.end_line(edit self) {
   if @quote_depth > 0 { @text.add("> ") }
@@ -35,19 +53,41 @@ fn Page.end_line(edit self) {
   @line.clear()
 }
 
-// Breaks the text, as the start or the end of this element does on screen.
-fn Page.cross_edge(edit self, element: Str) {
-  edge = edge_of(element)
-  if edge is not :inline and not @line.is_blank() { @end_line() }
+fn Page.enter(edit self, tag: html.Tag) {
+  style = appearance.read_style(tag.get("style") else "", hidden: none)
+  usual = edge_of(tag.name)
+  edge: Edge = if style.is_block and usual is not :paragraph { :line } else { usual }
+  keeps_line_breaks = style.keeps_line_breaks else (tag.name == "pre" or @keeps_line_breaks())
+  @cross(edge)
+  if not html.is_void(tag.name) {
+    @open.push(Element { name: tag.name, edge, keeps_line_breaks })
+  }
+}
+
+// This also ends any element inside it that was left open.
+fn Page.leave(edit self, name: Str) {
+  at = @open.find_last_where(element => element.name == name) else return @cross(edge_of(name))
+  @cross(@open[at].edge)
+  @open.truncate(at)
+}
+
+// Breaks the text, as the start or the end of an element does on screen.
+fn Page.cross(edit self, edge: Edge) {
+  if edge is :cell { @line.add(" ") }
+  if edge is :line | :paragraph and not @line.is_blank() { @end_line() }
   if edge is :paragraph { @end_line() }
 }
 
-type Edge = inline | line | paragraph
+type Edge = inline | cell | line | paragraph
 
 table edge_of(element: Str) -> Edge {
-  "p" or "blockquote" or "hr" or "table" => :paragraph
-  "div" or "li" or "tr" or "pre"         => :line
-  else                                   => :inline
+  "p" or "blockquote" or "hr" or "table"       => :paragraph
+  "h1" or "h2" or "h3" or "h4" or "h5" or "h6" => :paragraph
+  "div" or "pre" or "tr" or "caption" or "center" or "address" => :line
+  "ul" or "ol" or "li" or "dl" or "dt" or "dd" => :line
+  "section" or "article" or "aside" or "header" or "footer" or "main" or "figure" => :line
+  "td" or "th"                                 => :cell
+  else                                         => :inline
 }
 
 fn hides_text(element: Str) -> Bool { element is "style" | "script" | "title" }
