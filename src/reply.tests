@@ -122,3 +122,26 @@ test "a reply in HTML is read like the plain text that it looks like" (
   others: List<Text> = ["Chapter 2", "Preface"]
   expect read_answers(source, others) == answers.find(text, others)
 }
+
+fn read_plain(text: Str, is_flowed: Bool = false) -> answers.Found {
+  format = if is_flowed { "; format=flowed" } else { "" }
+  read_answers("Content-Type: text/plain; charset=utf-8{format}\n\n{text}", [
+    "Chapter 2", "Preface",
+  ])
+}
+
+test "a query's number that was wrapped to the start of a line isn't a label" {
+  stalling = "Thanks for these. I will have to go to the library before I can answer"
+  expect read_plain("{stalling}\nQ2. Sorry about that.").answers.is_empty()
+  expect read_plain("{stalling} \nQ2: it needs a book.", is_flowed: true).answers.is_empty()
+}
+
+test "a chapter's name that was wrapped in two still turns" {
+  found = read_plain("""
+    While I am at it, here are my answers to what you asked about chapter
+    2, which were easier.
+
+    Q1: Hume.
+    """)
+  expect found == answers.Found { passed_over_for: "Chapter 2" }
+}
