@@ -1,3 +1,4 @@
+import unicode/wrapping
 import ./answers { Answer }
 import ./drafts { Part }
 
@@ -144,4 +145,60 @@ test "a chapter's name that was wrapped in two still turns" {
     Q1: Hume.
     """)
   expect found == answers.Found { passed_over_for: "Chapter 2" }
+}
+
+fn wrap(line: Str, width: Int) -> List<Text> {
+  wrapping.at_spaces(line, F64(width), part => F64(part.char_count()))
+}
+
+type AnyWidth = Int where 1 <= it <= 78
+
+test "a reply whose wrapping is marked is read as its author typed it" (
+  parts: List<Part>,
+  width: AnyWidth,
+  deletes_space: Bool,
+) {
+  typed = "Sorry about Q9: it's hard.\n{drafts.write(parts).replace("Why?", "Like [Q9] above?")}"
+  var message = "Content-Type: text/plain; charset=utf-8; Format=Flowed"
+  message.add(if deletes_space { "; DelSp=Yes\n\n" } else { "\n\n" })
+  soft_break = if deletes_space { "  \r\n" } else { " \r\n" }
+  for line in typed.lines() {
+    mark = if line.starts_with("> ") { "> " } else { "" }
+    pieces = wrap(line.trim_prefix(mark), width).map(piece => "{mark}{piece}")
+    message.add("{pieces.join(soft_break)}\r\n")
+  }
+
+  expect read_answers(message, ["Chapter 2", "Preface"]) == read_plain(typed)
+}
+
+// Pieces of a sentence, which a wrap could make into a label or cut in two.
+table Phrase | text: Str {
+  short      | "so"
+  long       | "which is neither here nor there, all the same,"
+  stop       | "about Q2. Then"
+  bracket    | "(or Q2) and"
+  dash       | "on AQ2 - and"
+  chapter    | "in chapter 2 and"
+  dotted     | "in ch. 2 and"
+  titled     | "in the preface and"
+}
+
+type MailWidth = Int where 70 <= it <= 78
+type Padding = Int where 0 <= it <= 40
+
+test "a remark means the same wherever a mail program wraps it" (
+  phrases: List<Phrase>,
+  padding: Padding,
+  width: MailWidth,
+) {
+  remark = "Well{" a".repeat(padding)} {phrases.map(phrase => phrase.text).join(" ")} that's all."
+  wrapped = wrap(remark, width).join("\n")
+  expect read_plain("{wrapped}\n\nQ1: Hume.") == read_plain("{remark}\n\nQ1: Hume.")
+}
+
+test "a label still counts below a full line, if it has a colon, or begins a sentence or an item" {
+  full = "the date should be 1978, as it is on the second page of the typescript"
+  text =
+    each("Q1: {full}\nQ2: Yes", "Q1: {full}.\nQ2. Yes", "Q1) {full}\nQ2) Yes", "Q1: No\nQ2. Yes")
+  expect read_plain(text).answers.map(answer => answer.number) == [1, 2]
 }
