@@ -41,6 +41,10 @@
 - A reply can't answer a query that was first sent after the message that it replies to.
 - A label is `Q3` or `AQ3`, in either case, followed by a colon, a full stop, a closing parenthesis
   or a dash with spaces around it. The answer has to begin in the same paragraph.
+- A line break that's marked as the mail program's (format=flowed) isn't one. Nor is a break inside
+  another chapter's name. A label with no colon doesn't count directly below a full line (the label
+  would take it past 70 characters, and it has at most 80) that ends with a letter, a digit or a
+  comma, unless that line names another chapter or the paragraph already has such a label.
 - An unlabeled answer counts only if the quoted message goes on below it.
 - Quoted text, attachments and automatic replies never answer anything. Nor does what follows a
   signature's `--`, or an earlier message copied without `>` marks.

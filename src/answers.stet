@@ -6,6 +6,7 @@ part answer_terms
 
 import unicode
 import ./chapter { Number }
+import ./line_breaks
 import ./reply_lines { Line }
 
 pub data Answer { number: Number, text: Text }
@@ -23,7 +24,8 @@ pub data Found {
 // The author turns to one of the `other_chapters` by naming it outside an answer. Its queries have
 // the same numbers, so no label counts after that.
 pub fn find(text: Str, other_chapters: [Text] = []) -> Found {
-  find_in_lines(reply_lines.read(text, other_chapters))
+  as_typed = line_breaks.remove_misleading(text, other_chapters)
+  find_in_lines(reply_lines.read(as_typed, other_chapters))
 }
 
 fn find_in_lines(lines: [Line]) -> Found {

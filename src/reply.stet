@@ -2,6 +2,7 @@
 import extra/mime
 import ./answers { Found }
 import ./html_text
+import ./line_breaks
 
 // What the header says. That's enough to pass over most of a mailbox.
 pub data Heading {
@@ -46,5 +47,12 @@ pub fn read_answers(message: [u8], other_chapters: [Text] = []) -> Found {
 
 fn plain_text(part: mime.Part) -> Text {
   text = part.text_lossy()
-  if part.headers.content_type() == "text/html" { html_text.to_plain(text) } else { text }
+  if part.headers.content_type() == "text/html" { return html_text.to_plain(text) }
+  if not has_parameter(part, "format", "flowed") { return text }
+  line_breaks.remove_marked(text, deletes_space: has_parameter(part, "delsp", "yes"))
+}
+
+fn has_parameter(part: mime.Part, name: Str, value: Str) -> Bool {
+  part.headers.param_lossy("content-type", name) is some(given)
+    and given.equals_no_case_ascii(value)
 }

@@ -202,3 +202,9 @@ test "a label still counts below a full line, if it has a colon, or begins a sen
     each("Q1: {full}\nQ2: Yes", "Q1: {full}.\nQ2. Yes", "Q1) {full}\nQ2) Yes", "Q1: No\nQ2. Yes")
   expect read_plain(text).answers.map(answer => answer.number) == [1, 2]
 }
+
+test "a full line that ends with another chapter's heading still turns" {
+  heading = "And here, while I am at it, are my answers to the queries on chapter 2"
+  expect read_plain("Q3: Yes.\n{heading}\nQ1. Hume.\nQ2. Cut it.")
+    == answers.Found { answers: [Answer { number: 3, text: "Yes." }], passed_over_for: "Chapter 2" }
+}

@@ -74,6 +74,11 @@ fn split_label(line: Str) -> (Number, Str)? {
   none
 }
 
+// Such a label, as in "Q3. Yes", could also be the end of a sentence.
+pub fn has_label_without_colon(line: Str) -> Bool {
+  split_label(line) is some((_, rest)) and not line.trim_suffix(rest).has(':')
+}
+
 // Recognizes "Chapter 2" and "And for chapter 2:". Each heading is in lower case, after a space.
 fn ends_with_heading(line: Str, headings: [Text]) -> Bool {
   bare = " {unicode.lower(unicode.trim_where(line, c => c is ':' | '*' | ' '))}"
