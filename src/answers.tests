@@ -145,3 +145,16 @@ test "labeled answers are taken up to the first turn, and others up to the first
   expect find(drafts.write(parts), ["Chapter 2", "Preface"]).answers.map(answer => answer.number)
     == meant
 }
+
+test "the editor's words, copied without marks below a line that introduces them, answer nothing" {
+  start = each(
+    "    On Monday, 1 March 2027 at 10:00:00 GMT, Ed <ed@press.example> wrote:",
+    "________________________________\nОт: Ed <ed@press.example>\nОтправлено: 1 марта 2027 г. 10:00",
+  )
+  expect found("I'll look next week.\n\n{start}\n\n Q2: could you say more?") == ""
+}
+
+test "the line that introduces a quotation isn't an answer" {
+  start = "On Mon, 1 Mar 2027 at 10:00, Ed <ed@press.example> wrote:"
+  expect found("> [Q1] When?\nI don't know yet.\n\n{start}\n> Dear Ann,") == ""
+}
