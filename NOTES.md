@@ -47,7 +47,11 @@
   comma, unless that line names another chapter or the paragraph already has such a label.
 - An unlabeled answer counts only if the quoted message goes on below it.
 - Quoted text, attachments and automatic replies never answer anything. Nor does what follows a
-  signature's `--`, or an earlier message copied without `>` marks.
+  signature's `--`, or an earlier message copied without `>` marks. Such a copy begins at a
+  divider, a `From:` line, a line that begins like `[Q1]`, or a mail program's introduction.
+- An introduction is a line such as `On 1 Mar at 10:00, Ed <ed@press.example> wrote:`, or in another
+  language one that has a time of day and an address in `<>`. If the next line with any text is
+  quoted, the introduction counts as quoted too, and reading goes on.
 - Leading zeros in a chapter's number don't matter in a reply, and nor do stars for bold at the start
   of a line. Of two other chapters' names that begin at the same place, the longer is meant. The
   reply's own chapter isn't considered, so in Appendix B's thread, "Appendix B" names "Appendix".

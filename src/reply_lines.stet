@@ -1,7 +1,8 @@
-// Says what each line of a reply is, without looking at the lines around it.
+// Says what each line of a reply is.
 import unicode
 import ./chapter { Number }
 import ./chapter_names { Mention, Names }
+import ./earlier_mail
 
 pub type Line = blank | quoted_query(Number) | other_quote | unquoted(Unquoted)
 
@@ -21,8 +22,23 @@ pub fn read(text: Str, other_chapters: [Text]) -> List<Line> {
   names = Names(other_chapters)
   endings = other_chapters.map(heading => " {unicode.lower(heading)}")
   var lines = List<Line>()
-  for line in text.lines() {
-    lines.push(classify(unicode.trim(line), names, endings) else break)
+  written = text.lines()
+  for at, untrimmed in written {
+    line = classify(unicode.trim(untrimmed), names, endings) else break
+    :unquoted(own) = line else {
+      lines.push(line)
+      continue
+    }
+
+    // An introduction may share its line with the author's last words.
+    match earlier_mail.introduced_by(written, at) {
+      :quotation if own.label is none and own.mention is none => lines.push(:other_quote)
+      :quotation | :nothing => lines.push(line)
+      :unmarked_copy => {
+        if own.label is not none { lines.push(line) }
+        break
+      }
+    }
   }
 
   lines

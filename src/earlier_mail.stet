@@ -1,0 +1,61 @@
+// Recognizes the lines with which a mail program introduces the message that's being replied to.
+// Their words depend on the language, so this goes by the sender's address and the time of day.
+import unicode
+
+pub type Introduces =
+  | nothing
+  | quotation      // The message follows with ">" marks.
+  | unmarked_copy  // It follows with none, so there's no telling where it ends.
+
+pub fn introduced_by(lines: [Str], at: Int) -> Introduces {
+  line = unicode.trim(lines[at])
+  below = unicode.trim(lines.get(at + 1) else "")
+  if is_header(line, below) { return :unmarked_copy }
+  size = if is_attribution(line) {
+    1
+  } else if below.ends_with(":")
+      and not is_attribution(below)
+      and is_attribution("{line} {below}") {
+    2
+  } else {
+    return :nothing
+  }
+
+  next = lines[at + size..].first_where(later => not unicode.trim(later).is_empty()) else ""
+  if unicode.trim(next).starts_with(">") { :quotation } else { :unmarked_copy }
+}
+
+// Recognizes "On 1 Mar 2027 at 10:00, Ed <ed@press.example> wrote:".
+fn is_attribution(line: Str) -> Bool {
+  line.ends_with(":")
+    and has_time(line)
+    and (has_address(line) or (line.starts_with("On ") and line.ends_with(" wrote:")))
+}
+
+// Recognizes "От: Ed <ed@press.example>", above "Отправлено: 1 марта 2027 г. 10:00".
+fn is_header(line: Str, below: Str) -> Bool {
+  line.ends_with(">")
+    and has_address(line)
+    and is_field(line)
+    and is_field(below)
+    and has_time(below)
+}
+
+fn is_field(line: Str) -> Bool {
+  (name, rest) = unicode.split_prefix_where(line, c => unicode.is_letter(c) or c is '*' | ' ')
+  not name.is_empty() and (rest.starts_with(":") or rest.starts_with("："))
+}
+
+fn has_address(line: Str) -> Bool {
+  line.cut('<').1 is some(rest) and rest.cut('>') is (inside, some(_)) and inside.has('@')
+}
+
+fn has_time(line: Str) -> Bool {
+  for at in 1..line.size - 2 {
+    if line[at] == ':' and [at - 1, at + 1, at + 2].all(near => line[near].is_digit()) {
+      return true
+    }
+  }
+
+  false
+}
