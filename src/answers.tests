@@ -197,3 +197,14 @@ test "the author's own words may look like an introduction" {
   )
   expect found("{line}\n\nQ1: Yes.") == "1=Yes."
 }
+
+test "a turn is seen however its name was typed" {
+  (heading, turn) = each(
+    ("Author's Note", "\nAuthor’s Note"),
+    ("Chapter 07", "And for chapter 7:"),
+    ("Chapter 2", "And for chapter\u{a0}2:"),
+    ("Chapter 2", "And for *chapter 2*:"),
+  )
+  expect find("Q3: Yes.\n{turn}\nQ1: Hume.", [heading])
+    == Found { answers: [Answer { number: 3, text: "Yes." }], passed_over_for: heading }
+}
