@@ -208,3 +208,32 @@ test "a turn is seen however its name was typed" {
   expect find("Q3: Yes.\n{turn}\nQ1: Hume.", [heading])
     == Found { answers: [Answer { number: 3, text: "Yes." }], passed_over_for: heading }
 }
+
+// Two ways to type what a reader takes for one name.
+table Piece     | plain: Str | fancy: Str {
+  word          | "tides"    | "TIDES"
+  accent        | "é"        | "E\u{301}"
+  apostrophe    | "'s"       | "’s"
+  quotes        | " \"ebb\"" | " “ebb”"
+  single_quotes | " 'ebb'"   | " ‘ebb’"
+  dash          | "-9"       | "–9"
+  long_dash     | " - a"     | " — a"
+  space         | " b"       | "\u{a0} b"
+}
+
+test "a heading turns, whichever way it was typed in the book and in the reply" (
+  pieces: List<(Piece, Bool, Bool)>,
+  is_bold: Bool,
+) {
+  var title = "On", typed = "on"
+  for (piece, is_fancy_in_book, is_fancy_in_reply) in pieces {
+    title.add(if is_fancy_in_book { piece.fancy } else { piece.plain })
+    typed.add(if is_fancy_in_reply { piece.fancy } else { piece.plain })
+  }
+
+  (heading, name) =
+    each((title, typed), ("Chapter 07", "chapter\u{a0} 7"), ("Chapter 7", "Chapter 007"))
+  line = "{each("", "And for ")}{if is_bold { "*{name}*" } else { name }}{each("", ":", "\u{a0}:")}"
+  expect find("Q3: Yes.\n{line}\nQ1: Hume.", [heading])
+    == Found { answers: [Answer { number: 3, text: "Yes." }], passed_over_for: heading }
+}
