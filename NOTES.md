@@ -52,8 +52,9 @@
 - An introduction is a line such as `On 1 Mar at 10:00, Ed <ed@press.example> wrote:`, or in another
   language one that has a time of day and an address in `<>`. If the next line with any text is
   quoted, the introduction counts as quoted too, and reading goes on.
-- Leading zeros in a chapter's number don't matter in a reply, and nor do stars for bold at the start
-  of a line. Of two other chapters' names that begin at the same place, the longer is meant. The
+- When a reply names a chapter, these don't matter: leading zeros in its number, stars for bold
+  around it, spacing, and the style of its quotation marks and dashes.
+- Of two other chapters' names that begin at the same place, the longer is meant. The
   reply's own chapter isn't considered, so in Appendix B's thread, "Appendix B" names "Appendix".
 - A divider that names another chapter, such as `----- Ch. 2 -----`, counts as that chapter's heading,
   and not as the start of an earlier message.

@@ -4,15 +4,21 @@ import unicode
 pub type Names {
   headings_by_number: Map<Int, Text>,
   titles: List<Title>,  // the longest first, so that "Appendix" doesn't hide "Appendix B"
+  keys: List<Text>,     // one for each heading
 }
 
 data Title { key: Text, heading: Text }
 
 // Each heading is either like "Chapter 3", or the name of a chapter that has no number.
 pub fn Names.new(headings: [Text]) -> Names {
-  var names = Names { headings_by_number: Map(), titles: [] }
-  for heading in headings {
-    key = key_of(heading)
+  var names = Names {
+    headings_by_number: Map(),
+    titles: [],
+    keys: headings.map(heading => key_of(heading)),
+  }
+
+  for at, heading in headings {
+    key = names.keys[at]
     if split_numbered(key) is some((number, "")) {
       names.headings_by_number[number] = heading
     } else {
@@ -42,6 +48,20 @@ pub fn Names.first_in(self, line: Str) -> Mention? {
   none
 }
 
+// Recognizes "Chapter 2" and "And for chapter 2:", but not "And for ch. 2:".
+pub fn Names.ends_with_heading(self, line: Str) -> Bool {
+  key = key_of(unicode.trim_where(line, c => c is ':' | '*' or c.is_space()))
+  if @keys.any(heading => ends_with_words(key, heading)) { return true }
+  (before, digits) = unicode.split_suffix_where(key, c => c.is_digit())
+  number = digits.parse_digits(10) else return false
+  @headings_by_number.has(number) and ends_with_words(before, "chapter ")
+}
+
+fn ends_with_words(text: Str, words: Str) -> Bool {
+  before = text.strip_suffix(words) else return false
+  before.is_empty() or before.ends_with(" ") or before.ends_with("*")
+}
+
 fn Names.at_start_of(self, text: Str) -> Text? {
   for title in @titles {
     if text.strip_prefix(title.key) is some(rest) and is_word_end(rest) { return title.heading }
@@ -60,8 +80,19 @@ fn split_numbered(text: Str) -> (Int, Str)? {
   (try digits.parse_digits(10), rest)
 }
 
-// Evens out case, spacing and the ways to type an accent.
-fn key_of(text: Str) -> Text { unicode.name_key(unicode.words(text).join(" ")) }
+// Evens out case, spacing, and the ways to type an accent, a quotation mark or a dash.
+fn key_of(text: Str) -> Text {
+  var key = ""
+  for c in unicode.name_key(unicode.words(text).join(" ")).chars { key.push_char(plain_form(c)) }
+  key
+}
+
+table plain_form(c: Char) -> Char {
+  '‘' or '’' or 'ʼ'       => '\''
+  '“' or '”'              => '"'
+  '\u{2010}'..='\u{2014}' => '-'
+  else                    => c
+}
 
 fn is_word_end(rest: Str) -> Bool { not (rest.chars.first() is some(c) and is_in_word(c)) }
 

@@ -20,11 +20,10 @@ pub fn read(text: Str, other_chapters: [Text]) -> List<Line> {
   from text
 
   names = Names(other_chapters)
-  endings = other_chapters.map(heading => " {unicode.lower(heading)}")
   var lines = List<Line>()
   written = text.lines()
   for at, untrimmed in written {
-    line = classify(unicode.trim(untrimmed), names, endings) else break
+    line = classify(unicode.trim(untrimmed), names) else break
     :unquoted(own) = line else {
       lines.push(line)
       continue
@@ -44,7 +43,7 @@ pub fn read(text: Str, other_chapters: [Text]) -> List<Line> {
   lines
 }
 
-fn classify(line: Str, names: Names, endings: [Text]) -> Line? {
+fn classify(line: Str, names: Names) -> Line? {
   from line
 
   // A quoted line never has a label, and any other keeps the chapter that it names.
@@ -65,7 +64,7 @@ fn classify(line: Str, names: Names, endings: [Text]) -> Line? {
   }
 
   label = if mention?.begins_line == true { none } else { split_label(line) }
-  is_heading = mention is not none and (is_divider(line) or ends_with_heading(line, endings))
+  is_heading = mention is not none and (is_divider(line) or names.ends_with_heading(line))
   :unquoted(Unquoted { text: line, label, mention, is_heading })
 }
 
@@ -93,12 +92,6 @@ fn split_label(line: Str) -> (Number, Str)? {
 // Such a label, as in "Q3. Yes", could also be the end of a sentence.
 pub fn has_label_without_colon(line: Str) -> Bool {
   split_label(line) is some((_, rest)) and not line.trim_suffix(rest).has(':')
-}
-
-// Recognizes "Chapter 2" and "And for chapter 2:". Each heading is in lower case, after a space.
-fn ends_with_heading(line: Str, headings: [Text]) -> Bool {
-  bare = " {unicode.lower(unicode.trim_where(line, c => c is ':' | '*' | ' '))}"
-  headings.any(heading => bare.ends_with(heading))
 }
 
 // Recognizes "-----Original Message-----", and the author's own "----- Chapter 2 -----".
