@@ -237,3 +237,12 @@ test "a heading turns, whichever way it was typed in the book and in the reply" 
   expect find("Q3: Yes.\n{line}\nQ1: Hume.", [heading])
     == Found { answers: [Answer { number: 3, text: "Yes." }], passed_over_for: heading }
 }
+
+test "a character that can't be seen is no answer, and hides no label" {
+  expect found("> [Q1] When?\n\n\u{200b}\n\n> [Q2] Who?\n\nSmith.\n\n> Thank you,") == "2=Smith."
+  expect found("Q1: \u{200b}\n\n\u{feff}Q2: Smith.") == "2=Smith."
+}
+
+test "a label in bold picks out its own query" {
+  expect found("> [Q1] When?\n\n*Q2:* Smith.\n\n> Thank you,") == "2=Smith."
+}
