@@ -246,3 +246,42 @@ test "a character that can't be seen is no answer, and hides no label" {
 test "a label in bold picks out its own query" {
   expect found("> [Q1] When?\n\n*Q2:* Smith.\n\n> Thank you,") == "2=Smith."
 }
+
+table Unseen       | text: Str {
+  nothing          | ""
+  zero_width_space | "\u{200b}"
+  byte_order_mark  | "\u{feff}"
+  direction_mark   | "\u{200e} "
+  joiner           | " \u{2060}"
+}
+
+table Bold   | start: Str | colon: Str {
+  plain      | ""         | ": "
+  number     | "*"        | "*: "
+  label      | "*"        | ":* "
+  with_space | "*"        | ": *"
+  double     | "**"       | ":** "
+  stop       | "*"        | ".* "
+  dash       | "*"        | "* - "
+}
+
+test "a reply is read as it looks, whatever can't be seen and whichever labels are in bold" (
+  parts: List<Part>,
+  unseen: [Unseen; 3],
+  bold: Bold,
+) {
+  text = "{drafts.write(parts)}\n> [Q98] Why?\n\n> Thank you,\n\nQ99: \n"
+  var dressed = ""
+  for at, line in text.lines() {
+    mark = unseen[at % 3].text
+    shown = if line.starts_with("Q") {
+      bold.start + line.replace(": ", bold.colon)
+    } else {
+      line.replace("> ", "> {mark}")
+    }
+
+    dressed.add("{mark}{shown}{mark}\n")
+  }
+
+  expect find(dressed, ["Chapter 2", "Preface"]) == find(text, ["Chapter 2", "Preface"])
+}
