@@ -40,7 +40,8 @@
 - Each setting of the cadence is 1 to 3,650 days, and the floor can't be above the first gap.
 - A reply can't answer a query that was first sent after the message that it replies to.
 - A label is `Q3` or `AQ3`, in either case, followed by a colon, a full stop, a closing parenthesis
-  or a dash with spaces around it. The answer has to begin in the same paragraph.
+  or a dash with spaces around it. It may be in bold. The answer has to begin in the same paragraph.
+- Characters that can't be seen are ignored at either end of a line.
 - A line break that's marked as the mail program's (format=flowed) isn't one. Nor is a break inside
   another chapter's name. A label with no colon doesn't count directly below a full line (the label
   would take it past 70 characters, and it has at most 80) that ends with a letter, a digit or a

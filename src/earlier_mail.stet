@@ -7,9 +7,10 @@ pub type Introduces =
   | quotation      // The message follows with ">" marks.
   | unmarked_copy  // It follows with none, so there's no telling where it ends.
 
+// The lines have been trimmed.
 pub fn introduced_by(lines: [Str], at: Int) -> Introduces {
-  line = unicode.trim(lines[at])
-  below = unicode.trim(lines.get(at + 1) else "")
+  line = lines[at]
+  below = lines.get(at + 1) else ""
   if is_header(line, below) { return :unmarked_copy }
   size = if is_attribution(line) {
     1
@@ -21,8 +22,8 @@ pub fn introduced_by(lines: [Str], at: Int) -> Introduces {
     return :nothing
   }
 
-  next = lines[at + size..].first_where(later => not unicode.trim(later).is_empty()) else ""
-  if unicode.trim(next).starts_with(">") { :quotation } else { :unmarked_copy }
+  next = lines[at + size..].first_where(later => not later.is_empty()) else ""
+  if next.starts_with(">") { :quotation } else { :unmarked_copy }
 }
 
 // Recognizes "On 1 Mar 2027 at 10:00, Ed <ed@press.example> wrote:".

@@ -29,7 +29,7 @@ pub fn remove_misleading(text: Str, other_chapters: [Text]) -> Text {
   var joined = "", above: Str = ""
   var is_in_list = false  // The paragraph has a label like "Q1.", so the next is likely one too.
   for untrimmed in text.lines() {
-    line = unicode.trim(untrimmed)
+    line = reply_lines.trim(untrimmed)
     is_own = not line.is_empty() and not line.starts_with(">")
     is_loose = reply_lines.has_label_without_colon(line)
     is_wrapped_number = is_loose

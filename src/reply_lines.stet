@@ -21,9 +21,10 @@ pub fn read(text: Str, other_chapters: [Text]) -> List<Line> {
 
   names = Names(other_chapters)
   var lines = List<Line>()
-  written = text.lines()
-  for at, untrimmed in written {
-    line = classify(unicode.trim(untrimmed), names) else break
+  var written = text.lines()
+  for edit trimmed in written { trimmed = trim(trimmed) }
+  for at, trimmed in written {
+    line = classify(trimmed, names) else break
     :unquoted(own) = line else {
       lines.push(line)
       continue
@@ -43,6 +44,11 @@ pub fn read(text: Str, other_chapters: [Text]) -> List<Line> {
   lines
 }
 
+// Mail programs leave zero-width characters, even on lines that look empty.
+pub fn trim(line: Str) -> Str { unicode.trim_where(line, c => is_unseen(c)) }
+
+fn is_unseen(c: Char) -> Bool { c.is_space() or unicode.is_default_ignorable(c) }
+
 fn classify(line: Str, names: Names) -> Line? {
   from line
 
@@ -57,7 +63,7 @@ fn classify(line: Str, names: Names) -> Line? {
   mention = if line.starts_with(">") { none } else { names.first_in(line) }
   if ends_own_words(line) or (is_divider(line) and mention is none) { return none }
 
-  content = unicode.trim_where(line, c => c == '>' or c.is_space())
+  content = unicode.trim_where(line, c => c == '>' or is_unseen(c))
   if content.is_empty() { return :blank }
   if line.starts_with(">") {
     return if entry_number(content) is some(number) { :quoted_query(number) } else { :other_quote }
@@ -74,16 +80,27 @@ fn entry_number(line: Str) -> Number? {
   Number.of(try digits.parse_digits(10))
 }
 
-// Splits "Q3: yes", "AQ3. yes", "q3) yes" or "Q3 - yes" into its number and what follows.
+// Splits "Q3: yes", "AQ3. yes", "q3) yes" or "Q3 - yes" into its number and what follows. A mail
+// program writes a bold label between stars, which may end before its mark or after it.
 fn split_label(line: Str) -> (Number, Str)? {
-  (label, after) = unicode.split_prefix_where(line, c => unicode.is_letter(c) or c.is_digit())
+  (stars, plain) = unicode.split_prefix_where(line, c => c == '*')
+  (label, after) = unicode.split_prefix_where(plain, c => unicode.is_letter(c) or c.is_digit())
   if label.parse_digits(10) is not none { return none }  // The author's own list may differ.
   number = try chapter.parse_number(label)
-  if unicode.trim(after).strip_prefix(":") is some(rest) { return (number, rest) }
+  rest = try after_mark(after.trim_prefix(stars), stars)
+  (number, unicode.trim(rest).trim_prefix(stars))
+}
+
+fn after_mark(text: Str, stars: Str) -> Str? {
+  from text
+
+  if unicode.trim(text).strip_prefix(":") is some(rest) { return rest }
 
   // The spaces tell these from "Q3.1" and "Q3-5".
-  for mark in [". ", ") ", " - ", " – ", " — "] {
-    if after.strip_prefix(mark) is some(rest) { return (number, rest) }
+  for mark in [".", ")", " -", " –", " —"] {
+    if text.strip_prefix(mark) is some(rest) and rest.trim_prefix(stars).starts_with(" ") {
+      return rest
+    }
   }
 
   none
