@@ -21,6 +21,12 @@ claim before outbox.deliver(_, settings, _, _, now) {
   config.read returned settings and last calendar.now returned latest and latest == now
 }
 
+// No reminder goes out early, even if the floor has passed.
+claim before outbox.deliver(_, settings, loaded, at, now) {
+  loaded.chapters[at].messages.is_empty()
+    or loaded.chapters[at].is_reminder_due(settings.cadence, now.day)
+}
+
 // Only `deliver` changes a chapter's messages.
 claim never uses Chapter.record except [outbox.deliver]
 claim never uses Chapter.withdraw_last_message except [outbox.deliver]
