@@ -164,6 +164,8 @@ table Introduction | text: Str {
   english          | "On Mon, 1 Mar 2027 at 10:00, Ed Marsh <ed@press.example> wrote:"
   wrapped          | "On Mon, Mar 1, 2027 at 9:05\u{202f}AM Ed Marsh <ed@press.example>\nwrote:"
   cut_address      | "On Mon, Mar 1, 2027 at 9:05 AM Edward Marsh <\ned@press.example> wrote:"
+  no_time          | "On Monday, March 1, 2027, Ed <ed@press.example> wrote:"
+  danish           | "Den mandag den 1. marts 2027 kl. 10.00 skrev Ed <ed@press.example>:"
   no_address       | "On 3/1/27 10:00, Ed Marsh wrote:"
   german           | "Am Montag, 1. März 2027 um 10:00:00 MEZ hat Ed <ed@press.example> Folgendes geschrieben:"
   french           | "Le lundi 1 mars 2027 à 10:00:00 UTC+1, Ed <ed@press.example> a écrit\u{a0}:"
@@ -181,7 +183,7 @@ test "nothing in an earlier message counts as the author's, however it's introdu
   expect find("{above}{introduction.text}\n\n{copied}", others) == find(above, others)
 
   header =
-    each("Lähettäjä: Ed <ed@press.example>\nLähetetty: 10:00", "发件人：Ed <ed@x>\n时间：10:00")
+    each("Lähettäjä: Ed <ed@press.example>\nLähetetty: 10.00", "发件人：Ed <ed@x>\n时间：10:00")
   expect find("{above}{header}\n\n{copied}", others) == find(above, others)
 
   marked = "{copied.lines().map(line => "> {line}\n").join("")}\nQ99: And below."
@@ -191,6 +193,7 @@ test "nothing in an earlier message counts as the author's, however it's introdu
 test "the author's own words may look like an introduction" {
   line = each(
     "On p. 3 Hume wrote:",
+    "On p. 3.14 Hume wrote:",
     "In John 3:16 he wrote:",
     "Please ask Jo <jo@else.example>:",
     "Contact: Jo <jo@else.example>\nPhone: 555 0100",

@@ -28,9 +28,11 @@ pub fn introduced_by(lines: [Str], at: Int) -> Introduces {
 
 // Recognizes "On 1 Mar 2027 at 10:00, Ed <ed@press.example> wrote:".
 fn is_attribution(line: Str) -> Bool {
-  line.ends_with(":")
-    and has_time(line)
-    and (has_address(line) or (line.starts_with("On ") and line.ends_with(" wrote:")))
+  if line.starts_with("On ") and line.ends_with(" wrote:") {
+    return has_address(line) or has_time(line, ':')
+  }
+
+  line.ends_with(":") and has_address(line) and has_any_time(line)
 }
 
 // Recognizes "От: Ed <ed@press.example>", above "Отправлено: 1 марта 2027 г. 10:00".
@@ -39,7 +41,7 @@ fn is_header(line: Str, below: Str) -> Bool {
     and has_address(line)
     and is_field(line)
     and is_field(below)
-    and has_time(below)
+    and has_any_time(below)
 }
 
 fn is_field(line: Str) -> Bool {
@@ -51,9 +53,11 @@ fn has_address(line: Str) -> Bool {
   line.cut('<').1 is some(rest) and rest.cut('>') is (inside, some(_)) and inside.has('@')
 }
 
-fn has_time(line: Str) -> Bool {
+fn has_any_time(line: Str) -> Bool { has_time(line, ':') or has_time(line, '.') }
+
+fn has_time(line: Str, separator: u8) -> Bool {
   for at in 1..line.size - 2 {
-    if line[at] == ':' and [at - 1, at + 1, at + 2].all(near => line[near].is_digit()) {
+    if line[at] == separator and [at - 1, at + 1, at + 2].all(near => line[near].is_digit()) {
       return true
     }
   }
