@@ -3,6 +3,31 @@
 ## Open questions about the spec
 - **Whose is a line with no `>`, directly below a quoted one?** It may be the author's, or the
   wrapped end of the quotation. If it names another chapter it turns, so that queries stay open.
+  Otherwise an unlabeled answer there is missed, and the next paragraph, even a sign-off, is taken
+  for the answer if a quotation follows. It could count as the author's instead, which would close
+  queries whenever a mail program wraps a quotation badly.
+- **Should a reply be pointed out if only part of it was used?** Today it isn't, unless it turns or
+  answers a query that wasn't asked. So in `Q1: yes`, `[Q2] Smith`, `Q3: no`, reading stops at `[Q2]`
+  without a word, and the author is chased for Q2 and Q3. Pointing it out would also point out most
+  replies that copy the chaser's message with no `>` marks.
+- **Should a quoted query's wording be checked?** Only its number is. So an answer below another
+  chapter's quoted `[Q1]` closes this chapter's Q1, and one below a query whose mention of `[Q7]` a
+  mail program has wrapped to the start of a line closes Q7. Checking would miss answers below a
+  quotation that the author has edited.
+- **Does `Q2:` count where a mail program may have wrapped a sentence?** It does, unless the wrap is
+  marked. So "...before I can deal with Q2: it needs a book" can close Q2. Doubting it, as is done
+  for `Q2.`, would miss some answers in the very form that the author is asked for.
+- **Is a chapter called `2 The Flood` a numbered one?** Today only its whole name names it, so
+  answers below "Chapter 2" close the queries of the chapter that's replied to.
+- **Should the reply's own chapter hide a shorter name?** It doesn't, so in Appendix B's thread,
+  "Appendix B" turns to a chapter called "Appendix". The queries stay open, and that's pointed out.
+- **Should a turn to a third chapter be pointed out too?** Only the first turn is. Once both of those
+  chapters are done, nothing says that the reply also answered a third.
+- **Should `load` refuse a name that's nearly another chapter's?** Today `01`, `1` and `Chapter 1`
+  are three chapters, and `Preface` and `preface` are two. If a spreadsheet drops the zero, `send`
+  asks the author that chapter's queries again, even the answered ones.
+- **Should an empty mailbox stop `chase`?** It doesn't, since nobody may have replied yet. But if an
+  export fails and leaves an empty file, the author is reminded of what she has just answered.
 
 ## Rules that must always hold
 1. A reminder never falls due after a longer gap than the one before it. A missed daily run, a
@@ -42,21 +67,22 @@
 - A label is `Q3` or `AQ3`, in either case, followed by a colon, a full stop, a closing parenthesis
   or a dash with spaces around it. It may be in bold. The answer has to begin in the same paragraph.
 - Characters that can't be seen are ignored at either end of a line.
-- A line break that's marked as the mail program's (format=flowed) isn't one. Nor is a break inside
-  another chapter's name. A label with no colon doesn't count directly below a full line (the label
-  would take it past 70 characters, and it has at most 80) that ends with a letter, a digit or a
-  comma, unless that line names another chapter or the paragraph already has such a label.
+- A line break is ignored if it's marked as the mail program's (format=flowed), or if it's inside
+  another chapter's name.
+- A label with no colon doesn't count directly below a full line that ends with a letter, a digit or
+  a comma, unless that line names another chapter or the paragraph already has such a label. A line
+  is full if it has at most 80 characters, and the label would take it past 70.
 - An unlabeled answer counts only if the quoted message goes on below it.
 - Quoted text, attachments and automatic replies never answer anything. Nor does what follows a
   signature's `--`, or an earlier message copied without `>` marks. Such a copy begins at a
   divider, a `From:` line, a line that begins like `[Q1]`, or a mail program's introduction.
-- An introduction is a line such as `On 1 Mar at 10:00, Ed <ed@press.example> wrote:`, or in another
-  language one that has a time of day and an address in `<>`. If the next line with any text is
-  quoted, the introduction counts as quoted too, and reading goes on.
+- An introduction is `On ... wrote:` with a time of day or an address in `<>`, or its like in another
+  language with both. If the next line with any text is quoted, the introduction counts as quoted
+  too, and reading goes on.
+- A reply is automatic if its Auto-Submitted or X-Autoreply header says so.
 - When a reply names a chapter, these don't matter: leading zeros in its number, stars for bold
   around it, spacing, and the style of its quotation marks and dashes.
-- Of two other chapters' names that begin at the same place, the longer is meant. The
-  reply's own chapter isn't considered, so in Appendix B's thread, "Appendix B" names "Appendix".
+- Of two other chapters' names that begin at the same place, the longer is meant.
 - A divider that names another chapter, such as `----- Ch. 2 -----`, counts as that chapter's heading,
   and not as the start of an earlier message.
 - After `reopen`, only a reply that hasn't answered the query before closes it again. A reply is
