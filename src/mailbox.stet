@@ -151,6 +151,12 @@ fn read_reply(
   }
 
   for answer in found.answers {
+    // This step keeps the claim on passed-over answers quick to prove.
+    invariant if found.passed_over_for is some(other) {
+      findings.doubts.get((old findings).doubts.size) is some(doubt)
+        and doubt.chapters == [(old chapter).heading(), other]
+    }
+
     received = Received { reply_id: heading.id, text: answer.text }
     match chapter.take_answer(heading.refers_to, answer.number, received) {
       :answered =>
