@@ -6,7 +6,9 @@ part answer_terms
 
 import unicode
 import ./chapter { Number }
+import ./chapter_names { Names }
 import ./line_breaks
+import ./outline { Outline }
 import ./reply_lines { Line }
 
 pub data Answer { number: Number, text: Text }
@@ -21,11 +23,12 @@ pub data Found {
 // An answer is a paragraph in the author's own words. Either it begins with a label such as "Q3:",
 // or it's been written into the quoted message, below that query.
 //
-// The author turns to one of the `other_chapters` by naming it outside an answer. Its queries have
-// the same numbers, so no label counts after that.
-pub fn find(text: Str, other_chapters: [Text] = []) -> Found {
-  as_typed = line_breaks.remove_misleading(text, other_chapters)
-  find_in_lines(reply_lines.read(as_typed, other_chapters))
+// The reply is to the chapter at `own`. The author turns to another by naming it outside an answer.
+// Its queries have the same numbers, so no label counts after that.
+pub fn find(text: Str, book: Outline = Outline {}, own: Int = 0) -> Found {
+  names = Names(book.headings, own)
+  as_typed = line_breaks.remove_misleading(text, names)
+  find_in_lines(reply_lines.read(as_typed, names))
 }
 
 fn find_in_lines(lines: [Line]) -> Found {

@@ -1,9 +1,7 @@
 import ./drafts { Part }
 
 fn found(text: Str) -> Text {
-  find(text, ["Chapter 2", "Preface"]).answers
-    .map(answer => "{answer.number}={answer.text}")
-    .join("; ")
+  find(text, drafts.book()).answers.map(answer => "{answer.number}={answer.text}").join("; ")
 }
 
 const quoted = """
@@ -86,8 +84,7 @@ test "any text can be read" (text: Text) {
 test "answers under another chapter's heading aren't this chapter's" {
   heading = each("Chapter 2", "*CHAPTER 2:*", "And for chapter 2:", "Preface")
   text = "Chapter 12:\nQ1: As in Chapter 2\n{each("", "\n")}{heading}\nQ2: No."
-  expect find(text, ["Chapter 2", "Preface"]).answers
-    == [Answer { number: 1, text: "As in Chapter 2" }]
+  expect find(text, drafts.book()).answers == [Answer { number: 1, text: "As in Chapter 2" }]
 }
 
 test "a line that begins with another chapter's name is never part of an answer" {
@@ -112,7 +109,7 @@ test "turning back to this chapter doesn't make labels count again" {
   expect found("Ch. 2 first.\nQ1: Hume.\n\nChapter 1\nQ2: Yes.") == ""
 }
 
-fn passed_over_for(text: Str) -> Text? { find(text, ["Chapter 2", "Preface"]).passed_over_for }
+fn passed_over_for(text: Str) -> Text? { find(text, drafts.book()).passed_over_for }
 
 test passed_over_for {
   "Q1: As in the preface.\nCh. 2, then the preface\nQ2: No." => "Chapter 2"
@@ -142,8 +139,7 @@ test "labeled answers are taken up to the first turn, and others up to the first
     if part is :under_query(_) and not turns.any(turn => turn is :heading(_)) { meant.push(at + 1) }
   }
 
-  expect find(drafts.write(parts), ["Chapter 2", "Preface"]).answers.map(answer => answer.number)
-    == meant
+  expect find(drafts.write(parts), drafts.book()).answers.map(answer => answer.number) == meant
 }
 
 test "the editor's words, copied without marks below a line that introduces them, answer nothing" {
@@ -177,17 +173,17 @@ test "nothing in an earlier message counts as the author's, however it's introdu
   introduction: Introduction,
   has_gap: Bool,
 ) {
-  others: List<Text> = ["Chapter 2", "Preface"]
+  book = drafts.book()
   above = "{drafts.write(own)}{if has_gap { "\n" } else { "" }}"
   copied = "Dear Ann,\n\n{drafts.write(earlier)}"
-  expect find("{above}{introduction.text}\n\n{copied}", others) == find(above, others)
+  expect find("{above}{introduction.text}\n\n{copied}", book) == find(above, book)
 
   header =
     each("Lähettäjä: Ed <ed@press.example>\nLähetetty: 10.00", "发件人：Ed <ed@x>\n时间：10:00")
-  expect find("{above}{header}\n\n{copied}", others) == find(above, others)
+  expect find("{above}{header}\n\n{copied}", book) == find(above, book)
 
   marked = "{copied.lines().map(line => "> {line}\n").join("")}\nQ99: And below."
-  expect find("{above}{introduction.text}\n{marked}", others) == find("{above}{marked}", others)
+  expect find("{above}{introduction.text}\n{marked}", book) == find("{above}{marked}", book)
 }
 
 test "the author's own words may look like an introduction" {
@@ -208,7 +204,7 @@ test "a turn is seen however its name was typed" {
     ("Chapter 2", "And for chapter\u{a0}2:"),
     ("Chapter 2", "And for *chapter 2*:"),
   )
-  expect find("Q3: Yes.\n{turn}\nQ1: Hume.", [heading])
+  expect find("Q3: Yes.\n{turn}\nQ1: Hume.", drafts.book([heading]))
     == Found { answers: [Answer { number: 3, text: "Yes." }], passed_over_for: heading }
 }
 
@@ -237,7 +233,7 @@ test "a heading turns, whichever way it was typed in the book and in the reply" 
   (heading, name) =
     each((title, typed), ("Chapter 07", "chapter\u{a0} 7"), ("Chapter 7", "Chapter 007"))
   line = "{each("", "And for ")}{if is_bold { "*{name}*" } else { name }}{each("", ":", "\u{a0}:")}"
-  expect find("Q3: Yes.\n{line}\nQ1: Hume.", [heading])
+  expect find("Q3: Yes.\n{line}\nQ1: Hume.", drafts.book([heading]))
     == Found { answers: [Answer { number: 3, text: "Yes." }], passed_over_for: heading }
 }
 
@@ -286,5 +282,5 @@ test "a reply is read as it looks, whatever can't be seen and whichever labels a
     dressed.add("{mark}{shown}{mark}\n")
   }
 
-  expect find(dressed, ["Chapter 2", "Preface"]) == find(text, ["Chapter 2", "Preface"])
+  expect find(dressed, drafts.book()) == find(text, drafts.book())
 }

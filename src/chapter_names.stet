@@ -9,16 +9,16 @@ pub type Names {
 
 data Title { key: Text, heading: Text }
 
-// Each heading is either like "Chapter 3", or the name of a chapter that has no number.
-pub fn Names.new(headings: [Text]) -> Names {
-  var names = Names {
-    headings_by_number: Map(),
-    titles: [],
-    keys: headings.map(heading => key_of(heading)),
-  }
+// Each heading is either like "Chapter 3", or the name of a chapter that has no number. The one at
+// `own` is the reply's own chapter, and isn't looked for.
+pub fn Names.new(headings: [Text], own: Int? = none) -> Names {
+  claim every at, heading in headings { own == at or result.keys.has(key_of(heading)) }
 
+  var names = Names { headings_by_number: Map(), titles: [], keys: [] }
   for at, heading in headings {
-    key = names.keys[at]
+    if own == at { continue }
+    key = key_of(heading)
+    names.keys.push(key)
     if split_numbered(key) is some((number, "")) {
       names.headings_by_number[number] = heading
     } else {

@@ -1,5 +1,11 @@
 // Builds replies to Chapter 1 out of parts whose meaning is known, so that a test can tell what the
 // author meant without reading the text. The book's other chapters are 2 and Preface.
+import ./outline { Outline }
+
+// A book that begins with Chapter 1.
+pub fn book(others: [Text] = ["Chapter 2", "Preface"]) -> Outline {
+  Outline { headings: ["Chapter 1"] + others }
+}
 
 // The ways to name another chapter, and words that only look like one. Those have no heading.
 pub table Name | text: Str           | heading: Str {

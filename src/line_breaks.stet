@@ -24,8 +24,7 @@ pub fn remove_marked(text: Str, deletes_space: Bool) -> Text {
 
 // Other wrapping can only be guessed at. So this removes a break only where it would cut another
 // chapter's name in two, or make a label of a number in the middle of a sentence.
-pub fn remove_misleading(text: Str, other_chapters: [Text]) -> Text {
-  names = Names(other_chapters)
+pub fn remove_misleading(text: Str, names: Names) -> Text {
   var joined = "", above: Str = ""
   var is_in_list = false  // The paragraph has a label like "Q1.", so the next is likely one too.
   for untrimmed in text.lines() {

@@ -6,6 +6,7 @@ import extra/mbox
 import ./book { Book }
 import ./chapter { Chapter, Received }
 import ./config { Config }
+import ./outline { Outline }
 import ./problem { Problem }
 import ./reply { Heading }
 
@@ -27,7 +28,7 @@ pub fn read(config: Config, file: cli.File, edit saved: Book) -> Text {
   // references.
   claim before Chapter.take_answer(_, refers_to, number, received) {
     last reply.read_heading(headed) returned heading
-      and last reply.read_answers(message, _) returned found
+      and last reply.read_answers(message, _, _) returned found
       and message == headed
       and config.author.writes_from(heading.sender)
       and not heading.is_automatic
@@ -36,11 +37,10 @@ pub fn read(config: Config, file: cli.File, edit saved: Book) -> Text {
       and found.answers.any(answer => answer.number == number and answer.text == received.text)
   }
 
-  // A reply is searched for the name of every chapter but its own.
-  claim before read_reply(_, _, _, others, own, _) {
-    every chapter in (old saved).chapters {
-      others.has(chapter.heading()) or chapter.name == own.name
-    }
+  // A reply is compared with the whole book, and with its own chapter's place in that.
+  claim before read_reply(_, _, _, given, own, chapter, _) {
+    Outline.new((old saved).chapters) returned given
+      and (old saved).chapters.get(own)?.name == chapter.name
   }
 
   // The report is made from every doubt that was raised, and the book as it's left.
@@ -50,6 +50,7 @@ pub fn read(config: Config, file: cli.File, edit saved: Book) -> Text {
   }
 
   threads = chapters_by_message_id(saved)
+  contents = Outline(saved.chapters)
   var source = io.reader(file.path()), reader = mbox.Reader.new()
   var findings = Findings {}, count = 0
   loop {
@@ -61,14 +62,7 @@ pub fn read(config: Config, file: cli.File, edit saved: Book) -> Text {
     count += 1
     heading = reply.read_heading(message)
     at = heading.refers_to.filter_map(id => threads.get(id)).first() else continue
-    name = saved.chapters[at].name
-    others = saved.chapters.filter_map(chapter => if chapter.name == name {
-      none
-    } else {
-      chapter.heading()
-    })
-
-    read_reply(config, heading, message, others, edit saved.chapters[at], edit findings)
+    read_reply(config, heading, message, contents, at, edit saved.chapters[at], edit findings)
   }
 
   report(findings, saved, count)
@@ -90,7 +84,7 @@ pub spec fn is_answer_taken(name: Str, number: Int) -> Bool {
 }
 
 spec fn keeps_every_doubt(findings: Findings) -> Bool {
-  every read_reply(_, _, _, _, _, so_far) returned _ { findings.keeps_doubts(so_far) }
+  every read_reply(_, _, _, _, _, _, so_far) returned _ { findings.keeps_doubts(so_far) }
 }
 
 spec fn Findings.keeps_doubts(self, earlier: Findings) -> Bool {
@@ -110,7 +104,8 @@ fn read_reply(
   config: Config,
   heading: Heading,
   message: [u8],
-  other_chapters: [Text],
+  contents: Outline,
+  own: Int,
   edit chapter: Chapter,
   edit findings: Findings,
 ) {
@@ -123,9 +118,9 @@ fn read_reply(
   }
 
   // If answers were passed over, that raises a doubt which concerns both chapters.
-  claim before reply.read_answers(_, others) { others == other_chapters }
+  claim before reply.read_answers(_, given, given_own) { given == contents and given_own == own }
   claim findings.keeps_doubts(old findings)
-  claim every reply.read_answers(_, _) returned found {
+  claim every reply.read_answers(_, _, _) returned found {
     if found.passed_over_for is some(other) {
       findings.doubts.get((old findings).doubts.size) is some(doubt)
         and doubt.chapters == [(old chapter).heading(), other]
@@ -142,7 +137,7 @@ fn read_reply(
   }
 
   if heading.is_automatic { return }
-  found = reply.read_answers(message, other_chapters)
+  found = reply.read_answers(message, contents, own)
   if found.passed_over_for is some(other) {
     reason = "it turns to {other}, and the answers after that weren't taken"
     findings.doubt(chapter, heading, reason, other_chapters: [other])

@@ -3,6 +3,7 @@ import extra/mime
 import ./answers { Found }
 import ./html_text
 import ./line_breaks
+import ./outline { Outline }
 
 // What the header says. That's enough to pass over most of a mailbox.
 pub data Heading {
@@ -36,13 +37,13 @@ fn is_automatic(headers: mime.Headers) -> Bool {
 }
 
 // Attachments, and messages that are attached, aren't read.
-pub fn read_answers(message: [u8], other_chapters: [Text] = []) -> Found {
-  claim last answers.find(_, others) returned found and others == other_chapters and found == result
+pub fn read_answers(message: [u8], book: Outline = Outline {}, own: Int = 0) -> Found {
+  claim last answers.find(_, book, own) returned result
 
   // A flaw in the message can only hide some of its text, which leaves a query open.
   (root, _flaws) = mime.parse(message, mime.Limits {})
   text = root.body_parts("text/plain").map(part => plain_text(part)).join("\n\n")
-  answers.find(text, other_chapters)
+  answers.find(text, book, own)
 }
 
 fn plain_text(part: mime.Part) -> Text {

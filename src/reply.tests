@@ -91,7 +91,7 @@ test "a turn in an HTML heading or table is seen" {
     "<h3>Now for chapter 2.</h3>",
     "<table><tr><td>Chapter 2</td><td>answers</td></tr></table>",
   )
-  found = read_answers("Content-Type: text/html\n\nQ3: Yes{turn}<div>Q1: Hume</div>", ["Chapter 2"])
+  found = read_answers("Content-Type: text/html\n\nQ3: Yes{turn}<div>Q1: Hume</div>", drafts.book())
   expect found.answers == [Answer { number: 3, text: "Yes" }]
   expect found.passed_over_for == "Chapter 2"
 }
@@ -120,15 +120,12 @@ test "a reply in HTML is read like the plain text that it looks like" (
     source.add("{layout.start}{line.replace(">", "&gt;").replace(" ", layout.space)}{layout.end}")
   }
 
-  others: List<Text> = ["Chapter 2", "Preface"]
-  expect read_answers(source, others) == answers.find(text, others)
+  expect read_answers(source, drafts.book()) == answers.find(text, drafts.book())
 }
 
 fn read_plain(text: Str, is_flowed: Bool = false) -> answers.Found {
   format = if is_flowed { "; format=flowed" } else { "" }
-  read_answers("Content-Type: text/plain; charset=utf-8{format}\n\n{text}", [
-    "Chapter 2", "Preface",
-  ])
+  read_answers("Content-Type: text/plain; charset=utf-8{format}\n\n{text}", drafts.book())
 }
 
 test "a query's number that was wrapped to the start of a line isn't a label" {
@@ -168,7 +165,7 @@ test "a reply whose wrapping is marked is read as its author typed it" (
     message.add("{pieces.join(soft_break)}\r\n")
   }
 
-  expect read_answers(message, ["Chapter 2", "Preface"]) == read_plain(typed)
+  expect read_answers(message, drafts.book()) == read_plain(typed)
 }
 
 // Pieces of a sentence, which a wrap could make into a label or cut in two.

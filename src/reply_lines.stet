@@ -16,10 +16,9 @@ pub data Unquoted {
 pub fn Unquoted.begins_with_name(self) -> Bool { @mention?.begins_line else false }
 
 // Stops where the author's own words end.
-pub fn read(text: Str, other_chapters: [Text]) -> List<Line> {
+pub fn read(text: Str, names: Names) -> List<Line> {
   from text
 
-  names = Names(other_chapters)
   var lines = List<Line>()
   var written = text.lines()
   for edit trimmed in written { trimmed = trim(trimmed) }
