@@ -22,15 +22,14 @@ const config_json = `
   `
 
 // Runs the scene in a folder whose queries have been loaded.
-fn with_book(scene: fn()) {
+fn with_book(scene: fn()) { with_queries(queries_csv, scene) }
+
+fn with_queries(rows: Str, scene: fn()) {
   settings: [Str] = ["SMTP={mail_relay_address("smtp")}", "TZ=UTC"]
-  files: [(Str, [u8])] = [
-    ("queries.csv", queries_csv),
-    ("chaser.json", config_json),
-    ("in.mbox", ""),
-  ]
+  files: [(Str, [u8])] = [("queries.csv", rows), ("chaser.json", config_json), ("in.mbox", "")]
   scenarios.run(main, autostart: false, settings: settings, files: files, () => {
-    expect output("load queries.csv") == "Queries: 3 new, 0 corrected, 0 unchanged."
+    count = rows.lines().size - 1
+    expect output("load queries.csv") == "Queries: {count} new, 0 corrected, 0 unchanged."
     scene()
   })
 }
@@ -654,6 +653,67 @@ test "any reply with a labeled answer after a turn is pointed out, while either 
 
     expect report.lines().filter(line => line.contains("it turns to")).join("\n")
       == expected.join("\n")
+  })
+}
+
+// Both numbered chapters have Q1 to Q3, and their Q3s are worded alike. All have been sent.
+fn with_twin_chapters(first: Str, second: Str, scene: fn()) {
+  rows = """
+    chapter,number,location,query
+    {first},1,p. 3,1987 or 1978?
+    {first},2,,Smyth or Smith?
+    {first},3,,Page numbers?
+    {second},1,p. 30,Source for this quotation?
+    {second},2,,OK to cut?
+    {second},3,,Page numbers?
+    Preface,1,,Date?
+    """
+  with_queries(rows, () => {
+    _ = output("send")
+    scene()
+  })
+}
+
+test "an answer below another chapter's quoted query closes nothing in this one" with scenarios {
+  with_twin_chapters("1", "2", () => {
+    text = """
+      Q3: pp. 4-9.
+
+      > [Q1] (p. 30) Source for this
+      > quotation?
+
+      Hume.
+
+      > [Q2] OK to cut?
+
+      Cut it.
+      """
+    expect read_mail([reply_to(0, text)]) == """
+      Chapter 1: Q3 answered: pp. 4-9.
+      {turn_report("Chapter 2")}
+      Read 1 message, and found 1 new answer.
+      """
+  })
+}
+
+test "a quotation that was edited, or that both chapters have, goes by its number" with scenarios {
+  with_twin_chapters("1", "2", () => {
+    text = "> [Q1] ... or 1978?\n\n1978.\n\n> [Q3] Page numbers?\n\npp. 4-9.\n\n> Thank you,\n> Ed"
+    expect read_mail([reply_to(0, text)]) == """
+      Chapter 1: Q1 answered: 1978.
+      Chapter 1: Q3 answered: pp. 4-9.
+      Read 1 message, and found 2 new answers.
+      """
+  })
+}
+
+test "a query that mentions another is answered below its quotation, however that's wrapped"
+    with scenarios {
+  with_queries("chapter,number,query\n1,1,Same man as in [Q2] below?\n1,2,Smyth?", () => {
+    _ = output("send")
+    text = "> [Q1] Same man as in\n> [Q2] below?\n\nYes.\n\n> Thank you,"
+    expect read_mail([reply_to(0, text)])
+      == "Chapter 1: Q1 answered: Yes.\nRead 1 message, and found 1 new answer."
   })
 }
 
