@@ -1,3 +1,4 @@
+import ./chapter { Chapter }
 import ./drafts { Part }
 
 fn found(text: Str) -> Text {
@@ -283,4 +284,60 @@ test "a reply is read as it looks, whatever can't be seen and whichever labels a
   }
 
   expect find(dressed, drafts.book()) == find(text, drafts.book())
+}
+
+// Two ways to type a word of a query, which have the same letters and digits.
+table Word | loaded: Str | quoted: Str {
+  plain    | "source"    | "SOURCE:"
+  accent   | "café’s"    | "Cafe\u{301}'s"
+  pages    | "4–9?"      | "4 - 9"
+}
+
+type Wording = List<Word> where 1 <= it.size <= 3
+type Position = Int where 0 <= it <= 2
+
+// What may come between two words of a quotation.
+table Gap  | text: Str {
+  space    | " "
+  nothing  | ""
+  marked   | "\n> "
+  deeper   | " \n>> "
+  unmarked | "\n"
+  spaced   | "\n>\n> "
+}
+
+test "an answer below a quoted query is taken just if its own chapter has a query worded alike" (
+  wordings: [Wording; 3],
+  own: Position,
+  pasted: Position,
+  gaps: [Gap; 3],
+  is_new: Bool,
+) {
+  var chapters = List<Chapter>()
+  for at, wording in wordings {
+    chapters.push(Chapter.new("{at + 1}"))
+    _ = chapters[at].load_query(1, "p. 3", wording.map(word => word.loaded).join(" "))
+  }
+
+  var text = "Q2: Yes.\n\n> [Q1] {if is_new { "New: " } else { "" }}(p. 3)"
+  var copied = List<Wording>()  // what's been quoted by the end of each line
+  for at, word in wordings[pasted] {
+    if at > 0 and gaps[at].text.has('\n') { copied.push(copy wordings[pasted][..at]) }
+    text.add("{gaps[at].text}{word.quoted}")
+  }
+
+  copied.push(wordings[pasted])
+  below = each("Hume.", "Q1: Hume.")
+  read = find("{text}\n\n{below}\n\n> Thank you,", Outline(chapters), own)
+  if wordings[own] == wordings[pasted] {
+    expect read.passed_over_for is none and read.answers[0] == Answer { number: 2, text: "Yes." }
+
+    // A blank line ends the quoted query's paragraph, so only a label counts below that.
+    is_missed = below == "Hume." and gaps[..wordings[own].size].has(:spaced)
+    expect read.answers[1..] == if is_missed { [] } else { [Answer { number: 1, text: "Hume." }] }
+  } else {
+    expect read.answers == [Answer { number: 2, text: "Yes." }]
+    first = [0, 1, 2].first_where(at => at != own and copied.has(wordings[at]))
+    expect read.passed_over_for == first.map(at => chapters[at].heading())
+  }
 }
