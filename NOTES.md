@@ -10,10 +10,10 @@
   answers a query that wasn't asked. So in `Q1: yes`, `[Q2] Smith`, `Q3: no`, reading stops at `[Q2]`
   without a word, and the author is chased for Q2 and Q3. Pointing it out would also point out most
   replies that copy the chaser's message with no `>` marks.
-- **Should a quoted query's wording be checked?** Only its number is. So an answer below another
-  chapter's quoted `[Q1]` closes this chapter's Q1, and one below a query whose mention of `[Q7]` a
-  mail program has wrapped to the start of a line closes Q7. Checking would miss answers below a
-  quotation that the author has edited.
+- **Whose is a quotation that copies both this chapter's query and a longer one?** Say that this
+  chapter asks "Source?", and another's "Source for this?" is wrapped after its first word. Both
+  match, so the reply's own should be meant. But they aren't worded alike, so that would break rule
+  10. Today the other chapter is meant, and the reply is pointed out.
 - **Does `Q2:` count where a mail program may have wrapped a sentence?** It does, unless the wrap is
   marked. So "...before I can deal with Q2: it needs a book" can close Q2. Doubting it, as is done
   for `Q2.`, would miss some answers in the very form that the author is asked for.
@@ -44,6 +44,8 @@
    one.
 9. When such answers are passed over, the editor is told, for as long as either chapter has an open
    query.
+10. An answer below a quoted copy of another chapter's query never closes a query in this one, unless
+    they're worded alike.
 
 ## Other rules
 - Gaps are calendar days in the editor's time zone. A message counts for the day on which its
@@ -67,12 +69,17 @@
 - A label is `Q3` or `AQ3`, in either case, followed by a colon, a full stop, a closing parenthesis
   or a dash with spaces around it. It may be in bold. The answer has to begin in the same paragraph.
 - Characters that can't be seen are ignored at either end of a line.
+- A copy of a query may begin anywhere in a line, and is quoted if that line is. It may go on over
+  blank lines, and lines that have lost their `>`. But a quoted one never goes on into a paragraph
+  that begins with no `>`.
+- A `[Q7]` inside a copy of another query is just part of its wording.
 - A line break is ignored if it's marked as the mail program's (format=flowed), or if it's inside
   another chapter's name.
 - A label with no colon doesn't count directly below a full line that ends with a letter, a digit or
   a comma, unless that line names another chapter or the paragraph already has such a label. A line
   is full if it has at most 80 characters, and the label would take it past 70.
-- An unlabeled answer counts only if the quoted message goes on below it.
+- An unlabeled answer counts only if the quoted message goes on below it, before any heading or
+  query of another chapter.
 - Quoted text, attachments and automatic replies never answer anything. Nor does what follows a
   signature's `--`, or an earlier message copied without `>` marks. Such a copy begins at a
   divider, a `From:` line, a line that begins like `[Q1]`, or a mail program's introduction.

@@ -10,7 +10,7 @@ spec fn answered_query(blocks: [Block], at: Int) -> Number? {
   is_inside_quote = any below in at + 1..blocks.size {
     blocks[below].kind is :quoted_query(_) | :other_quote
       and (every between in at + 1..below { blocks[between].kind is not :labeled(_) })
-      and (every above in 0..below { blocks[above].kind is not :heading })
+      and (every above in 0..below { blocks[above].kind is not :heading | :foreign_query })
   }
 
   if kind is :unlabeled and is_inside_quote { number } else { none }
@@ -52,11 +52,16 @@ spec fn is_below_quoted_query(lines: [Line], at: Int) -> Bool {
   any above in 0..at { lines.get(above) is some(:quoted_query(_)) }
 }
 
+spec fn is_below_foreign_query(lines: [Line], at: Int) -> Bool {
+  any above in 0..at { lines.get(above) is some(:foreign_query(_)) }
+}
+
 // The line quotes the query, and the author breaks into the quotation before the next one.
 spec fn is_written_below(lines: [Line], at: Int, number: Int) -> Bool {
   some(:quoted_query(quoted)) = lines.get(at) else return false
   quoted == number and any own in at + 1..lines.size {
     lines[own] is :unquoted(_)
+      and not is_below_foreign_query(lines, own)
       and (every between in at + 1..own { lines[between] is not :quoted_query(_) })
       and any below in own + 1..lines.size { lines[below] is :quoted_query(_) | :other_quote }
   }
@@ -106,13 +111,14 @@ spec fn begins_at_its_line(block: Block, lines: [Line]) -> Bool {
     :labeled(number) => label_at(lines, block.start) == number
     :quoted_query(number) =>
       lines.get(block.start) is some(:quoted_query(quoted)) and quoted == number
+    :foreign_query => lines.get(block.start) is some(:foreign_query(_))
     :other_quote => lines.get(block.start) is some(:other_quote)
     :unlabeled | :turn | :heading => lines.get(block.start) is some(:unquoted(_))
   }
 }
 
 // The blocks are in the order of the lines before `end`, and have each of their quoted queries,
-// plain turns and plain answers.
+// foreign or not, and their plain turns and plain answers.
 spec fn covers(blocks: [Block], lines: [Line], end: Int) -> Bool {
   (every block in blocks { 0 <= block.start < end and begins_at_its_line(block, lines) })
     and (every later in 0..blocks.size {
@@ -121,6 +127,11 @@ spec fn covers(blocks: [Block], lines: [Line], end: Int) -> Bool {
     and (every at in 0..end {
       if lines.get(at) is some(:quoted_query(_)) {
         any block in blocks { block.start == at }
+      }
+    })
+    and (every at in 0..end {
+      if lines.get(at) is some(:foreign_query(_)) {
+        any block in blocks { block.start == at and block.kind is :foreign_query }
       }
     })
     and (every at in 0..end {

@@ -7,16 +7,18 @@ part answer_terms
 import unicode
 import ./chapter { Number }
 import ./chapter_names { Names }
+import ./copies
 import ./line_breaks
 import ./outline { Outline }
 import ./reply_lines { Line }
+import ./written
 
 pub data Answer { number: Number, text: Text }
 
 pub data Found {
   answers: List<Answer> = [],
-  // The heading of the first chapter that the author turned to, if a labeled answer came after
-  // that.
+  // The heading of the first chapter that the author turned to, if a labeled answer or another
+  // chapter's query came after that.
   passed_over_for: Text? = none,
 }
 
@@ -24,19 +26,24 @@ pub data Found {
 // or it's been written into the quoted message, below that query.
 //
 // The reply is to the chapter at `own`. The author turns to another by naming it outside an answer.
-// Its queries have the same numbers, so no label counts after that.
+// Its queries have the same numbers, so no label counts after that. Nothing counts below a quoted
+// copy of another chapter's query.
 pub fn find(text: Str, book: Outline = Outline {}, own: Int = 0) -> Found {
   names = Names(book.headings, own)
-  as_typed = line_breaks.remove_misleading(text, names)
+  var lines = written.split(text)
+  copies.mark(edit lines, book, own)
+  as_typed = line_breaks.remove_misleading(lines, names)
   find_in_lines(reply_lines.read(as_typed, names))
 }
 
 fn find_in_lines(lines: [Line]) -> Found {
-  // A query is never closed by a label that the author wrote below a turn to another chapter.
+  // A query is never closed by a label that the author wrote below a turn to another chapter, or by
+  // anything below that chapter's query.
   claim every answer in result.answers {
     any at in 0..lines.size {
-      is_written_below(lines, at, answer.number)
-        or (label_at(lines, at) == answer.number and not is_below_plain_turn(lines, at))
+      not is_below_foreign_query(lines, at)
+        and (is_written_below(lines, at, answer.number)
+          or (label_at(lines, at) == answer.number and not is_below_plain_turn(lines, at)))
     }
   }
 
@@ -46,6 +53,8 @@ fn find_in_lines(lines: [Line]) -> Found {
       result.passed_over_for is not none
     }
   }
+
+  claim if is_below_foreign_query(lines, lines.size) { result.passed_over_for is not none }
 
   pick_answers(split_into_blocks(lines))
 }
@@ -61,9 +70,12 @@ fn pick_answers(blocks: [Block]) -> Found {
     if taken_answer(blocks, at) is some(number) { result.has_answer_to(number) }
   }
 
-  // If a labeled answer is passed over, the first turn is reported, and otherwise nothing is.
-  claim (result.passed_over_for is not none)
-    == (any at in 0..blocks.size { is_passed_over(blocks, at) })
+  // If a labeled answer is passed over, or another chapter's query is quoted, the first turn is
+  // reported. Otherwise nothing is.
+  claim (result.passed_over_for is not none) == (any at in 0..blocks.size {
+    is_passed_over(blocks, at) or blocks[at].kind is :foreign_query
+  })
+
   claim if result.passed_over_for is not none {
     any at, block in blocks {
       turns(blocks, at)
@@ -73,7 +85,8 @@ fn pick_answers(blocks: [Block]) -> Found {
   }
 
   // What's quoted below another chapter's heading may be that chapter's message.
-  first_heading = blocks.find_where(block => block.kind is :heading) else blocks.size
+  first_heading =
+    blocks.find_where(block => block.kind is :heading | :foreign_query) else blocks.size
   var found = Found {}
   var turned_to: Text? = none
   for at, block in blocks {
@@ -89,12 +102,13 @@ fn pick_answers(blocks: [Block]) -> Found {
     answered = match block.kind {
       :labeled(number) => some(number)
       :unlabeled => query_above(blocks[..first_heading], at)
-      :quoted_query(_) | :other_quote | :turn | :heading => none
+      :quoted_query(_) | :other_quote | :turn | :heading | :foreign_query => none
     }
 
     prove answered == answered_query(blocks, at)
     number = answered else {
       if turned_to is none { turned_to = block.first_named }
+      if block.kind is :foreign_query { found.passed_over_for = turned_to }
       continue
     }
 
@@ -114,16 +128,18 @@ data Block {
   kind: Kind,
   start: ProofOnly<Int>,  // the position of its first line
   words: List<Str> = [],
-  first_named: Text? = none,  // the first other chapter that's named in a line without a ">"
-}
+  // the first other chapter that it copies, or names outside a quotation
+  first_named: Text? = none,
+} where kind is not :foreign_query or first_named is not none
 
 type Kind =
   | labeled(Number)
   | unlabeled
   | quoted_query(Number)
   | other_quote
-  | turn     // Its first line begins with another chapter's name.
+  | turn  // Its first line begins with another chapter's name.
   | heading  // Its first line ends with another chapter's heading, or is a divider that names one.
+  | foreign_query  // Its first line begins a quoted copy of another chapter's query.
 
 // Returns the query that an unlabeled block was written under. The quotation has to go on below it,
 // or it might be a closing remark about the whole message.
@@ -133,7 +149,7 @@ fn query_above(blocks: [Block], at: Int) -> Number? {
     match block.kind {
       :quoted_query(_) | :other_quote => return number
       :labeled(_) => return none
-      :unlabeled | :turn | :heading => {}
+      :unlabeled | :turn | :heading | :foreign_query => {}
     }
   }
 
@@ -161,6 +177,10 @@ fn split_into_blocks(lines: [Line]) -> List<Block> {
       :quoted_query(number) => {
         open = :quoted_query(number)
         blocks.push(Block { kind: :quoted_query(number), start })
+      }
+      :foreign_query(heading) => {
+        open = :foreign_query
+        blocks.push(Block { kind: :foreign_query, start, first_named: heading })
       }
       :other_quote => if not is_in_quote {
         open = :other_quote

@@ -3,6 +3,7 @@
 import unicode
 import ./chapter_names { Names }
 import ./reply_lines
+import ./written { Written }
 
 // In format=flowed (RFC 3676), a line that ends with a space goes on in the next, if that's quoted
 // as deeply.
@@ -24,23 +25,21 @@ pub fn remove_marked(text: Str, deletes_space: Bool) -> Text {
 
 // Other wrapping can only be guessed at. So this removes a break only where it would cut another
 // chapter's name in two, or make a label of a number in the middle of a sentence.
-pub fn remove_misleading(text: Str, names: Names) -> Text {
-  var joined = "", above: Str = ""
+pub fn remove_misleading(lines: [Written], names: Names) -> List<Written> {
+  var joined = List<Written>(), above: Str = ""
   var is_in_list = false  // The paragraph has a label like "Q1.", so the next is likely one too.
-  for untrimmed in text.lines() {
-    line = reply_lines.trim(untrimmed)
-    is_own = not line.is_empty() and not line.starts_with(">")
-    is_loose = reply_lines.has_label_without_colon(line)
+  for line in lines {
+    is_own = line.is_unquoted()
+    is_loose = reply_lines.has_label_without_colon(line.text)
     is_wrapped_number = is_loose
       and not is_in_list
-      and is_wrap(above, line)
+      and is_wrap(above, line.text)
       and names.first_in(above) is none  // Joining could hide a heading.
     goes_on =
-      is_own and not above.is_empty() and (is_wrapped_number or cuts_name(names, above, line))
-    joined.add(if goes_on { " " } else { "\n" })
-    joined.add(line)
+      is_own and not above.is_empty() and (is_wrapped_number or cuts_name(names, above, line.text))
+    if goes_on { joined[joined.size - 1].text.add(" {line.text}") } else { joined.push(line) }
     is_in_list = is_own and (is_in_list or (is_loose and not goes_on))
-    above = if is_own { line } else { "" }
+    above = if is_own { line.text } else { "" }
   }
 
   joined

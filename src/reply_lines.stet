@@ -3,8 +3,14 @@ import unicode
 import ./chapter { Number }
 import ./chapter_names { Mention, Names }
 import ./earlier_mail
+import ./written { Written }
 
-pub type Line = blank | quoted_query(Number) | other_quote | unquoted(Unquoted)
+pub type Line =
+  | blank
+  | quoted_query(Number)
+  | foreign_query(heading: Text)  // A quoted copy of another chapter's query begins here.
+  | other_quote
+  | unquoted(Unquoted)
 
 pub data Unquoted {
   text: Str,
@@ -16,21 +22,20 @@ pub data Unquoted {
 pub fn Unquoted.begins_with_name(self) -> Bool { @mention?.begins_line else false }
 
 // Stops where the author's own words end.
-pub fn read(text: Str, names: Names) -> List<Line> {
-  from text
+pub fn read(reply: [Written], names: Names) -> List<Line> {
+  from reply
 
   var lines = List<Line>()
-  var written = text.lines()
-  for edit trimmed in written { trimmed = trim(trimmed) }
-  for at, trimmed in written {
-    line = classify(trimmed, names) else break
+  texts = reply.map(given => given.text[..])
+  for at, given in reply {
+    line = classify(given, names) else break
     :unquoted(own) = line else {
       lines.push(line)
       continue
     }
 
     // An introduction may share its line with the author's last words.
-    match earlier_mail.introduced_by(written, at) {
+    match earlier_mail.introduced_by(texts, at) {
       :quotation if own.label is none and own.mention is none => lines.push(:other_quote)
       :quotation | :nothing => lines.push(line)
       :unmarked_copy => {
@@ -43,34 +48,36 @@ pub fn read(text: Str, names: Names) -> List<Line> {
   lines
 }
 
-// Mail programs leave zero-width characters, even on lines that look empty.
-pub fn trim(line: Str) -> Str { unicode.trim_where(line, c => is_unseen(c)) }
-
-fn is_unseen(c: Char) -> Bool { c.is_space() or unicode.is_default_ignorable(c) }
-
-fn classify(line: Str, names: Names) -> Line? {
-  from line
+fn classify(given: Written, names: Names) -> Line? {
+  from given
 
   // A quoted line never has a label, and any other keeps the chapter that it names.
   claim if result is some(:unquoted(own)) {
-    not line.starts_with(">") and own.mention == names.first_in(line)
+    not given.text.starts_with(">") and own.mention == names.first_in(given.text)
   }
 
   // A line that begins with another chapter's name has no label either.
   claim if result is some(:unquoted(own)) and own.mention?.begins_line == true { own.label is none }
 
-  mention = if line.starts_with(">") { none } else { names.first_in(line) }
+  if given.content().is_empty() { return :blank }
+  if given.is_quoted() { return classify_quoted(given) }
+
+  line = given.text[..]
+  mention = names.first_in(line)
   if ends_own_words(line) or (is_divider(line) and mention is none) { return none }
-
-  content = unicode.trim_where(line, c => c == '>' or is_unseen(c))
-  if content.is_empty() { return :blank }
-  if line.starts_with(">") {
-    return if entry_number(content) is some(number) { :quoted_query(number) } else { :other_quote }
-  }
-
   label = if mention?.begins_line == true { none } else { split_label(line) }
   is_heading = mention is not none and (is_divider(line) or names.ends_with_heading(line))
   :unquoted(Unquoted { text: line, label, mention, is_heading })
+}
+
+fn classify_quoted(given: Written) -> Line {
+  if given.place is :start(copied) and copied.other_chapter is some(heading) {
+    return :foreign_query(heading)
+  }
+
+  // A query may mention another, and a wrap may put that at the start of a line.
+  if given.place is :inside { return :other_quote }
+  if entry_number(given.content()) is some(number) { :quoted_query(number) } else { :other_quote }
 }
 
 // Reads the "[Q3]" that begins a query in the chaser's own messages.

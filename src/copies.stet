@@ -1,0 +1,96 @@
+// Finds the copies of queries in a reply. A copy is a query's "[Q1]", perhaps "New:", and its whole
+// wording, ending at a line's end.
+import ./chapter { Number }
+import ./outline { Outline, Wording }
+import ./written { Copied, Written }
+
+// The reply is to the chapter at `own`.
+pub fn mark(edit lines: [Written], book: Outline, own: Int) {
+  letters = Letters(lines)
+  var free = 0  // the first line below the copies so far, since a query may mention another
+  for entry in letters.entries {
+    if entry.start.line < free { continue }
+    wordings = book.wordings.get(entry.number) else continue
+    matches = wordings.filter_map(wording => letters.compare(lines, entry, wording))
+    longest = matches.max_by(found => (found.last_line, found.wording.letters.size)) else continue
+
+    // One wording may be just the start of another, and then they aren't alike.
+    is_own = matches.any(found => found.wording == Wording { ..longest.wording, chapter: own })
+    other = if is_own { none } else { matches.first_where(found => found.wording.chapter != own) }
+    lines[entry.start.line].place = :start(Copied {
+      number: entry.number,
+      column: entry.start.column,
+      other_chapter: other.map(found => book.headings[found.wording.chapter]),
+    })
+
+    free = longest.last_line + 1
+    for edit line in lines[entry.start.line + 1..free] { line.place = :inside }
+  }
+}
+
+// A reply's letters and digits, run together so that its wrapping doesn't matter.
+data Letters { text: Text = "", line_ends: List<Int> = [], entries: List<Entry> = [] }
+
+// A "[Q1]", which may begin a copy.
+data Entry { number: Number, start: Bracket, end: Bracket }
+
+data Bracket {
+  line: Int,
+  column: Int,
+  offset: Int,  // how much of the letters' text comes before it
+}
+
+fn Letters.new(lines: [Written]) -> Letters {
+  var letters = Letters {}
+  var open: Bracket? = none
+  for at, line in lines {
+    var done = 0
+    for column, byte in line.text.bytes {
+      if byte is not '[' | ']' { continue }
+      letters.text.add(outline.letters_of(line.text[done..column]))
+      done = column
+      bracket = Bracket { line: at, column, offset: letters.text.size }
+      if byte == '[' {
+        open = bracket
+      } else if open.take() is some(start)
+          and number_in(letters.text[start.offset..]) is some(number) {
+        letters.entries.push(Entry { number, start, end: bracket })
+      }
+    }
+
+    letters.text.add(outline.letters_of(line.text[done..]))
+    letters.line_ends.push(letters.text.size)
+  }
+
+  letters
+}
+
+fn number_in(label: Str) -> Number? {
+  Number.of(try (try label.strip_prefix("q")).parse_digits(10))
+}
+
+data Match { wording: Wording, last_line: Int }
+
+fn Letters.compare(self, lines: [Written], entry: Entry, wording: Wording) -> Match? {
+  for word in ["", "new"] {
+    after_word = @text[entry.end.offset..].strip_prefix(word) else continue
+    rest = after_word.strip_prefix(wording.letters) else continue
+    end = @text.size - rest.size
+    last_line = max(@line_ends.partition_point(line_end => line_end < end), entry.end.line)
+    if @line_ends[last_line] == end and not is_broken_into(lines[entry.start.line..last_line + 1]) {
+      return Match { wording, last_line }
+    }
+  }
+
+  none
+}
+
+// Whether a quotation is followed by a paragraph of the author's, which can't be its wrapped end.
+fn is_broken_into(lines: [Written]) -> Bool {
+  if not lines[0].is_quoted() { return false }
+  for at in 1..lines.size {
+    if lines[at].is_unquoted() and lines[at - 1].content().is_empty() { return true }
+  }
+
+  false
+}
