@@ -717,6 +717,16 @@ test "a query that mentions another is answered below its quotation, however tha
   })
 }
 
+test "answers below a titled chapter's number close nothing in this one" with scenarios {
+  with_twin_chapters("1 Ebb", "2 The Flood", () => {
+    expect read_mail([reply_to(0, "Q3: pp. 4-9.\n\nChapter 2\nQ1: Hume.\nQ2: Cut it.")]) == """
+      1 Ebb: Q3 answered: pp. 4-9.
+      {turn_report("2 The Flood").replace("Chapter 1", "1 Ebb")}
+      Read 1 message, and found 1 new answer.
+      """
+  })
+}
+
 type OneToThree = Int where 1 <= it <= 3
 type Wait = Int where 0 <= it <= 8
 type Server = working | refusing | silent  // A silent one takes a message, and never says so.
