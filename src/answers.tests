@@ -341,3 +341,41 @@ test "an answer below a quoted query is taken just if its own chapter has a quer
     expect read.passed_over_for == first.map(at => chapters[at].heading())
   }
 }
+
+// The ways to begin a chapter's name with its number.
+table Numbering | start: Str | end: Str {
+  bare          | ""         | " "
+  stop          | "0"        | ". "
+  colon         | "Chapter " | ": "
+  short         | "CH."      | " - "
+}
+
+test "a chapter with a number and a title is named in every way that a plain one is" (
+  parts: List<Part>,
+  numbering: Numbering,
+) {
+  titled = "{numbering.start}2{numbering.end}The Deluge"
+  text = drafts.write(parts)
+  read = find(text, drafts.book([titled, "Preface"]))
+  plain = find(text, drafts.book())
+  expect read.answers == plain.answers
+  expect read.passed_over_for
+    == plain.passed_over_for.map(name => name.replace("Chapter 2", titled))
+}
+
+test "a number means the plain chapter that has it, or else the first that was loaded" (
+  numberings: [Numbering; 3],
+  plain: Position?,
+  own: Position,
+) {
+  var headings = List<Text>()
+  for at, numbering in numberings {
+    headings.push(
+      if plain == at { "Chapter 2" } else { "{numbering.start}2{numbering.end}Part {at}" }
+    )
+  }
+
+  meant = plain else 0
+  read = find("Ch. 2\nQ1: Hume.", Outline { headings }, own)
+  expect read.passed_over_for == if meant == own { none } else { some(headings[meant]) }
+}
