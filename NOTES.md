@@ -17,8 +17,6 @@
 - **Does `Q2:` count where a mail program may have wrapped a sentence?** It does, unless the wrap is
   marked. So "...before I can deal with Q2: it needs a book" can close Q2. Doubting it, as is done
   for `Q2.`, would miss some answers in the very form that the author is asked for.
-- **Is a chapter called `2 The Flood` a numbered one?** Today only its whole name names it, so
-  answers below "Chapter 2" close the queries of the chapter that's replied to.
 - **Should the reply's own chapter hide a shorter name?** It doesn't, so in Appendix B's thread,
   "Appendix B" turns to a chapter called "Appendix". The queries stay open, and that's pointed out.
 - **Should a turn to a third chapter be pointed out too?** Only the first turn is. Once both of those

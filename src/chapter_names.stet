@@ -9,25 +9,45 @@ pub type Names {
 
 data Title { key: Text, heading: Text }
 
-// Each heading is either like "Chapter 3", or the name of a chapter that has no number. The one at
-// `own` is the reply's own chapter, and isn't looked for.
+// The headings are in the order that the chapters were loaded. The one at `own` is the reply's own
+// chapter, which isn't looked for, but keeps its number from meaning another.
 pub fn Names.new(headings: [Text], own: Int? = none) -> Names {
   claim every at, heading in headings { own == at or result.keys.has(key_of(heading)) }
 
   var names = Names { headings_by_number: Map(), titles: [], keys: [] }
+  var taken = Set<Int>(), titled = List<(Int, Int)>()
   for at, heading in headings {
-    if own == at { continue }
     key = key_of(heading)
+    plain = plain_number(key)
+    if plain is some(number) { taken.add(number) }
+    if number_before_title(key) is some(number) { titled.push((at, number)) }
+    if own == at { continue }
     names.keys.push(key)
-    if split_numbered(key) is some((number, "")) {
+    if plain is some(number) {
       names.headings_by_number[number] = heading
     } else {
       names.titles.push(Title { key, heading })
     }
   }
 
+  // A number that no plain chapter has means the first that begins with it.
+  for (at, number) in titled {
+    if taken.add(number) and own != at { names.headings_by_number[number] = headings[at] }
+  }
+
   names.titles.sort_by(title => -title.key.size)
   names
+}
+
+fn plain_number(key: Str) -> Int? {
+  (number, "") = try split_numbered(key) else return none
+  number
+}
+
+// Reads the 2 in "2 the flood", "2. the flood" or "chapter 2: the flood".
+fn number_before_title(key: Str) -> Int? {
+  (number, rest) = try (split_numbered(key) else split_digits(key))
+  if [" ", ". ", ": "].any(gap => rest.starts_with(gap)) { number } else { none }
 }
 
 pub data Mention { heading: Text, begins_line: Bool }
@@ -75,8 +95,11 @@ fn Names.at_start_of(self, text: Str) -> Text? {
 fn split_numbered(text: Str) -> (Int, Str)? {
   after_word =
     try (text.strip_prefix("chapter") else text.strip_prefix("chap") else text.strip_prefix("ch"))
-  (digits, rest) =
-    unicode.split_prefix_where(after_word.trim_prefix(".").trim_start(), c => c.is_digit())
+  split_digits(after_word.trim_prefix(".").trim_start())
+}
+
+fn split_digits(text: Str) -> (Int, Str)? {
+  (digits, rest) = unicode.split_prefix_where(text, c => c.is_digit())
   (try digits.parse_digits(10), rest)
 }
 

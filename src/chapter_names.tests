@@ -36,3 +36,8 @@ test "a chapter is named by its heading, whatever that is" (heading: Text) {
   if unicode.trim(heading).is_empty() { return }  // `load` refuses a blank name.
   expect Names([heading]).first_in("~ {heading} ~")?.heading == heading
 }
+
+test "a number that runs on into the rest of a name doesn't name that chapter" {
+  heading = each("2.1 Tides", "2a Tides", "2-3 Tides", "2:Tides", "Part 2 Tides", "20 Tides")
+  expect Names([heading]).first_in("Chapter 2") is none
+}
