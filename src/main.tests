@@ -589,8 +589,12 @@ test "an answer that an export cut short doesn't close a reopened query once it'
   })
 }
 
+fn doubt_report(reason: Str) -> Text {
+  "Chapter 1: check the reply from Ann@Home.example (1 Mar 2027): {reason}."
+}
+
 fn turn_report(heading: Str) -> Text {
-  "Chapter 1: check the reply from Ann@Home.example (1 Mar 2027): it turns to {heading}, and the answers after that weren't taken."
+  doubt_report("it turns to {heading}, and the answers after that weren't taken")
 }
 
 test "the editor is told once of a reply whose answers were passed over" with scenarios {
@@ -723,6 +727,63 @@ test "answers below a titled chapter's number close nothing in this one" with sc
       1 Ebb: Q3 answered: pp. 4-9.
       {turn_report("2 The Flood").replace("Chapter 1", "1 Ebb")}
       Read 1 message, and found 1 new answer.
+      """
+  })
+}
+
+test "a reply that's only partly read is pointed out, while what it mentions is open"
+    with scenarios {
+  with_twin_chapters("1", "2", () => {
+    expect read_mail([reply_to(0, "Q1: 1978.\n[Q2] Smith.\nQ3: pp. 4-9.")]) == """
+      Chapter 1: Q1 answered: 1978.
+      {doubt_report("it may also answer Q2, Q3")}
+      Read 1 message, and found 1 new answer.
+      """
+    _ = output("close 1 Q2")
+    expect output("chase in.mbox").starts_with("{doubt_report("it may also answer Q3")}\nRead 1")
+    _ = output("close 1 Q3")
+    _ = output("reopen 1 Q1")
+    expect output("read in.mbox") == "Read 1 message, and found 0 new answers."
+  })
+}
+
+test "a copy of a query doesn't mention it, and a later reply may settle one that's mentioned"
+    with scenarios {
+  with_twin_chapters("1", "2", () => {
+    inline = """
+      I'll look up Q2 today.
+
+      > [Q1] (p. 3) 1987 or 1978?
+
+      1978.
+
+      > [Q3] Page numbers?
+
+      pp. 4-9.
+
+      Ann
+      """
+    above_copy = """
+      Q2: Smith.
+
+      -----Original Message-----
+      From: Ed Marsh <ed@press.example>
+
+      [Q1] (p. 3) 1987 or 1978?
+
+      [Q2] Smyth or Smith?
+
+      [Q3] Page
+      numbers?
+
+      Thank you,
+      Ed Marsh
+      """
+    expect read_mail([reply_to(0, inline), reply_to(0, above_copy)]) == """
+      Chapter 1: Q1 answered: 1978.
+      Chapter 1: Q2 answered: Smith.
+      {doubt_report("it may also answer Q3")}
+      Read 2 messages, and found 2 new answers.
       """
   })
 }
