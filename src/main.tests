@@ -789,6 +789,62 @@ test "a copy of a query doesn't mention it, and a later reply may settle one tha
 }
 
 type OneToThree = Int where 1 <= it <= 3
+
+// Something that a reply may have, about the query "[Q#] WORDING".
+table Passage | text: Str                                | mentions: Bool | answers: Bool | stops_reading: Bool {
+  labeled     | "Q#: Yes."                               | true           | true          | false
+  inline      | "> [Q#] WORDING\n\nYes.\n\n> Thank you," | true           | true          | false
+  crowded     | "> [Q#] WORDING\nYes.\n> Thank you,"     | true           | false         | false
+  remark      | "I'd say yes to (aq#)."                  | true           | false         | false
+  bracketed   | "[Q#] Yes."                              | true           | false         | true
+  extended    | "[Q#] WORDING Yes."                      | true           | false         | true
+  pasted      | "[Q#] New:\nWORDING"                     | false          | false         | true
+  quoted      | "> [Q#] Like Q#?\n>\n> Thank you,"       | false          | false         | false
+  rewrapped   | "> [Q#]\nWORDING\n>\n> Thank you,"       | false          | false         | false
+  lookalike   | "See FAQ#, Q#a and p. #."                | false          | false         | false
+  signature   | "-- "                                    | false          | false         | true
+}
+
+type Passages = List<(Passage, OneToThree)> where it.size <= 6
+
+test "the editor is told of each reply that mentions an open query and gives no answer to it" (
+  replies: [Passages; 2],
+  closed: OneToThree?,
+) with scenarios {
+  wordings: List<Text> = ["(p. 3) 1987 or 1978?", "Smyth or Smith?", "Page numbers?"]
+  with_twin_chapters("1", "2", () => {
+    if closed is some(number) { _ = output("close 1 {number}") }
+    var mail = List<Text>(), meant = List<(Set<Int>, Set<Int>)>()
+    for passages in replies {
+      var text = "", mentioned = Set<Int>(), answered = Set<Int>(), is_read = true
+      for (passage, number) in passages {
+        text.add(passage.text.replace("#", "{number}").replace("WORDING", wordings[number - 1]))
+        text.add("\n\n")
+        if passage.mentions { mentioned.add(number) }
+        if passage.answers and is_read { answered.add(number) }
+        if passage.stops_reading { is_read = false }
+      }
+
+      mail.push(reply_to(0, text))
+      meant.push((mentioned, answered))
+    }
+
+    open = [1, 2, 3].filter(number => closed != number and not meant.any(one => one.1.has(number)))
+    var expected = List<Text>()
+    for (mentioned, answered) in meant {
+      labels = open.filter(number => mentioned.has(number)).map(number => "Q{number}")
+      if answered.is_empty() and not open.is_empty() {
+        expected.push(doubt_report("no answer was found in it"))
+      } else if not labels.is_empty() {
+        expected.push(doubt_report("it may also answer {labels.join(", ")}"))
+      }
+    }
+
+    expect read_mail(mail).lines().filter(line => line.contains("check the reply")).join("\n")
+      == expected.join("\n")
+  })
+}
+
 type Wait = Int where 0 <= it <= 8
 type Server = working | refusing | silent  // A silent one takes a message, and never says so.
 
