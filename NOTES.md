@@ -6,10 +6,6 @@
   Otherwise an unlabeled answer there is missed, and the next paragraph, even a sign-off, is taken
   for the answer if a quotation follows. It could count as the author's instead, which would close
   queries whenever a mail program wraps a quotation badly.
-- **Should a reply be pointed out if only part of it was used?** Today it isn't, unless it turns or
-  answers a query that wasn't asked. So in `Q1: yes`, `[Q2] Smith`, `Q3: no`, reading stops at `[Q2]`
-  without a word, and the author is chased for Q2 and Q3. Pointing it out would also point out most
-  replies that copy the chaser's message with no `>` marks.
 - **Whose is a quotation that copies both this chapter's query and a longer one?** Say that this
   chapter asks "Source?", and another's "Source for this?" is wrapped after its first word. Both
   match, so the reply's own should be meant. But they aren't worded alike, so that would break rule
@@ -44,6 +40,8 @@
    query.
 10. An answer below a quoted copy of another chapter's query never closes a query in this one, unless
     they're worded alike.
+11. If the author's reply isn't automatic, mentions an open query of its chapter, and no answer to it
+    is found there, the editor is told.
 
 ## Other rules
 - Gaps are calendar days in the editor's time zone. A message counts for the day on which its
@@ -71,6 +69,9 @@
   blank lines, and lines that have lost their `>`. But a quoted one never goes on into a paragraph
   that begins with no `>`.
 - A `[Q7]` inside a copy of another query is just part of its wording.
+- For mentions, a quoted `[Q2]` paragraph ends at a blank line, the next quoted query, or a line with
+  no `>` that isn't part of a copy. It counts even below where reading stops, though a copy of another
+  chapter's query there isn't a turn.
 - A line break is ignored if it's marked as the mail program's (format=flowed), or if it's inside
   another chapter's name.
 - A label with no colon doesn't count directly below a full line that ends with a letter, a digit or

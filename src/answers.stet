@@ -9,6 +9,7 @@ import ./chapter { Number }
 import ./chapter_names { Names }
 import ./copies
 import ./line_breaks
+import ./mentions
 import ./outline { Outline }
 import ./reply_lines { Line }
 import ./written
@@ -20,6 +21,7 @@ pub data Found {
   // The heading of the first chapter that the author turned to, if a labeled answer or another
   // chapter's query came after that.
   passed_over_for: Text? = none,
+  unanswered: Set<Int> = Set(),  // the queries that are mentioned, and that have no answer
 }
 
 // An answer is a paragraph in the author's own words. Either it begins with a label such as "Q3:",
@@ -29,11 +31,18 @@ pub data Found {
 // Its queries have the same numbers, so no label counts after that. Nothing counts below a quoted
 // copy of another chapter's query.
 pub fn find(text: Str, book: Outline = Outline {}, own: Int = 0) -> Found {
+  claim last mentions.find returned mentioned and every number in mentioned {
+    result.unanswered.has(number) != result.has_answer_to(number)
+  }
+
   names = Names(book.headings, own)
   var lines = written.split(text)
   copies.mark(edit lines, book, own)
   as_typed = line_breaks.remove_misleading(lines, names)
-  find_in_lines(reply_lines.read(as_typed, names))
+  var found = find_in_lines(reply_lines.read(as_typed, names))
+  answered = Set.of(found.answers.map(answer => Int(answer.number)))
+  found.unanswered = mentions.find(lines).difference(answered)
+  found
 }
 
 fn find_in_lines(lines: [Line]) -> Found {

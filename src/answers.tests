@@ -168,6 +168,9 @@ table Introduction | text: Str {
   french           | "Le lundi 1 mars 2027 à 10:00:00 UTC+1, Ed <ed@press.example> a écrit\u{a0}:"
 }
 
+// What an earlier message with no marks mentions may be the author's, and closes nothing.
+fn without_mentions(text: Str) -> Found { Found { ..find(text, drafts.book()), unanswered: Set() } }
+
 test "nothing in an earlier message counts as the author's, however it's introduced" (
   own: List<Part>,
   earlier: List<Part>,
@@ -177,11 +180,11 @@ test "nothing in an earlier message counts as the author's, however it's introdu
   book = drafts.book()
   above = "{drafts.write(own)}{if has_gap { "\n" } else { "" }}"
   copied = "Dear Ann,\n\n{drafts.write(earlier)}"
-  expect find("{above}{introduction.text}\n\n{copied}", book) == find(above, book)
+  expect without_mentions("{above}{introduction.text}\n\n{copied}") == without_mentions(above)
 
   header =
     each("Lähettäjä: Ed <ed@press.example>\nLähetetty: 10.00", "发件人：Ed <ed@x>\n时间：10:00")
-  expect find("{above}{header}\n\n{copied}", book) == find(above, book)
+  expect without_mentions("{above}{header}\n\n{copied}") == without_mentions(above)
 
   marked = "{copied.lines().map(line => "> {line}\n").join("")}\nQ99: And below."
   expect find("{above}{introduction.text}\n{marked}", book) == find("{above}{marked}", book)
@@ -205,8 +208,11 @@ test "a turn is seen however its name was typed" {
     ("Chapter 2", "And for chapter\u{a0}2:"),
     ("Chapter 2", "And for *chapter 2*:"),
   )
-  expect find("Q3: Yes.\n{turn}\nQ1: Hume.", drafts.book([heading]))
-    == Found { answers: [Answer { number: 3, text: "Yes." }], passed_over_for: heading }
+  expect find("Q3: Yes.\n{turn}\nQ1: Hume.", drafts.book([heading])) == Found {
+    answers: [Answer { number: 3, text: "Yes." }],
+    passed_over_for: heading,
+    unanswered: Set.of([1]),
+  }
 }
 
 // Two ways to type what a reader takes for one name.
@@ -234,8 +240,11 @@ test "a heading turns, whichever way it was typed in the book and in the reply" 
   (heading, name) =
     each((title, typed), ("Chapter 07", "chapter\u{a0} 7"), ("Chapter 7", "Chapter 007"))
   line = "{each("", "And for ")}{if is_bold { "*{name}*" } else { name }}{each("", ":", "\u{a0}:")}"
-  expect find("Q3: Yes.\n{line}\nQ1: Hume.", drafts.book([heading]))
-    == Found { answers: [Answer { number: 3, text: "Yes." }], passed_over_for: heading }
+  expect find("Q3: Yes.\n{line}\nQ1: Hume.", drafts.book([heading])) == Found {
+    answers: [Answer { number: 3, text: "Yes." }],
+    passed_over_for: heading,
+    unanswered: Set.of([1]),
+  }
 }
 
 test "a character that can't be seen is no answer, and hides no label" {

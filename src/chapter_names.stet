@@ -119,7 +119,7 @@ table plain_form(c: Char) -> Char {
 
 fn is_word_end(rest: Str) -> Bool { not (rest.chars.first() is some(c) and is_in_word(c)) }
 
-fn is_in_word(c: Char) -> Bool {
+pub fn is_in_word(c: Char) -> Bool {
   unicode.is_letter(c)
     or unicode.is_digit(c)
     or unicode.category(c) is :nonspacing_mark | :spacing_mark

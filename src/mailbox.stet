@@ -4,7 +4,7 @@ import io
 import printf
 import extra/mbox
 import ./book { Book }
-import ./chapter { Chapter, Received }
+import ./chapter { Chapter, Query, Received }
 import ./config { Config }
 import ./outline { Outline }
 import ./problem { Problem }
@@ -14,10 +14,12 @@ import ./reply { Heading }
 data Findings { answers: List<Text> = [], doubts: List<Doubt> = [] }
 
 // A reply that the editor should read, since the chaser couldn't use all of it.
-data Doubt {
-  chapters: List<Text>,  // the headings of those that it concerns
-  text: Text,
-}
+data Doubt { about: Text, reason: Reason }
+
+type Reason =
+  | unused(why: Text, chapters: List<Text>)  // It concerns the chapters with these headings.
+  // It mentions these queries of the chapter at `own`. A later reply may yet answer them.
+  | partly_used(own: Int, unanswered: Set<Int>)
 
 // Changes the book without saving it, and returns a report.
 pub fn read(config: Config, file: cli.File, edit saved: Book) -> Text {
@@ -123,8 +125,15 @@ fn read_reply(
   claim every reply.read_answers(_, _, _) returned found {
     if found.passed_over_for is some(other) {
       findings.doubts.get((old findings).doubts.size) is some(doubt)
-        and doubt.chapters == [(old chapter).heading(), other]
+        and doubt.reason is :unused(_, chapters)
+        and chapters == [(old chapter).heading(), other]
     }
+  }
+
+  // Whatever the reply mentions and doesn't answer is covered by a doubt.
+  claim every reply.read_answers(_, _, _) returned found {
+    findings.doubts.get((old findings).doubts.size) is some(doubt)
+      and doubt.covers(own, (old chapter).heading(), found.unanswered)
   }
 
   if not config.author.writes_from(heading.sender) {
@@ -137,6 +146,7 @@ fn read_reply(
   }
 
   if heading.is_automatic { return }
+  earlier_doubts = findings.doubts.size
   found = reply.read_answers(message, contents, own)
   if found.passed_over_for is some(other) {
     reason = "it turns to {other}, and the answers after that weren't taken"
@@ -145,11 +155,16 @@ fn read_reply(
     findings.doubt(chapter, heading, "no answer was found in it")
   }
 
-  for answer in found.answers {
-    // This step keeps the claim on passed-over answers quick to prove.
+  for at, answer in found.answers {
+    // These steps keep the claims quick to prove.
+    invariant every done in 0..at {
+      Chapter.take_answer(number: found.answers[done].number) called
+    }
+
     invariant if found.passed_over_for is some(other) {
       findings.doubts.get((old findings).doubts.size) is some(doubt)
-        and doubt.chapters == [(old chapter).heading(), other]
+        and doubt.reason is :unused(_, chapters)
+        and chapters == [(old chapter).heading(), other]
     }
 
     received = Received { reply_id: heading.id, text: answer.text }
@@ -161,41 +176,91 @@ fn read_reply(
       :seen_before => {}
     }
   }
+
+  if findings.doubts.size == earlier_doubts {
+    reason = Reason.partly_used(own, found.unanswered)
+    findings.doubts.push(Doubt { about: describe(chapter, heading), reason })
+  }
+}
+
+spec fn Doubt.covers(self, own: Int, heading: Text, numbers: Set<Int>) -> Bool {
+  match @reason {
+    :unused(_, chapters) => chapters.has(heading)
+    :partly_used(at, unanswered) => at == own and unanswered.has_all(numbers)
+  }
+}
+
+fn describe(chapter: Chapter, heading: Heading) -> Text {
+  "{chapter.heading()}: check the reply from {heading.sender} ({heading.date})"
 }
 
 fn Findings.doubt(
   edit self,
   chapter: Chapter,
   heading: Heading,
-  reason: Str,
+  why: Str,
   other_chapters: [Text] = [],
 ) {
-  text = "{chapter.heading()}: check the reply from {heading.sender} ({heading.date}): {reason}."
-  @doubts.push(Doubt { chapters: [chapter.heading()] + other_chapters, text })
+  reason = Reason.unused(why, [chapter.heading()] + other_chapters)
+  @doubts.push(Doubt { about: describe(chapter, heading), reason })
 }
 
-// A doubt is repeated at each reading, so that it can't be missed, until its chapters drop out.
+// Returns none once the doubt no longer matters. `open` has the headings of the open chapters.
+fn Doubt.current_line(self, saved: Book, open: Set<Text>) -> Text? {
+  match @reason {
+    :unused(why, chapters) => if chapters.any(heading => open.has(heading)) {
+      @line(why)
+    } else {
+      none
+    }
+    :partly_used(own, unanswered) => {
+      left = still_open(saved.chapters[own], unanswered)
+      if left.is_empty() { none } else { @line(may_also_answer(left)) }
+    }
+  }
+}
+
+fn Doubt.line(self, why: Str) -> Text { printf.replace_control_chars("{@about}: {why}.") }
+
+fn still_open(chapter: Chapter, numbers: Set<Int>) -> List<Query> {
+  chapter.queries.filter(query => not query.is_answered and numbers.has(query.number))
+}
+
+fn may_also_answer(queries: [Query]) -> Text {
+  "it may also answer {queries.map(query => query.label()).join(", ")}"
+}
+
+// A doubt is repeated at each reading, so that it can't be missed, until what it concerns is done.
 fn report(findings: Findings, saved: Book, count: Int) -> Text {
   claim every doubt in findings.doubts {
-    if (any chapter in saved.chapters {
-      doubt.chapters.has(chapter.heading()) and chapter.queries.any(query => not query.is_answered)
-    }) {
-      result.contains(printf.replace_control_chars(doubt.text))
+    if doubt.reason is :unused(why, chapters)
+        and (any chapter in saved.chapters {
+          chapters.has(chapter.heading()) and chapter.queries.any(query => not query.is_answered)
+        }) {
+      result.contains(doubt.line(why))
+    }
+  }
+
+  claim every doubt in findings.doubts {
+    if doubt.reason is :partly_used(own, unanswered)
+        and saved.chapters.get(own) is some(chapter)
+        and (any query in chapter.queries {
+          unanswered.has(query.number) and not query.is_answered
+        }) {
+      result.contains(doubt.line(may_also_answer(still_open(chapter, unanswered))))
     }
   }
 
   open = Set.of(
     saved.chapters.filter(chapter => chapter.has_open_query()).map(chapter => chapter.heading())
   )
-  doubts = findings.doubts
-    .filter(doubt => doubt.chapters.any(heading => open.has(heading)))
-    .map(doubt => doubt.text)
+  doubts = findings.doubts.filter_map(doubt => doubt.current_line(saved, open))
   var text = ""
-  lines = findings.answers + doubts
+  lines = findings.answers.map(line => printf.replace_control_chars(line)) + doubts
   for at, line in lines {
-    invariant every done in lines[..at] { text.contains(printf.replace_control_chars(done)) }
+    invariant every done in lines[..at] { text.contains(done) }
 
-    text.add("{printf.replace_control_chars(line)}\n")
+    text.add("{line}\n")
   }
 
   found = findings.answers.size.with_noun("new answer", "new answers")

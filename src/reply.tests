@@ -141,7 +141,7 @@ test "a chapter's name that was wrapped in two still turns" {
 
     Q1: Hume.
     """)
-  expect found == answers.Found { passed_over_for: "Chapter 2" }
+  expect found == answers.Found { passed_over_for: "Chapter 2", unanswered: Set.of([1]) }
 }
 
 fn wrap(line: Str, width: Int) -> List<Text> {
@@ -202,6 +202,9 @@ test "a label still counts below a full line, if it has a colon, or begins a sen
 
 test "a full line that ends with another chapter's heading still turns" {
   heading = "And here, while I am at it, are my answers to the queries on chapter 2"
-  expect read_plain("Q3: Yes.\n{heading}\nQ1. Hume.\nQ2. Cut it.")
-    == answers.Found { answers: [Answer { number: 3, text: "Yes." }], passed_over_for: "Chapter 2" }
+  expect read_plain("Q3: Yes.\n{heading}\nQ1. Hume.\nQ2. Cut it.") == answers.Found {
+    answers: [Answer { number: 3, text: "Yes." }],
+    passed_over_for: "Chapter 2",
+    unanswered: Set.of([1, 2]),
+  }
 }

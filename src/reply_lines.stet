@@ -81,7 +81,7 @@ fn classify_quoted(given: Written) -> Line {
 }
 
 // Reads the "[Q3]" that begins a query in the chaser's own messages.
-fn entry_number(line: Str) -> Number? {
+pub fn entry_number(line: Str) -> Number? {
   (digits, some(_)) = (try line.strip_prefix("[Q")).cut(']') else return none
   Number.of(try digits.parse_digits(10))
 }
@@ -91,10 +91,14 @@ fn entry_number(line: Str) -> Number? {
 fn split_label(line: Str) -> (Number, Str)? {
   (stars, plain) = unicode.split_prefix_where(line, c => c == '*')
   (label, after) = unicode.split_prefix_where(plain, c => unicode.is_letter(c) or c.is_digit())
-  if label.parse_digits(10) is not none { return none }  // The author's own list may differ.
-  number = try chapter.parse_number(label)
+  number = try label_number(label)
   rest = try after_mark(after.trim_prefix(stars), stars)
   (number, unicode.trim(rest).trim_prefix(stars))
+}
+
+// Reads "Q3" or "AQ3", but not a bare number, since the author's own list may differ.
+pub fn label_number(word: Str) -> Number? {
+  if word.parse_digits(10) is none { chapter.parse_number(word) } else { none }
 }
 
 fn after_mark(text: Str, stars: Str) -> Str? {
