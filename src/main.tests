@@ -632,6 +632,23 @@ test "a turn is pointed out until both chapters have dropped out" with scenarios
   })
 }
 
+test "a turn is pointed out while a chapter that's named after it is open" with scenarios {
+  second = each("Chapter 2", "As with the preface, so with chapter\n2.", "> [Q1] Source?")
+  with_three_chapters(() => {
+    _ = output("close Preface Q1")
+    first = "Q1: 1978.\nQ2: Smith.\nQ3: pp. 4-9.\n\nI sent the preface yesterday."
+    expect read_mail([reply_to(0, "{first}\n\n{second}\nQ1: Hume.")]) == """
+      Chapter 1: Q1 answered: 1978.
+      Chapter 1: Q2 answered: Smith.
+      Chapter 1: Q3 answered: pp. 4-9.
+      {turn_report("Preface")}
+      Read 1 message, and found 3 new answers.
+      """
+    for number in 1..=2 { _ = output("close 2 {number}") }
+    expect output("read in.mbox") == "Read 1 message, and found 0 new answers."
+  })
+}
+
 test "any reply with a labeled answer after a turn is pointed out, while either chapter is open" (
   parts: List<Part>,
   is_done: [Bool; 3],
