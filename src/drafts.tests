@@ -58,3 +58,18 @@ pub fn Part.turns_to(self) -> Str? {
     }
   }
 }
+
+// Returns the headings of all the other chapters that the author names here, even in an answer.
+pub fn Part.names(self) -> List<Text> {
+  match self {
+    :quotation(_) => []
+    :labeled(:both) | :under_query(:both) | :remark(:both) | :opening(:both) => [
+      "Preface", "Chapter 2",
+    ]
+    :labeled(name)
+      | :under_query(name)
+      | :remark(name)
+      | :opening(name)
+      | :heading(name) => if name.heading.is_empty() { [] } else { [name.heading] }
+  }
+}

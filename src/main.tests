@@ -649,9 +649,10 @@ test "a turn is pointed out while a chapter that's named after it is open" with 
   })
 }
 
-test "any reply with a labeled answer after a turn is pointed out, while either chapter is open" (
+test "any reply whose answers are passed over is pointed out, while a chapter in it is open" (
   parts: List<Part>,
   is_done: [Bool; 3],
+  ends_with_copy: Bool,
 ) with scenarios {
   with_three_chapters(() => {
     for at, (name, count) in [("1", 3), ("2", 2), ("Preface", 1)] {
@@ -659,21 +660,21 @@ test "any reply with a labeled answer after a turn is pointed out, while either 
       for number in 1..=count { _ = output("close {name} {number}") }
     }
 
-    report = read_mail([reply_to(0, drafts.write(parts))])
+    ending = if ends_with_copy { "> [Q2] OK to cut?" } else { "" }
+    report = read_mail([reply_to(0, drafts.write(parts) + ending)])
+    copied: List<Text> = if ends_with_copy { ["Chapter 2"] } else { [] }
+    concerned = ["Chapter 1"] + parts.flat_map(part => part.names()) + copied
     status = output("status")  // It lists only the chapters that have an open query.
-    var expected = List<Text>()
+    is_open = concerned.any(heading => status.contains("{heading}:"))
+    var turn = copied.first()
     for at, part in parts {
       heading = part.turns_to() else continue
-      is_open = status.contains("Chapter 1:") or status.contains("{heading}:")
-      if is_open and parts[at..].any(later => later is :labeled(_)) {
-        expected.push(turn_report(heading))
-      }
-
+      if ends_with_copy or parts[at..].any(later => later is :labeled(_)) { turn = heading }
       break
     }
 
     expect report.lines().filter(line => line.contains("it turns to")).join("\n")
-      == expected.join("\n")
+      == if is_open and turn is some(heading) { turn_report(heading) } else { "" }
   })
 }
 
