@@ -15,8 +15,6 @@
   for `Q2.`, would miss some answers in the very form that the author is asked for.
 - **Should the reply's own chapter hide a shorter name?** It doesn't, so in Appendix B's thread,
   "Appendix B" turns to a chapter called "Appendix". The queries stay open, and that's pointed out.
-- **Should a turn to a third chapter be pointed out too?** Only the first turn is. Once both of those
-  chapters are done, nothing says that the reply also answered a third.
 - **Should `load` refuse a name that's nearly another chapter's?** Today `01`, `1` and `Chapter 1`
   are three chapters, and `Preface` and `preface` are two. If a spreadsheet drops the zero, `send`
   asks the author that chapter's queries again, even the answered ones.
@@ -36,8 +34,8 @@
 7. No message goes out unless it's been recorded, so a crash never makes the author get it twice.
 8. An answer that the author labeled after turning to another chapter never closes a query in this
    one.
-9. When such answers are passed over, the editor is told, for as long as either chapter has an open
-   query.
+9. When such answers are passed over, the editor is told, for as long as there's an open query in
+   the reply's own chapter, or in any that the author names in it, or whose query she quotes.
 10. An answer below a quoted copy of another chapter's query never closes a query in this one, unless
     they're worded alike.
 11. If the author's reply isn't automatic, mentions an open query of its chapter, and no answer to it
@@ -96,5 +94,6 @@
   that's been read from the same reply aren't a new one.
 - A reply that couldn't be used, or that's from someone other than the author or the editor, is
   pointed out at every reading until its chapter drops out. Rule 9 may keep it there for longer.
+  A chapter counts for that even if it's named inside an answer, but not below where reading stops.
 - A record in which a chapter's queries are out of order, or share a number, is refused as damaged.
 - A mailbox that has a message of over 256 MiB can't be read.

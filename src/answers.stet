@@ -21,6 +21,7 @@ pub data Found {
   // The heading of the first chapter that the author turned to, if a labeled answer or another
   // chapter's query came after that.
   passed_over_for: Text? = none,
+  concerns: Set<Text> = Set(),   // after such a turn, every other chapter that she names or quotes
   unanswered: Set<Int> = Set(),  // the queries that are mentioned, and that have no answer
 }
 
@@ -31,6 +32,9 @@ pub data Found {
 // Its queries have the same numbers, so no label counts after that. Nothing counts below a quoted
 // copy of another chapter's query.
 pub fn find(text: Str, book: Outline = Outline {}, own: Int = 0) -> Found {
+  claim last find_in_lines returned picked
+    and result.answers == picked.answers
+    and result.passed_over_for == picked.passed_over_for
   claim last mentions.find returned mentioned and every number in mentioned {
     result.unanswered.has(number) != result.has_answer_to(number)
   }
@@ -39,10 +43,27 @@ pub fn find(text: Str, book: Outline = Outline {}, own: Int = 0) -> Found {
   var lines = written.split(text)
   copies.mark(edit lines, book, own)
   as_typed = line_breaks.remove_misleading(lines, names)
-  var found = find_in_lines(reply_lines.read(as_typed, names))
+  own_part = reply_lines.read(as_typed, names)
+  var found = find_in_lines(own_part)
+  if found.passed_over_for is not none { found.concerns = chapters_in(own_part, names) }
   answered = Set.of(found.answers.map(answer => Int(answer.number)))
   found.unanswered = mentions.find(lines).difference(answered)
   found
+}
+
+fn chapters_in(lines: [Line], names: Names) -> Set<Text> {
+  var headings = Set<Text>()
+  for line in lines {
+    if line is :foreign_query(heading) { headings.add(heading) }
+  }
+
+  // A paragraph is searched whole, since a name may be wrapped.
+  for paragraph in lines.split_where(line => line is not :unquoted(_)) {
+    texts = paragraph.filter_map(line => if line is :unquoted(own) { own.text } else { none })
+    for mention in names.all_in(texts.join(" ")) { headings.add(mention.heading) }
+  }
+
+  headings
 }
 
 fn find_in_lines(lines: [Line]) -> Found {

@@ -211,6 +211,7 @@ test "a turn is seen however its name was typed" {
   expect find("Q3: Yes.\n{turn}\nQ1: Hume.", drafts.book([heading])) == Found {
     answers: [Answer { number: 3, text: "Yes." }],
     passed_over_for: heading,
+    concerns: Set.of([heading]),
     unanswered: Set.of([1]),
   }
 }
@@ -243,6 +244,7 @@ test "a heading turns, whichever way it was typed in the book and in the reply" 
   expect find("Q3: Yes.\n{line}\nQ1: Hume.", drafts.book([heading])) == Found {
     answers: [Answer { number: 3, text: "Yes." }],
     passed_over_for: heading,
+    concerns: Set.of([heading]),
     unanswered: Set.of([1]),
   }
 }

@@ -52,20 +52,24 @@ fn number_before_title(key: Str) -> Int? {
 
 pub data Mention { heading: Text, begins_line: Bool }
 
-// Returns the first chapter that the line names, in any case and in whole words.
-pub fn Names.first_in(self, line: Str) -> Mention? {
+pub fn Names.first_in(self, line: Str) -> Mention? { @all_in(line).first() }
+
+// Returns the chapters that the line names, in any case and in whole words.
+pub fn Names.all_in(self, line: Str) -> List<Mention> {
   key = key_of(line)
-  var is_after_word = false
+
+  // A mail program writes bold text between stars.
+  start = key.skip(0, "*")
+  var mentions = List<Mention>(), is_after_word = false
   for (at, c) in unicode.char_indices(key) {
     if not is_after_word and @at_start_of(key[at..]) is some(heading) {
-      // A mail program writes bold text between stars.
-      return Mention { heading, begins_line: key[..at].trim_chars("*").is_empty() }
+      mentions.push(Mention { heading, begins_line: at <= start })
     }
 
     is_after_word = is_in_word(c)
   }
 
-  none
+  mentions
 }
 
 // Recognizes "Chapter 2" and "And for chapter 2:", but not "And for ch. 2:".

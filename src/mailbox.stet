@@ -119,14 +119,14 @@ fn read_reply(
       and every answer in found.answers { Chapter.take_answer(number: answer.number) called }
   }
 
-  // If answers were passed over, that raises a doubt which concerns both chapters.
+  // If answers were passed over, that raises a doubt which concerns every chapter in the reply.
   claim before reply.read_answers(_, given, given_own) { given == contents and given_own == own }
   claim findings.keeps_doubts(old findings)
   claim every reply.read_answers(_, _, _) returned found {
     if found.passed_over_for is some(other) {
       findings.doubts.get((old findings).doubts.size) is some(doubt)
         and doubt.reason is :unused(_, chapters)
-        and chapters == [(old chapter).heading(), other]
+        and chapters == [(old chapter).heading(), other] + found.concerns.keys()
     }
   }
 
@@ -150,7 +150,7 @@ fn read_reply(
   found = reply.read_answers(message, contents, own)
   if found.passed_over_for is some(other) {
     reason = "it turns to {other}, and the answers after that weren't taken"
-    findings.doubt(chapter, heading, reason, other_chapters: [other])
+    findings.doubt(chapter, heading, reason, other_chapters: [other] + found.concerns.keys())
   } else if found.answers.is_empty() {
     findings.doubt(chapter, heading, "no answer was found in it")
   }
@@ -164,7 +164,7 @@ fn read_reply(
     invariant if found.passed_over_for is some(other) {
       findings.doubts.get((old findings).doubts.size) is some(doubt)
         and doubt.reason is :unused(_, chapters)
-        and chapters == [(old chapter).heading(), other]
+        and chapters == [(old chapter).heading(), other] + found.concerns.keys()
     }
 
     received = Received { reply_id: heading.id, text: answer.text }

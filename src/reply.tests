@@ -141,7 +141,11 @@ test "a chapter's name that was wrapped in two still turns" {
 
     Q1: Hume.
     """)
-  expect found == answers.Found { passed_over_for: "Chapter 2", unanswered: Set.of([1]) }
+  expect found == answers.Found {
+    passed_over_for: "Chapter 2",
+    concerns: Set.of(["Chapter 2"]),
+    unanswered: Set.of([1]),
+  }
 }
 
 fn wrap(line: Str, width: Int) -> List<Text> {
@@ -205,6 +209,7 @@ test "a full line that ends with another chapter's heading still turns" {
   expect read_plain("Q3: Yes.\n{heading}\nQ1. Hume.\nQ2. Cut it.") == answers.Found {
     answers: [Answer { number: 3, text: "Yes." }],
     passed_over_for: "Chapter 2",
+    concerns: Set.of(["Chapter 2"]),
     unanswered: Set.of([1, 2]),
   }
 }
