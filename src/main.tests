@@ -86,6 +86,32 @@ test "a file with a mistake loads nothing" with scenarios {
   })
 }
 
+fn respelling(file: Str, earlier: Str, later: Str) -> Text {
+  "{file}: \"{later}\" is nearly the name of the chapter \"{earlier}\". Spell each chapter's name one way"
+}
+
+test "a file that respells a chapter loads nothing" with scenarios {
+  with_queries("chapter,number,location,query\n01,1,p. 3,1987 or 1978?", () => {
+    rows = "chapter,number,location,query\n03,1,,Which edition?\n1,1,p. 3,1987 or 1978?\n"
+    write_file("again.csv", rows)
+    expect complaint("load again.csv") == respelling("again.csv", "01", "1")
+    write_file("again.csv", rows.replace("\n1,", "\n01,"))
+    expect output("load again.csv") == "Queries: 1 new, 0 corrected, 1 unchanged."
+  })
+}
+
+test "a book that already has a chapter spelled two ways goes on working" with scenarios {
+  with_book(() => {
+    record = read_file("chaser-data/book.json") else ""
+    write_file("chaser-data/book.json", record.replace("Preface", "Chapter 1"))
+    write_file("more.csv", "chapter,number,query\n1,3,Why?\nChapter 1,2,Who?\n2,1,When?\n")
+    expect output("load more.csv") == "Queries: 3 new, 0 corrected, 0 unchanged."
+    expect output("send").count("Sent the first message") == 3
+    expect read_mail([reply_to(1, "> [Q2] Who?\n\nHume.\n\n> Thank you,")])
+      == "Chapter 1: Q2 answered: Hume.\nRead 1 message, and found 1 new answer."
+  })
+}
+
 test "the wrong folder and a wrong command are reported" with scenarios {
   scenarios.run(main, autostart: false, () => {
     expect complaint("status") == "no queries are loaded in this folder"
