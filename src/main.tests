@@ -1,5 +1,6 @@
 // These tests run the real main on a simulated machine.
 import tasks
+import unicode
 import ./drafts { Part }
 import server/scenarios {
   CommandResult, check_all_or_nothing, check_concurrent, checkpoint, mail_relay_address, move_clock,
@@ -97,6 +98,54 @@ test "a file that respells a chapter loads nothing" with scenarios {
     expect complaint("load again.csv") == respelling("again.csv", "01", "1")
     write_file("again.csv", rows.replace("\n1,", "\n01,"))
     expect output("load again.csv") == "Queries: 1 new, 0 corrected, 1 unchanged."
+  })
+}
+
+// Different chapters, with a "<" where a word may come, and a "#" where zeros may.
+table Named       | text: Str {
+  one             | "<#1"
+  ten             | "<#10"
+  hundred_and_one | "<#101"
+  eleven          | "<#11"
+  zero            | "<#0"
+  titled          | "<#1 Ebb"
+  lettered        | "Annexe É #1"
+  worded          | "Chapters"
+  like_worded     | "s"
+}
+
+table ChapterWord | text: Str {
+  nothing         | ""
+  whole           | "Chapter "
+  short           | "chap"
+  dotted          | "Ch. "
+}
+
+data Spelling { named: Named, word: ChapterWord, zeros: Bool, is_upper: Bool }
+
+fn Spelling.name(self) -> Text {
+  name = @named.text.replace("<", @word.text).replace("#", if @zeros { "00" } else { "" })
+  if @is_upper { unicode.upper(name) } else { name }
+}
+
+test "a chapter is added just if no other in the book or the file is the same one respelled" (
+  first: Spelling,
+  drawn: Spelling,
+  is_same_chapter: Bool,
+  is_loaded: Bool,
+) with scenarios {
+  second = if is_same_chapter { Spelling { ..drawn, named: first.named } } else { drawn }
+  row = "{first.name()},1,Why?"
+  with_queries("chapter,number,query\n{if is_loaded { row } else { "Index,1,Why?" }}", () => {
+    before = read_file("chaser-data/book.json")
+    rest = if is_loaded { "Index,1,Why?" } else { row }
+    write_file("more.csv", "chapter,number,query\n{rest}\n{second.name()},2,Who?\n")
+    if first.named == second.named and first.name() != second.name() {
+      expect complaint("load more.csv") == respelling("more.csv", first.name(), second.name())
+      expect read_file("chaser-data/book.json") == before
+    } else {
+      expect output("load more.csv") == "Queries: 2 new, 0 corrected, 0 unchanged."
+    }
   })
 }
 
