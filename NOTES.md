@@ -15,9 +15,6 @@
   for `Q2.`, would miss some answers in the very form that the author is asked for.
 - **Should the reply's own chapter hide a shorter name?** It doesn't, so in Appendix B's thread,
   "Appendix B" turns to a chapter called "Appendix". The queries stay open, and that's pointed out.
-- **Should `load` refuse a name that's nearly another chapter's?** Today `01`, `1` and `Chapter 1`
-  are three chapters, and `Preface` and `preface` are two. If a spreadsheet drops the zero, `send`
-  asks the author that chapter's queries again, even the answered ones.
 - **Should an empty mailbox stop `chase`?** It doesn't, since nobody may have replied yet. But if an
   export fails and leaves an empty file, the author is reminded of what she has just answered.
 
@@ -56,7 +53,9 @@
   message that first lists a query doesn't count as chasing it.
 - Loading a query again corrects it until it's been sent. After that, other wording is refused. A
   file with any mistake loads nothing, and loading never removes a query.
-- A chapter's name has to be spelled the same way each time. A query's number may be 3, Q3 or AQ3.
+- A chapter's name has to be spelled the same way each time. For `load`'s refusal, leading zeros count
+  in any number in the name, as in `Appendix 01`, and `Ch. 1` is like `1`.
+- A query's number may be 3, Q3 or AQ3.
 - References holds only the original message, since that's every reminder's parent.
 - Each setting of the cadence is 1 to 3,650 days, and the floor can't be above the first gap.
 - A reply can't answer a query that was first sent after the message that it replies to.

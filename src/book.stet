@@ -2,6 +2,7 @@
 import io
 import json { Json }
 import ./chapter { Chapter }
+import ./chapter_names
 import ./problem { Problem }
 
 pub data Book { chapters: List<Chapter> = [] }
@@ -21,6 +22,38 @@ pub fn Book.find_or_add_chapter(edit self, name: Str) -> Int {
   if @find_chapter(name) is some(at) { return at }
   @chapters.push(Chapter.new(name))
   @chapters.size - 1
+}
+
+// Looks for a chapter that's an earlier one respelled, and returns their names in that order. The
+// first `kept` chapters are let be, since an old book may have such a pair.
+pub fn Book.find_respelled(self, kept: Int) -> (Text, Text)? {
+  claim (result is none) == @has_no_respelling(kept)
+
+  var names = Map<Text, Text>()
+  for at, chapter in @chapters {
+    // `names` has the keys of just the chapters so far.
+    invariant every earlier in 0..at {
+      names.has(chapter_names.spelling_key(@chapters[earlier].name))
+    }
+
+    invariant every seen, _ in names {
+      any earlier in 0..at { chapter_names.spelling_key(@chapters[earlier].name) == seen }
+    }
+
+    key = chapter_names.spelling_key(chapter.name)
+    if at >= kept and names.get(key) is some(earlier) { return (earlier, chapter.name) }
+    names[key] = chapter.name
+  }
+
+  none
+}
+
+pub spec fn Book.has_no_respelling(self, kept: Int) -> Bool {
+  every later, added in @chapters {
+    later < kept or every earlier in 0..later {
+      chapter_names.spelling_key(@chapters[earlier].name) != chapter_names.spelling_key(added.name)
+    }
+  }
 }
 
 // No chapter, query, answer or message of the earlier book has been lost or rewritten.

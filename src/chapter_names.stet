@@ -1,4 +1,4 @@
-// Finds where a line of a reply names a chapter.
+// Finds where a line of a reply names a chapter, and which names are one chapter's respelled.
 import unicode
 
 pub type Names {
@@ -96,15 +96,35 @@ fn Names.at_start_of(self, text: Str) -> Text? {
 }
 
 // Splits "chapter 3", "chap. 3" or "ch3" into its number and what follows.
-fn split_numbered(text: Str) -> (Int, Str)? {
+fn split_numbered(text: Str) -> (Int, Str)? { split_digits(try after_chapter_word(text)) }
+
+// Returns the text from its number on, if it begins like "chapter 3", "chap. 3" or "ch3".
+fn after_chapter_word(text: Str) -> Str? {
   after_word =
     try (text.strip_prefix("chapter") else text.strip_prefix("chap") else text.strip_prefix("ch"))
-  split_digits(after_word.trim_prefix(".").trim_start())
+  rest = after_word.trim_prefix(".").trim_start()
+  if (try rest.get(0)).is_digit() { rest } else { none }
 }
 
 fn split_digits(text: Str) -> (Int, Str)? {
   (digits, rest) = unicode.split_prefix_where(text, c => c.is_digit())
   (try digits.parse_digits(10), rest)
+}
+
+// Names have the same key if they differ only in case, in leading zeros, or in the word before
+// their number.
+pub fn spelling_key(name: Str) -> Text {
+  folded = unicode.fold_full(name)
+  var key = "", rest = after_chapter_word(folded) else folded[..]
+  while not rest.is_empty() {
+    (words, from_number) = unicode.split_prefix_where(rest, c => not c.is_digit())
+    (digits, after) = unicode.split_prefix_where(from_number, c => c.is_digit())
+    key.add(words)
+    key.add(digits.last_bytes(max(digits.size - digits.skip(0, "0"), 1)))
+    rest = after
+  }
+
+  key
 }
 
 // Evens out case, spacing, and the ways to type an accent, a quotation mark or a dash.

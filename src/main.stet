@@ -57,6 +57,11 @@ claim before Book.save(now) {
   every mailbox.read(_, _, after_reading) returned _ { now.only_adds_messages(after_reading) }
 }
 
+// No chapter is added that's another one respelled, whose queries would be asked again.
+claim before Book.save(now) {
+  last book.read returned was and now.has_no_respelling(was.chapters.size)
+}
+
 // An answered query stays answered until the editor reopens it.
 claim before Book.save(now) {
   last book.read returned was and every at, earlier in was.chapters {
@@ -120,6 +125,7 @@ fn load(file: cli.File) {
 
   _lock = book.lock()
   var saved = book.read(), added = 0, corrected = 0
+  kept = saved.chapters.size
   spec was = saved
   for row in rows {
     // These steps keep the rules on `Book.save` quick to prove.
@@ -136,6 +142,12 @@ fn load(file: cli.File) {
       :already_sent => fail Problem {
         message: "{file.text()}: chapter {row.chapter} query {row.number} was sent with other wording. Give the new one its own number",
       }
+    }
+  }
+
+  if saved.find_respelled(kept) is some((earlier, later)) {
+    fail Problem {
+      message: "{file.text()}: \"{later}\" is nearly the name of the chapter \"{earlier}\". Spell each chapter's name one way",
     }
   }
 
