@@ -61,6 +61,11 @@ test "a quoted line that was wrapped without its mark answers nothing" {
   expect found(quoted.replace("> p. 2?", each("p. 2?", "Q1: the same man?"))) == ""
 }
 
+// README.md gives this as a limit.
+test "a line directly below a quoted query counts as its end, so the next paragraph is the answer" {
+  expect found("> [Q1] When?\n1978.\n> Thank you,\n\nSee p. 1.\n\n> [Q2] Who?") == "1=See p. 1."
+}
+
 test "nothing counts in a signature, or in an earlier message that has no marks" {
   start = each(
     "-- ",

@@ -887,7 +887,7 @@ type OneToThree = Int where 1 <= it <= 3
 table Passage | text: Str                                | mentions: Bool | answers: Bool | stops_reading: Bool {
   labeled     | "Q#: Yes."                               | true           | true          | false
   inline      | "> [Q#] WORDING\n\nYes.\n\n> Thank you," | true           | true          | false
-  crowded     | "> [Q#] WORDING\nYes.\n> Thank you,"     | true           | false         | false
+  crowded     | "> [Q#] WORDING\nYes.\n>\n> Thank you,"  | true           | false         | false
   remark      | "I'd say yes to (aq#)."                  | true           | false         | false
   bracketed   | "[Q#] Yes."                              | true           | false         | true
   extended    | "[Q#] WORDING Yes."                      | true           | false         | true
