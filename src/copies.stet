@@ -6,6 +6,7 @@ import ./written { Copied, Written }
 
 // The reply is to the chapter at `own`.
 pub fn mark(edit lines: [Written], book: Outline, own: Int) {
+  if not lines.any(line => line.text.has('[')) { return }
   letters = Letters(lines)
   var free = 0  // the first line below the copies so far, since a query may mention another
   for entry in letters.entries {
@@ -15,7 +16,9 @@ pub fn mark(edit lines: [Written], book: Outline, own: Int) {
     longest = matches.max_by(found => (found.last_line, found.wording.letters.size)) else continue
 
     // One wording may be just the start of another, and then they aren't alike.
-    is_own = matches.any(found => found.wording == Wording { ..longest.wording, chapter: own })
+    is_own = matches.any(
+      found => found.wording.chapter == own and found.wording.letters == longest.wording.letters
+    )
     other = if is_own { none } else { matches.first_where(found => found.wording.chapter != own) }
     lines[entry.start.line].place = :start(Copied {
       number: entry.number,
@@ -69,9 +72,11 @@ fn number_in(label: Str) -> Number? {
   Number.of(try (try label.strip_prefix("q")).parse_digits(10))
 }
 
-data Match { wording: Wording, last_line: Int }
+data Match { wording: read Wording, last_line: Int }
 
 fn Letters.compare(self, lines: [Written], entry: Entry, wording: Wording) -> Match? {
+  from wording
+
   for word in ["", "new"] {
     after_word = @text[entry.end.offset..].strip_prefix(word) else continue
     rest = after_word.strip_prefix(wording.letters) else continue

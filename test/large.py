@@ -31,10 +31,13 @@ with open("replies.mbox", "wb") as file:
         file.write(start + reply_to(message, answers).as_bytes() + b"\n")
     rambling = "On the whole, yes.\n\n" * 200_000 + "Now for ch. 50.\n\nQ100: Yes."
     file.write(start + reply_to(server.inbox[0], rambling).as_bytes() + b"\n")
+    quoting = f"> [Q1] {'Is this right? ' * 10}\n>\n" * 50_000 + "\nQ51: Yes, like Q52."
+    file.write(start + reply_to(server.inbox[1], quoting).as_bytes() + b"\n")
 
 pass_days(7)
 printed = timed("chase", "replies.mbox")
-assert "Read 100,051 messages, and found 2,500 new answers." in printed
+assert "Read 100,052 messages, and found 2,501 new answers." in printed
 assert printed.count("it turns to Chapter 50,") == 1
+assert printed.count("it may also answer") == printed.count("it may also answer Q52.") == 1
 assert len(server.inbox) == 100
-assert timed("status").endswith("Open: 2,500 of 5,000 queries, in 50 of 50 chapters.\n")
+assert timed("status").endswith("Open: 2,499 of 5,000 queries, in 50 of 50 chapters.\n")
