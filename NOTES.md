@@ -1,22 +1,10 @@
 # Notes
 
 ## Open questions about the spec
-- **Whose is a line with no `>`, directly below a quoted one?** It may be the author's, or the
-  wrapped end of the quotation. If it names another chapter it turns, so that queries stay open.
-  Otherwise an unlabeled answer there is missed, and the next paragraph, even a sign-off, is taken
-  for the answer if a quotation follows. It could count as the author's instead, which would close
-  queries whenever a mail program wraps a quotation badly.
 - **Whose is a quotation that copies both this chapter's query and a longer one?** Say that this
   chapter asks "Source?", and another's "Source for this?" is wrapped after its first word. Both
   match, so the reply's own should be meant. But they aren't worded alike, so that would break rule
   10. Today the other chapter is meant, and the reply is pointed out.
-- **Does `Q2:` count where a mail program may have wrapped a sentence?** It does, unless the wrap is
-  marked. So "...before I can deal with Q2: it needs a book" can close Q2. Doubting it, as is done
-  for `Q2.`, would miss some answers in the very form that the author is asked for.
-- **Should the reply's own chapter hide a shorter name?** It doesn't, so in Appendix B's thread,
-  "Appendix B" turns to a chapter called "Appendix". The queries stay open, and that's pointed out.
-- **Should an empty mailbox stop `chase`?** It doesn't, since nobody may have replied yet. But if an
-  export fails and leaves an empty file, the author is reminded of what she has just answered.
 
 ## Rules that must always hold
 1. A reminder never falls due after a longer gap than the one before it. A missed daily run, a
