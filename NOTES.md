@@ -1,10 +1,7 @@
 # Notes
 
 ## Open questions about the spec
-- **Whose is a quotation that copies both this chapter's query and a longer one?** Say that this
-  chapter asks "Source?", and another's "Source for this?" is wrapped after its first word. Both
-  match, so the reply's own should be meant. But they aren't worded alike, so that would break rule
-  10. Today the other chapter is meant, and the reply is pointed out.
+None.
 
 ## Rules that must always hold
 1. A reminder never falls due after a longer gap than the one before it. A missed daily run, a
@@ -25,6 +22,11 @@
     they're worded alike.
 11. If the author's reply isn't automatic, mentions an open query of its chapter, and no answer to it
     is found there, the editor is told.
+12. Once a handover succeeds, the sheets, read in order, give every query's answers as they're
+    recorded. No answer, correction or reopening is left out. A crash may repeat a row, but never
+    lose one.
+13. An answer that's been set aside is never handed over as standing.
+14. `handover` never overwrites a file.
 
 ## Other rules
 - Gaps are calendar days in the editor's time zone. A message counts for the day on which its
@@ -77,10 +79,23 @@
 - A divider that names another chapter, such as `----- Ch. 2 -----`, counts as that chapter's heading,
   and not as the start of an earlier message.
 - After `reopen`, only a reply that hasn't answered the query before closes it again. A reply is
-  known by its Message-ID, or if it has none, by the answer's text. The first words of an answer
-  that's been read from the same reply aren't a new one.
+  known by its Message-ID, or if it has none, by the answer's first paragraph. The first words of an
+  answer that's been read from the same reply aren't a new one.
 - A reply that couldn't be used, or that's from someone other than the author or the editor, is
   pointed out at every reading until its chapter drops out. Rule 9 may keep it there for longer.
   A chapter counts for that even if it's named inside an answer, but not below where reading stops.
 - A record in which a chapter's queries are out of order, or share a number, is refused as damaged.
 - A mailbox that has a message of over 256 MiB can't be read.
+- In a whole answer, a line that has only `>` counts as blank, and only the line breaks that are
+  marked as the mail program's are taken out. Its first line is kept even if it's all underscores.
+- Reading a reply again never takes anything away from an answer, even if the export was cut short.
+  If a reply has two answers to a query that begin with the same paragraph, they're one answer, and
+  the second is added to its end unless it's there already.
+- Once a reply's answer to a query has been set aside, so is any other that's later found for that
+  query in the same reply, going by its Message-ID. That keeps rule 13 if an export was cut short.
+- `status` shows the editor's answer in full, with spaces for its line breaks and tabs.
+- If a handover is cut off, the copyeditor may or may not have its sheet. So each query that it
+  reported gets a row in the next one, even if that repeats a row, or withdraws an answer that she
+  never got. A closed query is then `new` unless she's sure to hold an answer to it.
+- `handover --dry-run` prints U+FFFD for each control character but tabs and line breaks. The file
+  has them as they are.
