@@ -12,9 +12,14 @@ import ./line_breaks
 import ./mentions
 import ./outline { Outline }
 import ./reply_lines { Line }
+import ./whole_answer
 import ./written
 
-pub data Answer { number: Number, text: Text }
+pub data Answer {
+  number: Number,
+  text: Text,  // its first paragraph, on one line
+  whole: Text,
+}
 
 pub data Found {
   answers: List<Answer> = [],
@@ -25,8 +30,8 @@ pub data Found {
   unanswered: Set<Int> = Set(),  // the queries that are mentioned, and that have no answer
 }
 
-// An answer is a paragraph in the author's own words. Either it begins with a label such as "Q3:",
-// or it's been written into the quoted message, below that query.
+// An answer begins with a paragraph in the author's own words. Either that has a label such as
+// "Q3:", or it's been written into the quoted message, below that query.
 //
 // The reply is to the chapter at `own`. The author turns to another by naming it outside an answer.
 // Its queries have the same numbers, so no label counts after that. Nothing counts below a quoted
@@ -86,10 +91,10 @@ fn find_in_lines(lines: [Line]) -> Found {
 
   claim if is_below_foreign_query(lines, lines.size) { result.passed_over_for is not none }
 
-  pick_answers(split_into_blocks(lines))
+  pick_answers(split_into_blocks(lines), lines)
 }
 
-fn pick_answers(blocks: [Block]) -> Found {
+fn pick_answers(blocks: [Block], lines: [Line]) -> Found {
   // Each answer was written below its quoted query, or was labeled before any turn.
   claim every answer in result.answers {
     any at in 0..blocks.size { taken_answer(blocks, at) == answer.number }
@@ -146,7 +151,8 @@ fn pick_answers(blocks: [Block]) -> Found {
     if block.kind is :labeled(_) and turned_to is not none {
       found.passed_over_for = turned_to
     } else {
-      found.answers.push(Answer { number, text: block.words.join(" ") })
+      whole = whole_answer.gather(lines[block.start..])
+      found.answers.push(Answer { number, text: block.words.join(" "), whole })
     }
   }
 
@@ -156,7 +162,7 @@ fn pick_answers(blocks: [Block]) -> Found {
 // A paragraph, or the part of one that's of a single kind.
 data Block {
   kind: Kind,
-  start: ProofOnly<Int>,  // the position of its first line
+  start: Int,  // the position of its first line
   words: List<Str> = [],
   // the first other chapter that it copies, or names outside a quotation
   first_named: Text? = none,
@@ -200,38 +206,37 @@ fn split_into_blocks(lines: [Line]) -> List<Block> {
         and if kind is :labeled(_) { is_one_paragraph(lines, last.start, at) }
     }
 
-    start: ProofOnly<Int> = proof_only(at)
     is_in_quote = open is some(:quoted_query(_) | :other_quote)
     match line {
       :blank => open = none
       :quoted_query(number) => {
         open = :quoted_query(number)
-        blocks.push(Block { kind: :quoted_query(number), start })
+        blocks.push(Block { kind: :quoted_query(number), start: at })
       }
       :foreign_query(heading) => {
         open = :foreign_query
-        blocks.push(Block { kind: :foreign_query, start, first_named: heading })
+        blocks.push(Block { kind: :foreign_query, start: at, first_named: heading })
       }
       :other_quote => if not is_in_quote {
         open = :other_quote
-        blocks.push(Block { kind: :other_quote, start })
+        blocks.push(Block { kind: :other_quote, start: at })
       }
       :unquoted(own) => {
         if own.label is some((number, rest)) and may_label(open, blocks, number) {
           open = :labeled(number)
-          blocks.push(Block { kind: :labeled(number), start, words: unicode.words(rest) })
+          blocks.push(Block { kind: :labeled(number), start: at, words: unicode.words(rest) })
           continue
         }
 
         if own.is_heading {
           open = :heading
-          blocks.push(Block { kind: :heading, start })
+          blocks.push(Block { kind: :heading, start: at })
         } else if own.begins_with_name() and not is_in_quote {
           open = :turn
-          blocks.push(Block { kind: :turn, start })
+          blocks.push(Block { kind: :turn, start: at })
         } else if open is none {
           open = :unlabeled
-          blocks.push(Block { kind: :unlabeled, start })
+          blocks.push(Block { kind: :unlabeled, start: at })
         }
 
         // Directly below a quoted line, this may be its end, which was wrapped without a ">".

@@ -84,13 +84,16 @@ test "a quoted text never answers anything" (text: Text) {
 }
 
 test "any text can be read" (text: Text) {
-  expect find("Q1: yes\n\n{text}").answers[0] == Answer { number: 1, text: "yes" }
+  first = find("Q1: yes\n\n{text}").answers[0]
+  expect first.number == 1 and first.text == "yes"
+  expect first.whole == "yes" or first.whole.starts_with("yes\n\n")
 }
 
 test "answers under another chapter's heading aren't this chapter's" {
   heading = each("Chapter 2", "*CHAPTER 2:*", "And for chapter 2:", "Preface")
-  text = "Chapter 12:\nQ1: As in Chapter 2\n{each("", "\n")}{heading}\nQ2: No."
-  expect find(text, drafts.book()).answers == [Answer { number: 1, text: "As in Chapter 2" }]
+  whole = "As in Chapter 2\n{each("", "\n")}{heading}"
+  expect find("Chapter 12:\nQ1: {whole}\nQ2: No.", drafts.book()).answers
+    == [Answer { number: 1, text: "As in Chapter 2", whole }]
 }
 
 test "a line that begins with another chapter's name is never part of an answer" {
@@ -214,7 +217,7 @@ test "a turn is seen however its name was typed" {
     ("Chapter 2", "And for *chapter 2*:"),
   )
   expect find("Q3: Yes.\n{turn}\nQ1: Hume.", drafts.book([heading])) == Found {
-    answers: [Answer { number: 3, text: "Yes." }],
+    answers: [Answer { number: 3, text: "Yes.", whole: "Yes.\n{turn}" }],
     passed_over_for: heading,
     concerns: Set.of([heading]),
     unanswered: Set.of([1]),
@@ -247,7 +250,7 @@ test "a heading turns, whichever way it was typed in the book and in the reply" 
     each((title, typed), ("Chapter 07", "chapter\u{a0} 7"), ("Chapter 7", "Chapter 007"))
   line = "{each("", "And for ")}{if is_bold { "*{name}*" } else { name }}{each("", ":", "\u{a0}:")}"
   expect find("Q3: Yes.\n{line}\nQ1: Hume.", drafts.book([heading])) == Found {
-    answers: [Answer { number: 3, text: "Yes." }],
+    answers: [Answer { number: 3, text: "Yes.", whole: "Yes.\n{line}" }],
     passed_over_for: heading,
     concerns: Set.of([heading]),
     unanswered: Set.of([1]),
@@ -346,13 +349,15 @@ test "an answer below a quoted query is taken just if its own chapter has a quer
   below = each("Hume.", "Q1: Hume.")
   read = find("{text}\n\n{below}\n\n> Thank you,", Outline(chapters), own)
   if wordings[own] == wordings[pasted] {
-    expect read.passed_over_for is none and read.answers[0] == Answer { number: 2, text: "Yes." }
+    expect read.passed_over_for is none
+      and read.answers[0] == Answer { number: 2, text: "Yes.", whole: "Yes." }
 
     // A blank line ends the quoted query's paragraph, so only a label counts below that.
     is_missed = below == "Hume." and gaps[..wordings[own].size].has(:spaced)
-    expect read.answers[1..] == if is_missed { [] } else { [Answer { number: 1, text: "Hume." }] }
+    expect read.answers[1..]
+      == if is_missed { [] } else { [Answer { number: 1, text: "Hume.", whole: "Hume." }] }
   } else {
-    expect read.answers == [Answer { number: 2, text: "Yes." }]
+    expect read.answers == [Answer { number: 2, text: "Yes.", whole: "Yes." }]
     first = [0, 1, 2].first_where(at => at != own and copied.has(wordings[at]))
     expect read.passed_over_for == first.map(at => chapters[at].heading())
   }
@@ -394,4 +399,65 @@ test "a number means the plain chapter that has it, or else the first that was l
   meant = plain else 0
   read = find("Ch. 2\nQ1: Hume.", Outline { headings }, own)
   expect read.passed_over_for == if meant == own { none } else { some(headings[meant]) }
+}
+
+fn wholes(text: Str) -> Text {
+  find(text, drafts.book()).answers.map(answer => answer.whole).join("|")
+}
+
+test wholes {
+  "Q1: Use this:\r\n\r\n\r\n  One,\r\n\ttwo. \r\n\r\nAnn\r\n" => "Use this:\n\nOne,\ntwo.\n\nAnn"
+  "*Q1:* A  b\rc\nQ2:\nD\n\nE\n\nQ3:\n\nF"                => "A  b\nc|D\n\nE"
+  "Q1: A\n\nChapter 2\nQ1: Hume."                         => "A\n\nChapter 2"
+  "> [Q1] When?\n\nA\n>\nB\n\n> Thank you,\n\nAnn"        => "A\n\nB"
+  "Q1: A\n\nB\n\nOn 3/1/27 10:00, Ed wrote:\n> Dear Ann," => "A\n\nB"
+  "Q1: A\n\nB\n-- \nAnn Lee"                              => "A\n\nB"
+  "Q1: A\n___\nB_\n\n___\n\n_\nFrom: Ed\n\nC"             => "A\n___\nB_"
+  "Q1: ___\n\n___"                                        => "___"
+}
+
+test "a whole answer keeps a line break that's ignored in finding labels and names" {
+  whole = each(
+    "As in chapter\n2, near the end.",
+    "the date should be 1978, as it is on the second page, and as I said in\nQ2. Sorry.",
+  )
+  expect wholes("Q1:{each(" ", "\n")}{whole}") == whole
+}
+
+// A line that may come below the start of an answer.
+table Below | text: Str           | kept: Str           | ends_answer: Bool {
+  words     | " It is  so.\u{a0}" | "It is  so."        | false
+  blank     | " \u{200b}"         | ""                  | false
+  rule      | "_____"             | "_____"             | false
+  heading   | "Chapter 2"         | "Chapter 2"         | false
+  divider   | "----- Ch. 2 -----" | "----- Ch. 2 -----" | false
+  mention   | "About Q2: no."     | "About Q2: no."     | false
+  label     | "Q2: No."           | ""                  | true
+  bare      | "Q2:"               | ""                  | true
+  quoted    | "> Thank you,"      | ""                  | true
+  query     | "> [Q2] Who?"       | ""                  | true
+  signature | "-- "               | ""                  | true
+  earlier   | "From: Ed"          | ""                  | true
+}
+
+test "a whole answer has each line down to the next label or quotation, or where reading stops" (
+  lines: List<Below>,
+  is_labeled: Bool,
+) {
+  start = if is_labeled { "Q1: Yes." } else { "> [Q1] When?\n\nYes." }
+  below = lines.map(line => "{line.text}\n").join("")
+  first = find("{start}\n{below}> Ed", drafts.book()).answers.first()
+
+  // An unlabeled answer needs the quotation to go on below it.
+  next = lines.first_where(line => line.ends_answer or line is :heading | :divider)
+  if not is_labeled and next is some(line) and line is not :quoted | :query {
+    expect first?.number != 1
+    return
+  }
+
+  var kept = copy lines[..lines.find_where(line => line.ends_answer) else lines.size]
+  while kept.last() is some(:blank | :rule) { _ = kept.pop() }
+  var expected = "Yes.{kept.map(line => "\n{line.kept}").join("")}"
+  while expected.contains("\n\n\n") { expected = expected.replace("\n\n\n", "\n\n") }
+  expect first?.whole == expected
 }

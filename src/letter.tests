@@ -116,7 +116,7 @@ test "a query is laid out word for word, in a paragraph of its own" (words: List
 test "an answer below a quoted query closes that query, whatever its wording" (words: List<Word>) {
   quoted = text_with(words).lines().map(line => "> {line}").join("\n")
   found = answers.find(quoted.replace("here.", "here.\n\nYes.\n"))
-  expect found.answers == [answers.Answer { number: 2, text: "Yes." }]
+  expect found.answers == [answers.Answer { number: 2, text: "Yes.", whole: "Yes." }]
 }
 
 test "a mention of another query never begins a line" {

@@ -46,9 +46,10 @@ const multipart = """
   """
 
 test "the body is decoded, and what's attached is left out" {
-  expect read_answers(multipart).answers == [Answer { number: 1, text: "Café is right." }]
+  expect read_answers(multipart).answers
+    == [Answer { number: 1, text: "Café is right.", whole: "Café is right." }]
   expect read_answers("Content-Transfer-Encoding: base64\n\nUTI6IFllcw==").answers
-    == [Answer { number: 2, text: "Yes" }]
+    == [Answer { number: 2, text: "Yes", whole: "Yes" }]
 }
 
 test "a damaged message can be read" (position: u8, new_byte: u8?) {
@@ -87,12 +88,12 @@ test "an answer below a quotation that keeps its line breaks closes the query ju
 }
 
 test "a turn in an HTML heading or table is seen" {
-  turn = each(
-    "<h3>Now for chapter 2.</h3>",
-    "<table><tr><td>Chapter 2</td><td>answers</td></tr></table>",
+  (turn, plain) = each(
+    ("<h3>Now for chapter 2.</h3>", "Now for chapter 2."),
+    ("<table><tr><td>Chapter 2</td><td>answers</td></tr></table>", "Chapter 2 answers"),
   )
   found = read_answers("Content-Type: text/html\n\nQ3: Yes{turn}<div>Q1: Hume</div>", drafts.book())
-  expect found.answers == [Answer { number: 3, text: "Yes" }]
+  expect found.answers == [Answer { number: 3, text: "Yes", whole: "Yes\n\n{plain}" }]
   expect found.passed_over_for == "Chapter 2"
 }
 
@@ -120,7 +121,9 @@ test "a reply in HTML is read like the plain text that it looks like" (
     source.add("{layout.start}{line.replace(">", "&gt;").replace(" ", layout.space)}{layout.end}")
   }
 
-  expect read_answers(source, drafts.book()) == answers.find(text, drafts.book())
+  // Each run of spaces in HTML is read as one, which shows in a whole answer.
+  plain = text.replace("\u{a0} ", " ")
+  expect read_answers(source, drafts.book()) == answers.find(plain, drafts.book())
 }
 
 fn read_plain(text: Str, is_flowed: Bool = false) -> answers.Found {
@@ -207,7 +210,7 @@ test "a label still counts below a full line, if it has a colon, or begins a sen
 test "a full line that ends with another chapter's heading still turns" {
   heading = "And here, while I am at it, are my answers to the queries on chapter 2"
   expect read_plain("Q3: Yes.\n{heading}\nQ1. Hume.\nQ2. Cut it.") == answers.Found {
-    answers: [Answer { number: 3, text: "Yes." }],
+    answers: [Answer { number: 3, text: "Yes.", whole: "Yes.\n{heading}" }],
     passed_over_for: "Chapter 2",
     concerns: Set.of(["Chapter 2"]),
     unanswered: Set.of([1, 2]),

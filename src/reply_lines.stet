@@ -14,6 +14,7 @@ pub type Line =
 
 pub data Unquoted {
   text: Str,
+  joints: [Int],          // where a space in the text stands for a line break
   label: (Number, Str)?,  // the query that it's labeled with, and what follows the label
   mention: Mention?,      // the first other chapter that it names
   is_heading: Bool,       // It ends with another chapter's heading, or is a divider that names one.
@@ -67,7 +68,7 @@ fn classify(given: Written, names: Names) -> Line? {
   if ends_own_words(line) or (is_divider(line) and mention is none) { return none }
   label = if mention?.begins_line == true { none } else { split_label(line) }
   is_heading = mention is not none and (is_divider(line) or names.ends_with_heading(line))
-  :unquoted(Unquoted { text: line, label, mention, is_heading })
+  :unquoted(Unquoted { text: line, joints: given.joints, label, mention, is_heading })
 }
 
 fn classify_quoted(given: Written) -> Line {

@@ -2,7 +2,11 @@
 import unicode
 import ./chapter { Number }
 
-pub data Written { text: Text, place: Place = :outside }
+pub data Written {
+  text: Text,
+  place: Place = :outside,
+  joints: List<Int> = [],  // where a space in the text stands for a line break
+}
 
 // Where a line is, with respect to the copies of queries in the reply.
 pub type Place = outside | start(Copied) | inside
@@ -13,12 +17,17 @@ pub data Copied {
   other_chapter: Text?,  // its chapter's heading, unless that's the reply's own
 }
 
-pub fn split(text: Str) -> List<Written> {
-  text.lines().map(line => Written { text: unicode.trim_where(line, c => is_unseen(c)) })
-}
+pub fn split(text: Str) -> List<Written> { text.lines().map(line => Written { text: trim(line) }) }
+
+pub fn trim(line: Str) -> Str { unicode.trim_where(line, c => is_unseen(c)) }
 
 // Mail programs leave zero-width characters, even on lines that look empty.
 fn is_unseen(c: Char) -> Bool { c.is_space() or unicode.is_default_ignorable(c) }
+
+pub fn Written.join(edit self, below: Str) {
+  @joints.push(@text.size)
+  @text.add(" {below}")
+}
 
 pub fn Written.is_quoted(self) -> Bool { @text.starts_with(">") }
 
