@@ -2,6 +2,7 @@
 import json { Json }
 import time
 import ./cadence { Cadence }
+import ./recorded { Received, Recorded }
 
 // The copyeditor's number for a query. It's unique within its chapter.
 pub type Number = Int where it >= 1
@@ -18,29 +19,21 @@ pub data Query is Json {
   location: Text,
   text: Text,
   is_answered: Bool = false,
-  // These are kept so that the same mailbox can be read again, and change nothing.
-  answers: List<Received> = [],
+  answers: List<Recorded> = [],  // in the order recorded
 }
 
-// An answer, and the Message-ID of the reply that it came in.
-pub data Received is Json { reply_id: Text, text: Text }
-
-// A saved answer may run on into a line that has since come to be read as a turn to another
-// chapter. The same reply then gives just its first words, which are nothing new.
-fn Received.covers(self, answer: Received) -> Bool {
-  if @reply_id != answer.reply_id { return false }
-  @text == answer.text or (not @reply_id.is_empty() and @text.starts_with("{answer.text} "))
-}
-
-// A reply with no Message-ID can only be recognized by its text.
-fn Query.was_reopened_after(self, reply_id: Str) -> Bool {
-  not @is_answered
-    and not reply_id.is_empty()
-    and @answers.any(earlier => earlier.reply_id == reply_id)
+// Returns the position of the recorded answer that this is another reading of, or none if it's new.
+// Once a query has been reopened, a reply that answered it before has nothing new.
+fn Query.find_earlier_reading(self, answer: Received) -> Int? {
+  if @answers.find_where(earlier => earlier.is_same(answer)) is some(at) { return at }
+  if @answers.find_where(earlier => earlier.runs_on_from(answer)) is some(at) { return at }
+  if @is_answered { return none }
+  @answers.find_last_where(earlier => earlier.is_from(answer.reply_id))
 }
 
 spec fn Query.keeps_answers(self, earlier: Query) -> Bool {
-  every answer in earlier.answers { @answers.has(answer) }
+  @answers.size >= earlier.answers.size
+    and every at, answer in earlier.answers { @answers[at].keeps(answer) }
 }
 
 pub fn Query.label(self) -> Text { "Q{@number}" }
@@ -256,7 +249,11 @@ pub fn Chapter.take_answer(
   claim if result is :answered {
     every at, was in old @queries {
       if was.number == number {
-        not was.answers.has(answer) and @queries[at].answers == was.answers + [answer]
+        not was.answers.any(earlier => earlier.is_same(answer))
+          and @queries[at].answers.last() is some(added)
+          and @queries[at].answers == was.answers + [added]
+          and added.is_same(answer)
+          and added.whole == answer.whole
       }
     }
   }
@@ -269,7 +266,14 @@ pub fn Chapter.take_answer(
     }
   }
 
-  claim if result is not :answered { identical(self, old self) }
+  claim if result is :not_asked { identical(self, old self) }
+
+  // Filling in an old answer adds no new one, and closes nothing.
+  claim if result is :seen_before {
+    every at, was in old @queries {
+      @queries[at].is_answered == was.is_answered and @queries[at].answers.size == was.answers.size
+    }
+  }
 
   // It closes the query that it names, and touches no other.
   claim if result is :answered {
@@ -282,9 +286,12 @@ pub fn Chapter.take_answer(
   referred = @messages.find_last_where(message => refers_to.has(message.id)) else return :not_asked
   if not @messages[..referred + 1].any(message => message.listed.has(number)) { return :not_asked }
   edit query = @queries.first_where(query => query.number == number) else return :not_asked
-  if query.answers.any(earlier => earlier.covers(answer)) { return :seen_before }
-  if query.was_reopened_after(answer.reply_id) { return :seen_before }
-  query.answers.push(answer)
+  if query.find_earlier_reading(answer) is some(at) {
+    query.answers[at].fill_in(answer)
+    return :seen_before
+  }
+
+  query.answers.push(Recorded { reply_id: answer.reply_id, text: answer.text, whole: answer.whole })
   query.is_answered = true
   :answered
 }

@@ -29,7 +29,11 @@ test "a query isn't chased by the message that first lists it" {
   expect sample.times_chased(1) == 2 and sample.times_chased(3) == 0
 }
 
-fn yes() -> Received { Received { reply_id: "r@x", text: "Yes" } }
+fn received(reply_id: Str, whole: Str) -> Received {
+  Received { reply_id, text: whole.cut_text("\n\n").0.replace("\n", " "), whole }
+}
+
+fn yes() -> Received { received("r@x", "Yes") }
 
 test "an answer counts once, in a reply to any of the chapter's messages" {
   var sample = chased_on([0, 7])
@@ -43,9 +47,54 @@ test "an answer counts once, in a reply to any of the chapter's messages" {
 test "the start of an earlier answer is new, unless it's known to be from the same reply" {
   (earlier_id, id) = each(("r@x", "r@x"), ("other@x", "r@x"), ("", ""))
   var sample = chased_on([0])
-  _ = sample.take_answer(["day0@x"], 1, Received { reply_id: earlier_id, text: "Yes I think" })
-  taken = sample.take_answer(["day0@x"], 1, Received { reply_id: id, text: "Yes" })
+  _ = sample.take_answer(["day0@x"], 1, received(earlier_id, "Yes I think"))
+  taken = sample.take_answer(["day0@x"], 1, received(id, "Yes"))
   expect (taken is :seen_before) == (earlier_id == "r@x")
+}
+
+// Takes these answers to Q1 from one reply, and returns the whole answers that it then has.
+fn Chapter.after_reading(edit self, wholes: [Text], reply_id: Str = "r@x") -> List<Text?> {
+  for whole in wholes { _ = @take_answer(["day0@x"], 1, received(reply_id, whole)) }
+  @queries[0].answers.map(answer => answer.whole)
+}
+
+test "an answer that an export cut short is filled in, and is never cut short again" {
+  (short, whole) = ("Use this:\n\nThe ti", "Use this:\n\nThe tide\nturned.")
+  var sample = chased_on([0])
+  readings: List<Text> = each([short, whole], [whole, short], [short, whole, short])
+  expect sample.after_reading(readings, each("r@x", "")) == [whole]
+}
+
+test "two answers that begin alike are both kept, however often they're read" {
+  reply: List<Text> = ["Use this:\n\nEbb.", "Use this:\n\nFlood.", "Use this:"]
+  var sample = chased_on([0])
+  for _ in 0..2 {
+    expect sample.after_reading(reply) == ["Use this:\n\nEbb.\n\nUse this:\n\nFlood."]
+  }
+}
+
+test "an old record's answer is filled in by a reading that has all of it" {
+  (saved, reading, expected) = each(
+    ("Use this:", "Use this:\n\nEbb.", some("Use this:\n\nEbb.")),
+    ("Yes I think", "Yes\n\nI think so", some("Yes\n\nI think so")),
+    ("Yes I think", "Yes I", none),
+  )
+  var sample = chased_on([0])
+  sample.queries[0].answers.push(Recorded { reply_id: "r@x", text: saved })
+  is_answered = each(true, false)
+  sample.queries[0].is_answered = is_answered
+  expect sample.after_reading([reading]) == [expected.map(whole => copy whole)]
+  expect sample.queries[0].is_answered == is_answered and sample.queries[0].answers[0].text == saved
+}
+
+test "each of a reply's answers is filled in, even if one is the start of another" {
+  var sample = chased_on([0])
+  for text in ["Yes", "Yes I think"] {
+    sample.queries[0].answers.push(Recorded { reply_id: "r@x", text })
+  }
+
+  expect sample.after_reading(["Yes\n\nI think not", "Yes I think\n\nAnn"])
+    == ["Yes\n\nI think not", "Yes I think\n\nAnn"]
 }
 
 test "a reply can't answer a query that was asked later" {

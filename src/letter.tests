@@ -1,6 +1,7 @@
 import time
 import ./answers
 import ./config { Person }
+import ./recorded { Received }
 
 fn sample_config() -> Config {
   Config {
@@ -54,7 +55,8 @@ test "a reminder is a reply to the original, and lists what's still open" {
     sample.record(chapter.Message { id, subject: "About {id}", sent_on, listed: [1, 7] })
   }
 
-  _ = sample.take_answer(["second@x"], 7, chapter.Received { reply_id: "r@x", text: "Ellen" })
+  ellen = Received { reply_id: "r@x", text: "Ellen", whole: "Ellen" }
+  _ = sample.take_answer(["second@x"], 7, ellen)
   _ = sample.load_query(2, "", "Source?")
   expect write(sample_config(), sample).preview() == """
     To: ann@home.example

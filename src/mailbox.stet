@@ -4,10 +4,11 @@ import io
 import printf
 import extra/mbox
 import ./book { Book }
-import ./chapter { Chapter, Query, Received }
+import ./chapter { Chapter, Query }
 import ./config { Config }
 import ./outline { Outline }
 import ./problem { Problem }
+import ./recorded { Received }
 import ./reply { Heading }
 
 // What the editor is told.
@@ -36,7 +37,11 @@ pub fn read(config: Config, file: cli.File, edit saved: Book) -> Text {
       and not heading.is_automatic
       and refers_to == heading.refers_to
       and received.reply_id == heading.id
-      and found.answers.any(answer => answer.number == number and answer.text == received.text)
+      and found.answers.any(
+        answer => answer.number == number
+          and answer.text == received.text
+          and answer.whole == received.whole
+      )
   }
 
   // A reply is compared with the whole book, and with its own chapter's place in that.
@@ -167,7 +172,7 @@ fn read_reply(
         and chapters == [(old chapter).heading(), other] + found.concerns.keys()
     }
 
-    received = Received { reply_id: heading.id, text: answer.text }
+    received = Received { reply_id: heading.id, text: answer.text, whole: answer.whole }
     match chapter.take_answer(heading.refers_to, answer.number, received) {
       :answered =>
         findings.answers.push("{chapter.heading()}: Q{answer.number} answered: {answer.text}")

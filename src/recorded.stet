@@ -1,0 +1,51 @@
+// An answer as the book keeps it, and how that changes when its reply is read again.
+import json { Json }
+import unicode
+
+// An answer that's just been read, and the Message-ID of its reply, which may be empty.
+pub data Received { reply_id: Text, text: Text, whole: Text }
+
+pub data Recorded is Json {
+  reply_id: Text,
+  text: Text,           // its first paragraph, on one line
+  whole: Text? = none,  // An old record lacks this, until the reply is read again.
+}
+
+pub fn Recorded.is_same(self, answer: Received) -> Bool {
+  @reply_id == answer.reply_id and @text == answer.text
+}
+
+// A reply with no Message-ID can only be recognized by its text.
+pub fn Recorded.is_from(self, reply_id: Str) -> Bool {
+  not reply_id.is_empty() and @reply_id == reply_id
+}
+
+// A saved answer may run on into a line that has since come to be read as a turn to another
+// chapter. The same reply then gives just its first words, which are nothing new.
+pub fn Recorded.runs_on_from(self, answer: Received) -> Bool {
+  @is_from(answer.reply_id) and @text.starts_with("{answer.text} ")
+}
+
+// Adds what another reading of this answer has. That may have less, if an export was cut short, or
+// something else, if the author began two answers alike.
+pub fn Recorded.fill_in(edit self, reading: Received) {
+  claim @keeps(old self)
+  claim if @is_same(reading) { @whole is some(whole) and whole.contains(reading.whole) }
+
+  if @whole is some(kept) {
+    if reading.whole.starts_with(kept) {
+      @whole = reading.whole
+    } else if not kept.contains(reading.whole) {
+      @whole = "{kept}\n\n{reading.whole}"
+    }
+  } else if @text == reading.text or unicode.words(reading.whole).join(" ").starts_with(@text) {
+    @whole = reading.whole
+  }
+}
+
+// It's the earlier answer, perhaps with more at its end.
+pub spec fn Recorded.keeps(self, earlier: Recorded) -> Bool {
+  @reply_id == earlier.reply_id
+    and @text == earlier.text
+    and if earlier.whole is some(was) { @whole is some(whole) and whole.starts_with(was) }
+}
