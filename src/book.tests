@@ -8,3 +8,18 @@ test "any book is read back as it was saved" (saved: Book) {
   saved.save()
   expect read() == saved
 }
+
+const old_record = `
+  {"chapters": [{"name": "1", "queries": [
+    {"number": 1, "location": "", "text": "When?", "is_answered": true,
+      "answers": [{"reply_id": "a@x", "text": "Soon."}, {"reply_id": "b@x", "text": "May."}]},
+    {"number": 2, "location": "", "text": "Who?", "answers": [{"reply_id": "a@x", "text": "Soon."}]}
+  ]}]}
+  `
+
+test "in an old record, just the open queries' answers are set aside" {
+  _lock = lock()
+  io.save(path(), old_record)
+  expect read().chapters[0].queries.map(query => query.answers.map(answer => answer.is_set_aside))
+    == [[false, false], [true]]
+}

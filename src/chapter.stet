@@ -14,13 +14,48 @@ pub fn parse_number(text: Str) -> Number? {
   Number.of(try digits.parse_digits(10))
 }
 
-pub data Query is Json {
+pub data Query {
   number: Number,
   location: Text,
   text: Text,
   is_answered: Bool = false,
   answers: List<Recorded> = [],  // in the order recorded
 }
+
+pub Query is Json {
+  version = 2
+
+  fn upgrade(take old: QueryV1) -> Query {
+    claim every answer in result.answers { answer.is_set_aside == not result.is_answered }
+
+    answers = old.answers.map(answer => Recorded {
+      reply_id: answer.reply_id,
+      text: answer.text,
+      is_set_aside: not old.is_answered,
+    })
+
+    Query {
+      number: old.number,
+      location: old.location,
+      text: old.text,
+      is_answered: old.is_answered,
+      answers,
+    }
+  }
+}
+
+// A query as it was saved before `reopen` set answers aside.
+data QueryV1 {
+  number: Number,
+  location: Text,
+  text: Text,
+  is_answered: Bool = false,
+  answers: List<ReceivedV1> = [],
+}
+
+pub QueryV1 is Json
+
+data ReceivedV1 is Json { reply_id: Text, text: Text }
 
 // Returns the position of the recorded answer that this is another reading of, or none if it's new.
 // Once a query has been reopened, a reply that answered it before has nothing new.
@@ -254,6 +289,8 @@ pub fn Chapter.take_answer(
           and @queries[at].answers == was.answers + [added]
           and added.is_same(answer)
           and added.whole == answer.whole
+          and added.is_set_aside
+            == was.answers.any(earlier => earlier.is_set_aside and earlier.is_from(answer.reply_id))
       }
     }
   }
@@ -291,7 +328,16 @@ pub fn Chapter.take_answer(
     return :seen_before
   }
 
-  query.answers.push(Recorded { reply_id: answer.reply_id, text: answer.text, whole: answer.whole })
+  // An answer that an export cut short may have been set aside before all of it was read.
+  is_set_aside =
+    query.answers.any(earlier => earlier.is_set_aside and earlier.is_from(answer.reply_id))
+  query.answers.push(Recorded {
+    reply_id: answer.reply_id,
+    text: answer.text,
+    whole: answer.whole,
+    is_set_aside,
+  })
+
   query.is_answered = true
   :answered
 }
@@ -303,7 +349,22 @@ pub fn Chapter.mark_by_hand(edit self, number: Number, is_answered: Bool) -> Boo
   claim @queries.size == (old @queries).size
   claim every at, query in old @queries { query.number == number or @queries[at] == query }
 
+  // Reopening sets aside all the answers so far, and closing leaves them be.
+  claim every at, was in old @queries {
+    if was.number == number {
+      if is_answered {
+        @queries[at].answers == was.answers
+      } else {
+        every answer in @queries[at].answers { answer.is_set_aside }
+      }
+    }
+  }
+
   edit query = @queries.first_where(query => query.number == number) else return false
+  if not is_answered {
+    for edit answer in query.answers { answer.is_set_aside = true }
+  }
+
   query.is_answered = is_answered
   true
 }

@@ -124,3 +124,25 @@ test "daily runs shorten each gap, down to the floor" (
     }
   }
 }
+
+fn Chapter.set_aside(self) -> List<Bool> { @queries[0].answers.map(answer => answer.is_set_aside) }
+
+test "reopening sets aside the answers so far for good, and later ones stand" {
+  var sample = chased_on([0])
+  _ = sample.after_reading(["Soon."])
+  _ = sample.mark_by_hand(1, false)
+  _ = sample.mark_by_hand(1, true)
+  _ = sample.after_reading(["Soon.\n\nAnn"])
+  _ = sample.after_reading(["May."], "later@x")
+  expect sample.set_aside() == [true, false]
+}
+
+test "an answer that was set aside when it was cut short doesn't stand once it's whole" {
+  var sample = chased_on([0])
+  _ = sample.after_reading(["I'll check ne"])
+  _ = sample.mark_by_hand(1, false)
+  expect sample.after_reading(["I'll check next week."]) == ["I'll check next week."]
+  _ = sample.mark_by_hand(1, true)
+  _ = sample.after_reading(["I'll check next week."])
+  expect sample.set_aside() == [true, true]
+}

@@ -7,8 +7,9 @@ pub data Received { reply_id: Text, text: Text, whole: Text }
 
 pub data Recorded is Json {
   reply_id: Text,
-  text: Text,           // its first paragraph, on one line
-  whole: Text? = none,  // An old record lacks this, until the reply is read again.
+  text: Text,                  // its first paragraph, on one line
+  whole: Text? = none,         // An old record lacks this, until the reply is read again.
+  is_set_aside: Bool = false,  // Otherwise it stands.
 }
 
 pub fn Recorded.is_same(self, answer: Received) -> Bool {
@@ -29,7 +30,7 @@ pub fn Recorded.runs_on_from(self, answer: Received) -> Bool {
 // Adds what another reading of this answer has. That may have less, if an export was cut short, or
 // something else, if the author began two answers alike.
 pub fn Recorded.fill_in(edit self, reading: Received) {
-  claim @keeps(old self)
+  claim @keeps(old self) and @is_set_aside == old @is_set_aside
   claim if @is_same(reading) { @whole is some(whole) and whole.contains(reading.whole) }
 
   if @whole is some(kept) {
@@ -43,9 +44,10 @@ pub fn Recorded.fill_in(edit self, reading: Received) {
   }
 }
 
-// It's the earlier answer, perhaps with more at its end.
+// It's the earlier answer, perhaps with more at its end. What's set aside stays so.
 pub spec fn Recorded.keeps(self, earlier: Recorded) -> Bool {
   @reply_id == earlier.reply_id
     and @text == earlier.text
+    and (@is_set_aside or not earlier.is_set_aside)
     and if earlier.whole is some(was) { @whole is some(whole) and whole.starts_with(was) }
 }
