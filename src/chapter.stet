@@ -342,29 +342,42 @@ pub fn Chapter.take_answer(
   :answered
 }
 
+// What the editor may say of a query. All but `reopen` close it.
+pub type Mark = close | answer(Text) | reopen
+
 // Marks a query on the editor's word, and returns false if the chapter has no such query.
-pub fn Chapter.mark_by_hand(edit self, number: Number, is_answered: Bool) -> Bool {
+pub fn Chapter.mark_by_hand(edit self, number: Number, mark: Mark) -> Bool {
   claim result == (any query in old @queries { query.number == number })
-  claim if result { @has_answered(number) == is_answered }
+  claim if result { @has_answered(number) == (mark is not :reopen) }
   claim @queries.size == (old @queries).size
   claim every at, query in old @queries { query.number == number or @queries[at] == query }
 
-  // Reopening sets aside all the answers so far, and closing leaves them be.
+  // Reopening sets aside all the answers so far. The editor's answer is the last, and stands.
   claim every at, was in old @queries {
     if was.number == number {
-      if is_answered {
-        @queries[at].answers == was.answers
-      } else {
-        every answer in @queries[at].answers { answer.is_set_aside }
+      match mark {
+        :close => @queries[at].answers == was.answers
+        :answer(text) => @queries[at].answers.last() is some(last)
+          and last.reply_id is none
+          and last.whole == text
+          and not last.is_set_aside
+          and @queries[at].answers
+            == if was.answers.last() == last { was.answers } else { was.answers + [last] }
+        :reopen => every answer in @queries[at].answers { answer.is_set_aside }
       }
     }
   }
 
   edit query = @queries.first_where(query => query.number == number) else return false
-  if not is_answered {
-    for edit answer in query.answers { answer.is_set_aside = true }
+  match mark {
+    :close => {}
+    :answer(text) => {
+      answer = Recorded.from_editor(text)
+      if query.answers.last() != answer { query.answers.push(answer) }
+    }
+    :reopen => for edit answer in query.answers { answer.is_set_aside = true }
   }
 
-  query.is_answered = is_answered
+  query.is_answered = mark is not :reopen
   true
 }

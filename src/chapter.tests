@@ -130,8 +130,8 @@ fn Chapter.set_aside(self) -> List<Bool> { @queries[0].answers.map(answer => ans
 test "reopening sets aside the answers so far for good, and later ones stand" {
   var sample = chased_on([0])
   _ = sample.after_reading(["Soon."])
-  _ = sample.mark_by_hand(1, false)
-  _ = sample.mark_by_hand(1, true)
+  _ = sample.mark_by_hand(1, :reopen)
+  _ = sample.mark_by_hand(1, :close)
   _ = sample.after_reading(["Soon.\n\nAnn"])
   _ = sample.after_reading(["May."], "later@x")
   expect sample.set_aside() == [true, false]
@@ -140,9 +140,9 @@ test "reopening sets aside the answers so far for good, and later ones stand" {
 test "an answer that was set aside when it was cut short doesn't stand once it's whole" {
   var sample = chased_on([0])
   _ = sample.after_reading(["I'll check ne"])
-  _ = sample.mark_by_hand(1, false)
+  _ = sample.mark_by_hand(1, :reopen)
   expect sample.after_reading(["I'll check next week."]) == ["I'll check next week."]
-  _ = sample.mark_by_hand(1, true)
+  _ = sample.mark_by_hand(1, :close)
   _ = sample.after_reading(["I'll check next week."])
   expect sample.set_aside() == [true, true]
 }

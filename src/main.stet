@@ -2,9 +2,10 @@
 import cli
 import io
 import system
+import unicode
 import ./book { Book }
 import ./calendar
-import ./chapter { Chapter }
+import ./chapter { Chapter, Mark }
 import ./config
 import ./mailbox
 import ./outbox
@@ -12,6 +13,7 @@ import ./problem { Problem }
 import ./query_file
 import ./sending { Batch }
 import ./summary
+import ./written
 
 // `deliver` is the only way to send mail, so its rules hold for every command.
 claim never uses network except [outbox.deliver]
@@ -31,7 +33,7 @@ claim before outbox.deliver(_, settings, loaded, at, now) {
 claim never uses Chapter.record except [outbox.deliver]
 claim never uses Chapter.withdraw_last_message except [outbox.deliver]
 
-// Apart from the editor's own `close` and `reopen`, only `take_answer` marks a query.
+// Apart from the editor's own `close`, `answer` and `reopen`, only `take_answer` marks a query.
 claim never uses Chapter.mark_by_hand except [mark]
 claim never uses Chapter.take_answer except [mailbox.read]
 
@@ -88,7 +90,7 @@ claim before Book.save(now) {
 
 spec fn is_marked_by_hand(name: Str, number: Int, is_answered: Bool) -> Bool {
   any Chapter.mark_by_hand(marked, marked_number, marked_as) returned true {
-    marked.name == name and marked_number == number and marked_as == is_answered
+    marked.name == name and marked_number == number and (marked_as is not :reopen) == is_answered
   }
 }
 
@@ -105,6 +107,8 @@ type Command =
   | status(View)
   // stop chasing a query that was settled some other way
   | close(chapter: Text, query: Text)
+  // record an answer that came some other way, and close the query
+  | answer(chapter: Text, query: Text, text: Text)
   // chase a query again, if its answer didn't settle it
   | reopen(chapter: Text, query: Text)
 
@@ -219,9 +223,9 @@ fn status(view: View) {
   Console.print(summary.describe(saved, config.read().cadence, calendar.now().day, view.all))
 }
 
-fn mark(name: Str, label: Str, is_answered: Bool) {
+fn mark(name: Str, label: Str, given: Mark) {
   claim before Chapter.mark_by_hand(marked, number, marked_as) {
-    marked.name == name and chapter.parse_number(label) == number and marked_as == is_answered
+    marked.name == name and chapter.parse_number(label) == number and marked_as == given
   }
 
   _lock = book.lock()
@@ -230,9 +234,18 @@ fn mark(name: Str, label: Str, is_answered: Bool) {
   heading = saved.chapters[at].heading()
   missing = Problem { message: "{heading} has no query {label}" }
   number = chapter.parse_number(label) else fail missing
-  if not saved.chapters[at].mark_by_hand(number, is_answered) { fail missing }
+  if not saved.chapters[at].mark_by_hand(number, given) { fail missing }
   saved.save()
-  Console.print("{heading}: Q{number} is {if is_answered { "closed" } else { "open" }}.")
+  Console.print(match given {
+    :close => "{heading}: Q{number} is closed."
+    :answer(text) => "{heading}: Q{number} answered: {text}"
+    :reopen => "{heading}: Q{number} is open."
+  })
+}
+
+fn trim_answer(text: Str) -> Text {
+  if written.trim(text).is_empty() { fail Problem { message: "the answer is blank" } }
+  unicode.trim(text)
 }
 
 // An empty book most likely means the wrong folder, which mustn't look like "nothing is open".
@@ -246,8 +259,14 @@ fn read_loaded_book() -> Book {
 }
 
 fn run(command: Command) {
-  claim before mark(name, label, is_answered) {
-    command == if is_answered { Command.close(name, label) } else { Command.reopen(name, label) }
+  claim before mark(name, label, given) {
+    match given {
+      :close => command == Command.close(name, label)
+      :answer(text) => command is :answer(named, labeled, typed)
+        and (named, labeled) == (name, label)
+        and text == unicode.trim(typed)
+      :reopen => command == Command.reopen(name, label)
+    }
   }
 
   match command {
@@ -256,8 +275,9 @@ fn run(command: Command) {
     :read(file) => read(file)
     :chase(file, options) => chase(file, options)
     :status(view) => status(view)
-    :close(name, label) => mark(name, label, is_answered: true)
-    :reopen(name, label) => mark(name, label, is_answered: false)
+    :close(name, label) => mark(name, label, :close)
+    :answer(name, label, text) => mark(name, label, :answer(trim_answer(text)))
+    :reopen(name, label) => mark(name, label, :reopen)
   }
 }
 

@@ -517,6 +517,54 @@ test "a reopened query is chased until there's a new answer" with scenarios {
   })
 }
 
+// Returns the lines of `status --all` that give an answer.
+fn listed_answers() -> Text {
+  lines = output("status --all").lines().map(line => line.trim())
+  lines.filter(line => line.starts_with("Editor: ") or line.starts_with("Reply: ")).join("|")
+}
+
+test "the editor's answer closes a query, and is shown as the editor's" with scenarios {
+  with_book(() => {
+    expect output("SMTP= answer 1 Q2 ' Yes (by phone)\u{a0}'")
+      == "Chapter 1: Q2 answered: Yes (by phone)"
+    expect output("send 1") == "Sent the first message for Chapter 1 (Q1)."
+    expect output("answer -- 1 2 '- No,\n\nsorry.'") == "Chapter 1: Q2 answered: - No,\n\nsorry."
+    expect listed_answers() == "Editor: Yes (by phone)|Editor: - No, sorry."
+  })
+}
+
+test "a blank answer, or one to a query that isn't there, is refused" with scenarios {
+  with_book(() => {
+    before = read_file("chaser-data/book.json")
+    for text in ["", " \n\t", "\u{a0}\u{200b}"] {
+      expect complaint("answer 1 Q1 '{text}'") == "the answer is blank"
+    }
+
+    expect complaint("answer 1 Q9 Yes") == "Chapter 1 has no query Q9"
+    expect complaint("answer 9 Q1 Yes") == "there's no chapter called 9"
+    expect read_file("chaser-data/book.json") == before
+  })
+}
+
+test "an answer is added again unless it's the last one, the editor's, and standing"
+    with scenarios {
+  with_book(() => {
+    _ = output("send 1")
+    for _ in 0..2 {
+      expect output("answer 1 Q1 1978") == "Chapter 1: Q1 answered: 1978"
+    }
+
+    expect listed_answers() == "Editor: 1978"
+
+    // This reply has no Message-ID, and still isn't taken for the editor's answer.
+    expect read_mail([reply_to(0, "Q1: 1978")]).ends_with("found 1 new answer.")
+    _ = output("answer 1 Q1 1978")
+    _ = output("reopen 1 Q1")
+    _ = output("answer 1 Q1 1978")
+    expect listed_answers() == "Editor: 1978|Reply: 1978|Editor: 1978|Editor: 1978"
+  })
+}
+
 fn copies_for(chapter_name: Str) -> Int {
   inbox().count(mail => mail.header("subject").contains(chapter_name))
 }

@@ -6,11 +6,18 @@ import unicode
 pub data Received { reply_id: Text, text: Text, whole: Text }
 
 pub data Recorded is Json {
-  reply_id: Text,
-  text: Text,                  // its first paragraph, on one line
-  whole: Text? = none,         // An old record lacks this, until the reply is read again.
+  reply_id: Text?,  // none if the editor gave it
+  text: Text,  // its short form, which for a reply is the first paragraph, on one line
+  whole: Text? = none,  // An old record lacks this, until the reply is read again.
   is_set_aside: Bool = false,  // Otherwise it stands.
 }
+
+pub fn Recorded.from_editor(whole: Str) -> Recorded {
+  parts = unicode.split_where(whole, c => c is '\n' | '\r' | '\t')
+  Recorded { reply_id: none, text: parts.filter(part => not part.is_empty()).join(" "), whole }
+}
+
+pub fn Recorded.is_editors(self) -> Bool { @reply_id is none }
 
 pub fn Recorded.is_same(self, answer: Received) -> Bool {
   @reply_id == answer.reply_id and @text == answer.text

@@ -42,7 +42,15 @@ fn rows(chapter: Chapter, query: Query) -> List<List<Text>> {
   }
 
   var lines: List<List<Text>> = [["  {query.label()}", state, chased, query.wording()]]
-  for answer in query.answers { lines.push(["", "", "", "Reply: {answer.text}"]) }
+  for answer in query.answers {
+    lines.push([
+      "",
+      "",
+      "",
+      "{if answer.is_editors() { "Editor" } else { "Reply" }}: {answer.text}",
+    ])
+  }
+
   lines
 }
 
