@@ -3,6 +3,7 @@ import json { Json }
 import time
 import ./cadence { Cadence }
 import ./recorded { Received, Recorded }
+import ./told { Entry, Told }
 
 // The copyeditor's number for a query. It's unique within its chapter.
 pub type Number = Int where it >= 1
@@ -20,6 +21,7 @@ pub data Query {
   text: Text,
   is_answered: Bool = false,
   answers: List<Recorded> = [],  // in the order recorded
+  told: Told = :nothing,
 }
 
 pub Query is Json {
@@ -76,6 +78,14 @@ pub fn Query.label(self) -> Text { "Q{@number}" }
 // Returns the text, after its place in the manuscript if that was given.
 pub fn Query.wording(self) -> Text {
   if @location.is_empty() { @text } else { "({@location}) {@text}" }
+}
+
+// Returns what the copyeditor should hold, which is nothing while the query is open.
+pub fn Query.entry(self) -> Entry? {
+  if not @is_answered { return none }
+  var parts = @answers.map(answer => answer.for_sheet())
+  if @answers.all(answer => answer.is_set_aside) { parts.push("Closed by the editor.") }
+  Entry { location: @location, query: @text, answer: parts.join("\n\n") }
 }
 
 // A message that the chaser sent.

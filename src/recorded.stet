@@ -19,6 +19,12 @@ pub fn Recorded.from_editor(whole: Str) -> Recorded {
 
 pub fn Recorded.is_editors(self) -> Bool { @reply_id is none }
 
+// Returns the answer as the copyeditor is given it.
+pub fn Recorded.for_sheet(self) -> Text {
+  standing = if @is_editors() { "Editor" } else { "Author" }
+  "{if @is_set_aside { "Set aside" } else { standing }}: {@whole else @text}"
+}
+
 pub fn Recorded.is_same(self, answer: Received) -> Bool {
   @reply_id == answer.reply_id and @text == answer.text
 }

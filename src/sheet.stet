@@ -1,0 +1,53 @@
+// The sheet that's handed to the copyeditor.
+import ./book { Book }
+import ./chapter { Number, Query }
+import ./told { State }
+
+pub data Row {
+  chapter: Text,
+  number: Number,
+  location: Text,
+  query: Text,
+  state: State,
+  answer: Text,
+}
+
+// With `has_all`, a query gets a row even if there's no news of it.
+pub fn rows(book: Book, has_all: Bool) -> List<Row> {
+  every_row =
+    book.chapters.flat_map(chapter => chapter.queries.map(query => row(chapter.name, query)))
+  every_row.filter(row => has_all or row.state.is_news())
+}
+
+fn row(name: Str, query: Query) -> Row {
+  entry = query.entry()
+  Row {
+    chapter: name,
+    number: query.number,
+    location: query.location,
+    query: query.text,
+    state: query.told.state(entry),
+    answer: entry?.answer else "",
+  }
+}
+
+pub fn to_csv(rows: [Row]) -> Text {
+  var text = "chapter,number,location,query,state,answer\n"
+  for row in rows {
+    text.add("{field(row.chapter)},{row.number},{field(row.location)},{field(row.query)},")
+    text.add("{row.state.name},{field(row.answer)}\n")
+  }
+
+  text
+}
+
+// The csv library would also quote a field that begins with a byte order mark.
+fn field(text: Str) -> Text {
+  needs_quotes = text.bytes.any(byte => byte is ',' | '"' | '\n' | '\r')
+  if needs_quotes { "\"{text.replace("\"", "\"\"")}\"" } else { text }
+}
+
+pub fn totals(rows: [Row]) -> Text {
+  states = [State.new, :revised, :withdrawn]
+  states.map(state => "{rows.count(row => row.state == state)} {state.name}").join(", ")
+}
