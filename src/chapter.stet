@@ -391,3 +391,7 @@ pub fn Chapter.mark_by_hand(edit self, number: Number, mark: Mark) -> Bool {
   query.is_answered = mark is not :reopen
   true
 }
+
+pub fn Chapter.finish_handover(edit self) {
+  for edit query in @queries { query.told = Told.of(query.entry()) }
+}

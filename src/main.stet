@@ -7,6 +7,7 @@ import ./book { Book }
 import ./calendar
 import ./chapter { Chapter, Mark }
 import ./config
+import ./handover
 import ./mailbox
 import ./outbox
 import ./problem { Problem }
@@ -37,8 +38,10 @@ claim never uses Chapter.withdraw_last_message except [outbox.deliver]
 claim never uses Chapter.mark_by_hand except [mark]
 claim never uses Chapter.take_answer except [mailbox.read]
 
-// `Book.save` is the only way to change the record, so the rules on it hold for every command.
-claim never uses files except [files.read, book.lock, Book.save]
+// `Book.save` is the only way to change the record, so the rules on it hold for every command. Any
+// other file is written by `save_new`, which never overwrites one.
+claim never uses files except [files.read, book.lock, Book.save, io.save_new]
+claim never uses io.save_new except [handover.write]
 
 // A command that saves has read the record since it took the lock.
 claim before Book.save(_) {
@@ -111,6 +114,8 @@ type Command =
   | answer(chapter: Text, query: Text, text: Text)
   // chase a query again, if its answer didn't settle it
   | reopen(chapter: Text, query: Text)
+  // write a new CSV file of what the copyeditor hasn't been told
+  | handover(file: cli.File, SheetOptions)
 
 Command is cli.Cli
 
@@ -120,6 +125,11 @@ data Options is cli.Cli {
 
 data View is cli.Cli {
   all: Bool,  // show the answered queries too
+}
+
+data SheetOptions is cli.Cli {
+  all: Bool,      // add every other query too
+  dry_run: Bool,  // print the sheet, and write and remember nothing
 }
 
 fn load(file: cli.File) {
@@ -248,6 +258,15 @@ fn trim_answer(text: Str) -> Text {
   unicode.trim(text)
 }
 
+fn hand_over(file: cli.File, options: SheetOptions) {
+  claim if options.dry_run { io.save_new never called and Book.save never called }
+
+  if options.dry_run { return handover.preview(read_loaded_book(), options.all) }
+  _lock = book.lock()
+  var saved = read_loaded_book()
+  handover.write(file, edit saved, options.all)
+}
+
 // An empty book most likely means the wrong folder, which mustn't look like "nothing is open".
 fn read_loaded_book() -> Book {
   saved = book.read()
@@ -278,6 +297,7 @@ fn run(command: Command) {
     :close(name, label) => mark(name, label, :close)
     :answer(name, label, text) => mark(name, label, :answer(trim_answer(text)))
     :reopen(name, label) => mark(name, label, :reopen)
+    :handover(file, options) => hand_over(file, options)
   }
 }
 

@@ -9,6 +9,10 @@ pub type Told = nothing | entry(Entry)
 
 pub Told is Json
 
+pub fn Told.of(take held: Entry?) -> Told {
+  if held is some(entry) { :entry(entry) } else { :nothing }
+}
+
 pub type State = new | revised | withdrawn | unchanged | open
 
 pub fn State.is_news(self) -> Bool { self is :new | :revised | :withdrawn }
