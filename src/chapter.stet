@@ -392,6 +392,10 @@ pub fn Chapter.mark_by_hand(edit self, number: Number, mark: Mark) -> Bool {
   true
 }
 
+pub fn Chapter.begin_handover(edit self) {
+  for edit query in @queries { query.told = query.told.while_telling(query.entry()) }
+}
+
 pub fn Chapter.finish_handover(edit self) {
   for edit query in @queries { query.told = Told.of(query.entry()) }
 }

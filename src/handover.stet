@@ -2,6 +2,7 @@
 import cli
 import io
 import ./book { Book }
+import ./problem { Problem }
 import ./sheet
 
 pub fn preview(saved: Book, has_all: Bool) {
@@ -21,13 +22,38 @@ fn for_terminal(text: Str) -> Text {
   shown
 }
 
-pub fn write(file: cli.File, edit saved: Book, has_all: Bool) {
+// The sheet and the record can't be saved together. So the record first says that the rows are in
+// doubt. Otherwise a crash could leave the copyeditor with an answer that's never withdrawn.
+pub fn write(file: cli.File, saved: Book, has_all: Bool) {
   rows = sheet.rows(saved, has_all)
   if rows.is_empty() { return Console.print("Nothing to hand over.") }
+  if io.exists(file.path()) { fail io.error(file.path(), :exists) }
+
+  var next = saved
+  for edit chapter in next.chapters { chapter.begin_handover() }
+  next.save() catch e {
+    fail Problem { message: "{file.text()} wasn't written: {e}" }
+  }
 
   // Without the byte order mark, a spreadsheet may not take it for UTF-8.
-  io.save_new(file.path(), "\u{feff}{sheet.to_csv(rows)}")
-  for edit chapter in saved.chapters { chapter.finish_handover() }
-  saved.save()
+  io.save_new(file.path(), "\u{feff}{sheet.to_csv(rows)}") catch e {
+    // If this fails too, the rows stay in doubt, which is safe.
+    if is_surely_unwritten(file, e) {
+      saved.save() catch _ {}
+    }
+
+    fail e
+  }
+
+  for edit chapter in next.chapters { chapter.finish_handover() }
+  next.save() catch e {
+    fail Problem { message: "{file.text()} was written, but the next sheet may repeat it: {e}" }
+  }
+
   Console.print("Handed over: {sheet.totals(rows)}.")
+}
+
+// A save may fail once the file has its name.
+fn is_surely_unwritten(file: cli.File, failure: io.Error) -> Bool {
+  failure.reason is :exists or not (io.exists(file.path()) catch _ { true })
 }

@@ -263,8 +263,7 @@ fn hand_over(file: cli.File, options: SheetOptions) {
 
   if options.dry_run { return handover.preview(read_loaded_book(), options.all) }
   _lock = book.lock()
-  var saved = read_loaded_book()
-  handover.write(file, edit saved, options.all)
+  handover.write(file, read_loaded_book(), options.all)
 }
 
 // An empty book most likely means the wrong folder, which mustn't look like "nothing is open".

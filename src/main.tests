@@ -1,4 +1,5 @@
 // These tests run the real main on a simulated machine.
+import csv
 import tasks
 import unicode
 import ./drafts { Part }
@@ -1290,5 +1291,66 @@ test "a handover and another command at the same time lose nothing" with scenari
     _ = output("close 1 Q1")
     other = each("handover one.csv", "handover two.csv", "reopen 1 Q1", "answer 1 Q1 Yes")
     check_concurrent("handover one.csv", other, reads: ["handover next.csv --all --dry-run"])
+  })
+}
+
+// Returns the rows that the copyeditor holds once she has read these sheets, without their states.
+fn held_after(files: [Text]) -> List<List<Text>> {
+  var held = Map<(Text, Text), List<Text>>()
+  for file in files {
+    sheet = read_file(file) else continue
+    for row in csv.rows(sheet, ',')[1..] {
+      key = (row[0], row[1])
+      if row[4] == "revised" { expect held.has(key) }
+      if row[4] is "new" | "revised" { held[key] = row[..4] + [row[5]] }
+      if row[4] == "withdrawn" { _ = held.swap_remove(key) }
+    }
+  }
+
+  held.values().sorted()
+}
+
+test "whatever fails in a handover, the next one leaves the copyeditor up to date" with scenarios {
+  with_book(() => {
+    for query in ["1 Q1", "1 Q2"] { _ = output("close {query}") }
+    _ = output("handover one.csv")
+
+    // This makes a row of each kind.
+    write_file("more.csv", queries_csv.replace("1978", "1789"))
+    for command in ["load more.csv", "reopen 1 Q2", "close Preface Q1"] { _ = output(command) }
+    _ = simulate(() => run_command("handover two.csv"))
+
+    // If all that's undone, the book is as it was at the last handover that's sure to have worked.
+    is_undone = each(false, true)
+    if is_undone {
+      for command in ["load queries.csv", "close 1 Q2", "reopen Preface Q1"] { _ = output(command) }
+    }
+
+    _ = output("handover three.csv")
+    closed = "Closed by the editor."
+    expect held_after(["one.csv", "two.csv", "three.csv"])
+      == if is_undone {
+        [
+          ["1", "1", "p. 3", "1987 or 1978?", closed],
+          ["1", "2", "", "Is Smyth the Smith of p. 2?", closed],
+        ]
+      } else {
+        [
+          ["1", "1", "p. 3", "1987 or 1789?", closed],
+          ["Preface", "1", "", "Please supply a date.", closed],
+        ]
+      }
+
+    expect output("handover four.csv") == "Nothing to hand over."
+  })
+}
+
+test "a handover to a full disk names its file, and remembers nothing" with scenarios {
+  with_book(() => {
+    _ = output("close 1 Q1")
+    scenarios.set_disk_fault(:full)
+    expect complaint("handover one.csv").starts_with("one.csv wasn't written")
+    scenarios.set_disk_fault(:ok)
+    expect output("handover one.csv") == "Handed over: 1 new, 0 revised, 0 withdrawn."
   })
 }
