@@ -1354,3 +1354,111 @@ test "a handover to a full disk names its file, and remembers nothing" with scen
     expect output("handover one.csv") == "Handed over: 1 new, 0 revised, 0 withdrawn."
   })
 }
+
+// Each is about Chapter 1's Q1 or Q2, which have been sent, or the Preface's Q1, which hasn't.
+type Event =
+  | reply(OneToThree)
+  | answer(OneToThree, is_yes: Bool)
+  | close(OneToThree)
+  | reopen(OneToThree)
+  | correct(has_location: Bool, is_reworded: Bool)
+  | handover(has_all: Bool)
+
+type Events = List<Event> where it.size <= 20
+
+// A query as the ticket on handovers describes it.
+data Tracked {
+  cells: List<Text>,  // its chapter, number, location and wording
+  is_closed: Bool = false,
+  answers: List<(Text, Text)> = [],  // how each begins, and the rest of it
+  last_row: List<Text> = [],
+}
+
+fn Tracked.name(self) -> Text { "{@cells[0]} {@cells[1]}" }
+
+fn Tracked.row(self, state: Str) -> List<Text> {
+  var parts = @answers.map(answer => "{answer.0}: {answer.1}")
+  if @answers.all(answer => answer.0 == "Set aside") { parts.push("Closed by the editor.") }
+  @cells + [copy state, if @is_closed { parts.join("\n\n") } else { "" }]
+}
+
+fn Tracked.state(self) -> Text {
+  holds_answer = @last_row.get(4) is some(state) and state != "withdrawn"
+  if not @is_closed {
+    return if holds_answer { "withdrawn" } else { "open" }
+  }
+
+  if not holds_answer { return "new" }
+  if @row(@last_row[4]) == @last_row { "unchanged" } else { "revised" }
+}
+
+fn check_handover(edit queries: List<Tracked>, file: Str, has_all: Bool) {
+  var expected = List<List<Text>>()
+  for edit query in queries {
+    row = query.row(query.state())
+    is_news = row[4] is not "open" | "unchanged"
+    if is_news or has_all { expected.push(row) }
+    if is_news { query.last_row = row }
+  }
+
+  printed = output("handover {file}{if has_all { " --all" } else { "" }}")
+  if expected.is_empty() {
+    expect printed == "Nothing to hand over." and read_file(file) is none
+    return
+  }
+
+  counts =
+    ["new", "revised", "withdrawn"].map(state => "{expected.count(row => row[4] == state)} {state}")
+  expect printed == "Handed over: {counts.join(", ")}."
+  expect csv.rows(read_file(file) else "", ',')[1..] == expected
+}
+
+test "each sheet agrees with a plain model of the answers" (events: Events) with scenarios {
+  with_book(() => {
+    _ = output("send 1")
+    var queries: List<Tracked> = [
+      Tracked { cells: ["1", "1", "p. 3", "1987 or 1978?"] },
+      Tracked { cells: ["1", "2", "", "Is Smyth the Smith of p. 2?"] },
+      Tracked { cells: ["Preface", "1", "", "Please supply a date."] },
+    ]
+    var mail = List<Text>()
+    for at, event in events + [Event.handover(false)] {
+      match event {
+        :reply(which) => {
+          whole = "Use this:\n\n\"Note\",\n{at}"
+          headers = "{replying_to(0)}\nMessage-ID: <{at}@home.example>"
+          mail.push(mail_from("ann@home.example", headers, "Q{which}: {whole}"))
+          _ = read_mail(mail)
+          if which == 3 { continue }
+          queries[which - 1].answers.push(("Author", whole))
+          queries[which - 1].is_closed = true
+        }
+        :answer(which, is_yes) => {
+          edit query = queries[which - 1]
+          answer: (Text, Text) = ("Editor", if is_yes { "Yes." } else { "No,\nsorry." })
+          _ = output("answer {query.name()} '{answer.1}'")
+          if query.answers.last() != answer { query.answers.push(answer) }
+          query.is_closed = true
+        }
+        :close(which) => {
+          _ = output("close {queries[which - 1].name()}")
+          queries[which - 1].is_closed = true
+        }
+        :reopen(which) => {
+          edit query = queries[which - 1]
+          _ = output("reopen {query.name()}")
+          for edit answer in query.answers { answer.0 = "Set aside" }
+          query.is_closed = false
+        }
+        :correct(has_location, is_reworded) => {
+          edit cells = queries[2].cells
+          cells[2] = if has_location { "p. ix" } else { "" }
+          cells[3] = if is_reworded { "Date?" } else { "Please supply a date." }
+          write_file("more.csv", "chapter,number,location,query\n{cells.join(",")}")
+          _ = output("load more.csv")
+        }
+        :handover(has_all) => check_handover(edit queries, "{at}.csv", has_all)
+      }
+    }
+  })
+}

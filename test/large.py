@@ -1,5 +1,6 @@
 #!/usr/bin/env python3
 """A book of 5,000 queries, and a mailbox of 100,000 messages that are mostly about other things."""
+import csv
 import time
 
 from harness import chaser, pass_days, reply_to, start_server, write_config
@@ -41,3 +42,23 @@ assert printed.count("it turns to Chapter 50,") == 1
 assert printed.count("it may also answer") == printed.count("it may also answer Q52.") == 1
 assert len(server.inbox) == 100
 assert timed("status").endswith("Open: 2,499 of 5,000 queries, in 50 of 50 chapters.\n")
+
+# Every query gets a long answer, and they're all handed over.
+with open("replies.mbox", "wb") as file:
+    for message in server.inbox[:50]:
+        passage = 'The "tide", at noon.\n' * 50
+        answers = "".join(f"Q{number}: Use this:\n\n{passage}" for number in range(1, 101))
+        file.write(start + reply_to(message, answers).as_bytes() + b"\n")
+    endless = "Q1: Also:\n\n" + "On the whole, yes.\n\n" * 200_000
+    file.write(start + reply_to(server.inbox[0], endless).as_bytes())
+assert "found 5,001 new answers." in timed("read", "replies.mbox")
+assert timed("handover", "one.csv") == "Handed over: 5000 new, 0 revised, 0 withdrawn.\n"
+assert "found 0 new answers." in timed("read", "replies.mbox")
+assert timed("handover", "two.csv") == "Nothing to hand over.\n"
+
+csv.field_size_limit(10_000_000)
+with open("one.csv", encoding="utf-8-sig", newline="") as file:
+    rows = list(csv.DictReader(file))
+assert len(rows) == 5_000 and rows[-1]["chapter"] == "50"
+assert all(row["answer"].count('The "tide", at noon.') == 50 for row in rows)
+assert rows[0]["answer"].count("On the whole, yes.") == 200_000
