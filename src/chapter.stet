@@ -82,6 +82,13 @@ pub fn Query.wording(self) -> Text {
 
 // Returns what the copyeditor should hold, which is nothing while the query is open.
 pub fn Query.entry(self) -> Entry? {
+  claim (result is not none) == @is_answered
+  claim if result is some(entry) {
+    entry.location == @location
+      and entry.query == @text
+      and every answer in @answers { entry.answer.contains(answer.for_sheet()) }
+  }
+
   if not @is_answered { return none }
   var parts = @answers.map(answer => answer.for_sheet())
   if @answers.all(answer => answer.is_set_aside) { parts.push("Closed by the editor.") }
@@ -126,6 +133,19 @@ pub type Chapter {
   // No query or answer is ever removed, and a query that's been sent keeps its wording.
   claim every method { @keeps_queries(old self) }
 
+  // Only a handover changes what the copyeditor is known to hold.
+  claim every method except [begin_handover, finish_handover] {
+    every was in old @queries {
+      any query in @queries { query.number == was.number and query.told == was.told }
+    }
+  }
+
+  claim every method except [begin_handover, finish_handover] {
+    every query in @queries {
+      query.told is :nothing or (old @queries).any(was => was.number == query.number)
+    }
+  }
+
 pub Chapter is Json
 
 pub spec fn Chapter.has_answered(self, number: Int) -> Bool {
@@ -160,6 +180,15 @@ pub spec fn Chapter.only_adds_answers(self, earlier: Chapter) -> Bool {
         and @queries[at].text == was.text
         and @queries[at].keeps_answers(was)
         and if was.is_answered { @queries[at].is_answered }
+    }
+}
+
+pub spec fn Chapter.only_changes_told(self, earlier: Chapter) -> Bool {
+  @name == earlier.name
+    and @messages == earlier.messages
+    and @queries.size == earlier.queries.size
+    and every at, was in earlier.queries {
+      @queries[at] == Query { ..was, told: @queries[at].told }
     }
 }
 
@@ -385,7 +414,8 @@ pub fn Chapter.mark_by_hand(edit self, number: Number, mark: Mark) -> Bool {
       answer = Recorded.from_editor(text)
       if query.answers.last() != answer { query.answers.push(answer) }
     }
-    :reopen => for edit answer in query.answers { answer.is_set_aside = true }
+    :reopen =>
+      query.answers = query.answers.map(answer => Recorded { ..answer, is_set_aside: true })
   }
 
   query.is_answered = mark is not :reopen
@@ -393,9 +423,15 @@ pub fn Chapter.mark_by_hand(edit self, number: Number, mark: Mark) -> Bool {
 }
 
 pub fn Chapter.begin_handover(edit self) {
+  claim @only_changes_told(old self)
+  claim every at, was in old @queries { @queries[at].told == was.told.while_telling(was.entry()) }
+
   for edit query in @queries { query.told = query.told.while_telling(query.entry()) }
 }
 
 pub fn Chapter.finish_handover(edit self) {
+  claim @only_changes_told(old self)
+  claim every at, was in old @queries { @queries[at].told == Told.of(was.entry()) }
+
   for edit query in @queries { query.told = Told.of(query.entry()) }
 }

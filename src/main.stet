@@ -34,6 +34,10 @@ claim before outbox.deliver(_, settings, loaded, at, now) {
 claim never uses Chapter.record except [outbox.deliver]
 claim never uses Chapter.withdraw_last_message except [outbox.deliver]
 
+// Only a handover changes what the copyeditor is known to hold.
+claim never uses Chapter.begin_handover except [handover.write]
+claim never uses Chapter.finish_handover except [handover.write]
+
 // Apart from the editor's own `close`, `answer` and `reopen`, only `take_answer` marks a query.
 claim never uses Chapter.mark_by_hand except [mark]
 claim never uses Chapter.take_answer except [mailbox.read]

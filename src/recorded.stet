@@ -21,6 +21,9 @@ pub fn Recorded.is_editors(self) -> Bool { @reply_id is none }
 
 // Returns the answer as the copyeditor is given it.
 pub fn Recorded.for_sheet(self) -> Text {
+  claim result.ends_with(@whole else @text)
+  claim result.starts_with("Set aside: ") == @is_set_aside
+
   standing = if @is_editors() { "Editor" } else { "Author" }
   "{if @is_set_aside { "Set aside" } else { standing }}: {@whole else @text}"
 }
