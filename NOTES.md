@@ -89,13 +89,12 @@ None.
 - In a whole answer, a line that has only `>` counts as blank, and only the line breaks that are
   marked as the mail program's are taken out. Its first line is kept even if it's all underscores.
 - Reading a reply again never takes anything away from an answer, even if the export was cut short.
-  If a reply has two answers to a query that begin with the same paragraph, they're one answer, and
-  the second is added to its end unless it's there already.
+  What doesn't count as a new answer, such as a reply's second one that begins with the same
+  paragraph, is added to the end of the recorded one, unless it's there already.
 - Once a reply's answer to a query has been set aside, so is any other that's later found for that
   query in the same reply, going by its Message-ID. That keeps rule 13 if an export was cut short.
 - `status` shows the editor's answer in full, with spaces for its line breaks and tabs.
-- If a handover is cut off, the copyeditor may or may not have its sheet. So each query that it
-  reported gets a row in the next one, even if that repeats a row, or withdraws an answer that she
-  never got. A closed query is then `new` unless she's sure to hold an answer to it.
+- After a handover that was cut off, a closed query that it reported is `new`, unless the copyeditor
+  is sure to hold an answer to it.
 - `handover --dry-run` prints U+FFFD for each control character but tabs and line breaks. The file
   has them as they are.
