@@ -1,13 +1,16 @@
 # Notes
 
 ## Open questions about the spec
-None.
+- **May `nudge` go below the floor?** Its ticket says that the reminder goes out today, and doesn't
+  mention the floor. SPEC.md says that no gap is ever shorter than the floor (rule 2). For now the
+  floor wins: a chapter whose last message is more recent than that is passed over, with a line that
+  says how long to wait, and it isn't an error. So even an urgent new query may wait for the floor.
 
 ## Rules that must always hold
 1. A reminder never falls due after a longer gap than the one before it. A missed daily run, a
    revived chapter or a raised floor may still lengthen a gap.
 2. The author is never reminded sooner than the floor allows, even if it's been raised above the
-   chapter's last gap.
+   chapter's last gap, and even by `nudge`.
 3. The author hears no more about a chapter once all of its queries are answered.
 4. A reminder lists all the queries that are still open, and no others.
 5. Every reminder is a reply to its chapter's original message: In-Reply-To names that message, and
@@ -27,12 +30,15 @@ None.
     lose one.
 13. An answer that's been set aside is never handed over as standing.
 14. `handover` never overwrites a file.
+15. `nudge` sends nothing for a chapter that wasn't named, and never a chapter's first message.
+16. `nudge` never asks a query that the mailbox it was given has just closed.
 
 ## Other rules
 - Gaps are calendar days in the editor's time zone. A message counts for the day on which its
   sending began, which is also the time in its Date header.
 - A late reminder goes out at the next run, and the next gap is counted from that day. The same goes
   for a chapter that dropped out and has an open query again.
+- A chapter that `nudge` has passed over isn't sent by that run, even if it goes on past midnight.
 - A reply answers only the queries that it picks out, and never the whole chapter. In doubt, a query
   stays open.
 - If the mail server may have taken a message but didn't confirm it, it counts as sent. The run
