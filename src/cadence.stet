@@ -11,7 +11,8 @@ pub data Cadence is Json {
 } where floor_days <= first_gap_days, "floor_days is above first_gap_days"
 
 // Returns the gap before the next reminder, when `reminders` have been sent. `previous` is the gap
-// that really came before the last of them. It only matters if the cadence has been edited since.
+// that really came before the last of them. It only matters after a nudge, or if the cadence has
+// been edited since.
 pub fn Cadence.next_gap(self, reminders: Size, previous: Int?) -> Days {
   claim result >= @floor_days
   claim if reminders == 0 and previous is none { result == @first_gap_days }

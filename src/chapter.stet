@@ -247,6 +247,19 @@ pub fn Chapter.is_reminder_due(self, cadence: Cadence, today: time.Date) -> Bool
   @days_until_reminder(cadence, today) is some(days) and days <= 0
 }
 
+// Why a reminder can't go out today, even if the editor asks for one.
+pub type Obstacle = nothing_open | not_sent | too_soon(days_left: Int)
+
+// A nudge doesn't wait for the reminder to fall due, but it does wait for the floor.
+pub fn Chapter.obstacle_to_nudge(self, cadence: Cadence, today: time.Date) -> Obstacle? {
+  claim (result is none) == (@messages.size > 0 and @may_be_sent(cadence.floor_days, today))
+
+  if not @has_open_query() { return :nothing_open }
+  last = @messages.last() else return :not_sent
+  days_left = cadence.floor_days - time.days_between(last.sent_on, today)
+  if days_left > 0 { :too_soon(days_left) } else { none }
+}
+
 // The chapter has an open query, and the floor has passed since its last message, if it has one.
 pub spec fn Chapter.may_be_sent(self, floor_days: Int, today: time.Date) -> Bool {
   (any query in @queries { not query.is_answered })

@@ -22,6 +22,29 @@ test "a clock that's been set back sends nothing" {
   expect chased_on([50]).is_reminder_due(Cadence {}, day(each(57, 2_000_000)))
 }
 
+test "a nudge waits only for the floor, counted from the last message of either kind" {
+  days: List<Int> = each([50], [43, 50])
+  (today, expected): (Int, Obstacle?) = each(
+    (40, some(Obstacle.too_soon(12))),  // The clock has been set back.
+    (50, some(Obstacle.too_soon(2))),
+    (51, some(Obstacle.too_soon(1))),
+    (52, none),
+    (2_000_000, none),
+  )
+  expect chased_on(days).obstacle_to_nudge(Cadence {}, day(today)) == expected
+}
+
+test "a chapter that hasn't been sent can't be nudged" {
+  expect chased_on([]).obstacle_to_nudge(Cadence {}, day(50)) == Obstacle.not_sent
+}
+
+test "having nothing open comes before any other obstacle to a nudge" {
+  days: List<Int> = each([], [0], [50])
+  var sample = chased_on(days)
+  for number in 1..=2 { _ = sample.mark_by_hand(number, :close) }
+  expect sample.obstacle_to_nudge(Cadence {}, day(50)) == Obstacle.nothing_open
+}
+
 test "a query isn't chased by the message that first lists it" {
   var sample = chased_on([0, 7])
   _ = sample.load_query(3, "", "How?")
