@@ -24,10 +24,11 @@ claim before outbox.deliver(_, settings, _, _, now) {
   config.read returned settings and last calendar.now returned latest and latest == now
 }
 
-// No reminder goes out early, even if the floor has passed.
+// No reminder goes out early, even if the floor has passed, unless the editor nudges its chapter.
 claim before outbox.deliver(_, settings, loaded, at, now) {
   loaded.chapters[at].messages.is_empty()
     or loaded.chapters[at].is_reminder_due(settings.cadence, now.day)
+    or is_nudged(loaded.chapters[at].name)
 }
 
 // Only `deliver` changes a chapter's messages.
@@ -101,6 +102,12 @@ spec fn is_marked_by_hand(name: Str, number: Int, is_answered: Bool) -> Bool {
   }
 }
 
+spec fn is_nudged(name: Str) -> Bool {
+  any cli.read<Command>(_, _, _, _, _) returned command {
+    command is :nudge(_, names, _) and names.has(name)
+  }
+}
+
 // Sends a copyeditor's queries to the author, and chases them until they're answered.
 type Command =
   | load(queries: cli.File)  // add the queries in a CSV file
@@ -110,6 +117,8 @@ type Command =
   | read(mailbox: cli.File)
   // read an mbox file, and then send the reminders that are due. Run this daily
   | chase(mailbox: cli.File, Options)
+  // read an mbox file, and then send these chapters' next reminders, even if they aren't due
+  | nudge(mailbox: cli.File, chapters: Names, Options)
   // show what's still open, and how often it's been chased
   | status(View)
   // stop chasing a query that was settled some other way
@@ -122,6 +131,8 @@ type Command =
   | handover(file: cli.File, SheetOptions)
 
 Command is cli.Cli
+
+type Names = List<Text> where it.size > 0
 
 data Options is cli.Cli {
   dry_run: Bool,  // print the messages, and send and save nothing
@@ -228,6 +239,18 @@ fn chase(file: cli.File, options: Options) {
   sending.send(settings, edit saved, :reminders)
 }
 
+fn nudge(file: cli.File, names: [Text], options: Options) {
+  settings = config.read()
+  _lock = book.lock()
+  var saved = read_loaded_book()
+  for name in names { _ = saved.require_chapter(name) }
+  Console.print(mailbox.read(settings, file, edit saved))
+  batch = sending.choose_nudges(settings, saved, names)
+  if options.dry_run { return sending.preview(settings, saved, batch) }
+  saved.save()
+  sending.send(settings, edit saved, batch)
+}
+
 spec fn is_report_printed() -> Bool {
   last mailbox.read returned report and Console.print(report) called
 }
@@ -296,6 +319,7 @@ fn run(command: Command) {
     :send(names, options) => send(names, options)
     :read(file) => read(file)
     :chase(file, options) => chase(file, options)
+    :nudge(file, names, options) => nudge(file, names, options)
     :status(view) => status(view)
     :close(name, label) => mark(name, label, :close)
     :answer(name, label, text) => mark(name, label, :answer(trim_answer(text)))

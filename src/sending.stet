@@ -3,20 +3,49 @@ import io
 import time
 import ./book { Book }
 import ./calendar
-import ./chapter { Chapter }
+import ./chapter { Chapter, Obstacle }
 import ./config { Config }
 import ./letter
 import ./outbox
 import ./problem { Problem }
 
-// What a command sends. An empty list of chapter names stands for all of them.
-pub type Batch = first_messages(List<Text>) | reminders
+// What a command sends.
+pub type Batch =
+  | first_messages(List<Text>)  // for the chapters with these names, or for all if there are none
+  | reminders                   // those that are due
+  | nudges(List<Text>)          // the next reminder for just these chapters, due or not
 
 fn Batch.includes(self, chapter: Chapter, config: Config, day: time.Date) -> Bool {
   match self {
     :first_messages(names) =>
       chapter.is_first_message_due() and (names.is_empty() or names.has(chapter.name))
     :reminders => chapter.is_reminder_due(config.cadence, day)
+    :nudges(names) =>
+      names.has(chapter.name) and chapter.obstacle_to_nudge(config.cadence, day) is none
+  }
+}
+
+// Says why each named chapter that can't be nudged is passed over, and returns a batch of the rest.
+pub fn choose_nudges(config: Config, saved: Book, names: [Text]) -> Batch {
+  day = calendar.now().day
+  var chosen = List<Text>()
+  for chapter in saved.chapters {
+    if not names.has(chapter.name) { continue }
+    match chapter.obstacle_to_nudge(config.cadence, day) {
+      none => chosen.push(chapter.name)
+      some(obstacle) => Console.print("{chapter.heading()}: {describe_obstacle(obstacle)}")
+    }
+  }
+
+  :nudges(chosen)
+}
+
+fn describe_obstacle(obstacle: Obstacle) -> Text {
+  match obstacle {
+    :nothing_open => "nothing is open."
+    :not_sent => "not sent yet."
+    :too_soon(days_left) =>
+      "too soon after its last message. It can be nudged in {days_left.with_noun("day", "days")}."
   }
 }
 
@@ -88,6 +117,9 @@ spec fn is_due_throughout(batch: Batch, chapter: Chapter, config: Config) -> Boo
         and (any query in chapter.queries { not query.is_answered })
         and (names.is_empty() or names.has(chapter.name))
       :reminders => chapter.is_reminder_due(config.cadence, now.day)
+      :nudges(names) => names.has(chapter.name)
+        and not chapter.messages.is_empty()
+        and chapter.may_be_sent(config.cadence.floor_days, now.day)
     }
   }
 }
