@@ -990,11 +990,18 @@ test "the editor is told of each reply that mentions an open query and gives no 
 type Wait = Int where 0 <= it <= 8
 type Server = working | refusing | silent  // A silent one takes a message, and never says so.
 
+table Nudged | names: Str {
+  first      | "1"
+  preface    | "Preface"
+  both       | "Preface 1 Preface"
+}
+
 // A Bool picks the Preface, and not Chapter 1.
 type Step =
   | load(Bool, OneToThree)
   | send(Server)
   | chase(Wait, Server)
+  | nudge(Wait, Nudged, Server)
   | reply(to_sent: u8, OneToThree)
   | mark(Bool, OneToThree, is_closed: Bool)
 
@@ -1023,7 +1030,7 @@ fn Thread.open(self) -> List<Int> {
   @is_open.keys().filter(number => @is_open.get(number) == true).sorted()
 }
 
-// Runs `send` or `chase`, and checks that the author gets just the messages that are due.
+// Runs `send`, `chase` or `nudge`, and checks that the author gets just the messages that are due.
 fn Model.run_sending(edit self, command: Str, server: Server) {
   set_peer(
     "smtp",
@@ -1035,11 +1042,24 @@ fn Model.run_sending(edit self, command: Str, server: Server) {
     optional: true,
   )
   ran = run_command(command)
-  var is_stopped = false
+  var is_stopped = false, passed_over = List<Text>()
   for at, edit thread in @threads {
+    is_nudged = command.starts_with("nudge") and command.words().has(thread.name)
     is_due = match thread.sent.last() {
       none => command == "send"
-      some(last) => command != "send" and @today - last.day >= thread.gap
+      some(last) if is_nudged => @today - last.day >= 2
+      some(last) => command.starts_with("chase") and @today - last.day >= thread.gap
+    }
+
+    if is_nudged and thread.open().is_empty() {
+      passed_over.push("{thread.heading}: nothing is open.")
+    } else if is_nudged and thread.sent.is_empty() {
+      passed_over.push("{thread.heading}: not sent yet.")
+    } else if is_nudged and not is_due {
+      wait = if thread.sent.last()?.day == @today { "2 days" } else { "1 day" }
+      passed_over.push(
+        "{thread.heading}: too soon after its last message. It can be nudged in {wait}."
+      )
     }
 
     if is_stopped or not is_due or thread.open().is_empty() { continue }
@@ -1051,7 +1071,8 @@ fn Model.run_sending(edit self, command: Str, server: Server) {
     expect [1, 2, 3].filter(number => mail.body.contains("[Q{number}]")) == thread.open()
     if thread.sent.first() is some(original) {
       expect mail.header("in-reply-to") == original.id and mail.header("references") == original.id
-      thread.gap = max(thread.gap - 2, 2)
+      waited = @today - thread.sent[thread.sent.size - 1].day
+      thread.gap = max(min(7 - 2 * thread.sent.size, waited - 2), 2)
     } else {
       expect not mail.text.contains("In-Reply-To")
     }
@@ -1062,6 +1083,18 @@ fn Model.run_sending(edit self, command: Str, server: Server) {
 
   expect inbox().size == @delivered.size
   expect ran.exit_code == if is_stopped { 1 } else { 0 }
+  after_report = ran.stdout.cut_text("\nRead ").1 else ran.stdout
+  expect after_report.lines().filter(line => line.contains(": ")).join("\n")
+    == passed_over.join("\n")
+}
+
+// Lets the days pass, and exports the mailbox for a command that's about to read it.
+fn Model.export_after(edit self, days: Wait) {
+  move_clock(24h * days)
+  @today += days
+  for (at, number) in @unread { @threads[at].is_open[number] = false }
+  @unread.clear()
+  write_file("in.mbox", @mailbox)
 }
 
 fn Model.take_step(edit self, step: Step) {
@@ -1075,12 +1108,12 @@ fn Model.take_step(edit self, step: Step) {
     }
     :send(server) => @run_sending("send", server)
     :chase(days, server) => {
-      move_clock(24h * days)
-      @today += days
-      for (at, number) in @unread { @threads[at].is_open[number] = false }
-      @unread.clear()
-      write_file("in.mbox", @mailbox)
+      @export_after(days)
       @run_sending("chase in.mbox", server)
+    }
+    :nudge(days, nudged, server) => {
+      @export_after(days)
+      @run_sending("nudge in.mbox {nudged.names}", server)
     }
     :reply(to_sent, number) => {
       if @delivered.is_empty() { return }
@@ -1624,5 +1657,42 @@ test "a nudge waits for the floor, and the cadence goes on from it" with scenari
 
     // That gap was 6 days, so the next is 4 and not the usual 5.
     expect chase_daily(1, 8) == [4, 6, 8]
+  })
+}
+
+test "a chapter that a nudge passes over isn't sent when the run goes past midnight"
+    with scenarios {
+  with_book(() => {
+    _ = output("send 1")
+    move_clock(24h)
+    _ = output("send Preface")
+    move_clock(24h + 14h + 59m + 50s)  // It's now 10 seconds to midnight.
+    set_peer("smtp", :slow(20s))
+    expect output("nudge in.mbox 1 Preface")
+      .ends_with("It can be nudged in 1 day.\nSent reminder 1 for Chapter 1 (Q1, Q2).")
+    expect output("nudge in.mbox Preface").ends_with("Sent reminder 1 for Preface (Q1).")
+  })
+}
+
+test "whatever fails, a nudge that's run again doesn't remind the author twice" with scenarios {
+  with_book(() => {
+    _ = output("send")
+    write_file("in.mbox", reply_to(0, "Q1: 1978."))
+    move_clock(24h * 3)
+    _ = simulate(() => run_command("nudge in.mbox 1"))
+    _ = output("nudge in.mbox 1")
+    expect copies_for("Chapter 1") <= 2 and copies_for("Preface") == 1
+    expect copies_for("Chapter 1") == 2 or output("status").contains("didn't confirm")
+    expect inbox()[2..].all(mail => not mail.body.contains("[Q1]"))
+  })
+}
+
+test "nudges and a chase at the same time send each reminder once" with scenarios {
+  with_book(() => {
+    _ = output("send")
+    move_clock(24h * 7)
+    commands: List<Text> = ["nudge in.mbox 1", "chase in.mbox", "nudge in.mbox 1 Preface"]
+    _ = simulate(only: [], () => tasks.map_index(3, at => output(commands[at])))
+    expect copies_for("Chapter 1") == 2 and copies_for("Preface") == 2
   })
 }

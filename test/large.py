@@ -43,6 +43,11 @@ assert printed.count("it may also answer") == printed.count("it may also answer 
 assert len(server.inbox) == 100
 assert timed("status").endswith("Open: 2,499 of 5,000 queries, in 50 of 50 chapters.\n")
 
+# The next reminders are 5 days off, and all but the last chapter's are sent early.
+pass_days(2)
+printed = timed("nudge", "replies.mbox", *map(str, range(1, 50)))
+assert printed.count("Sent reminder 2 for") == 49 and len(server.inbox) == 149
+
 # Every query gets a long answer, and they're all handed over.
 with open("replies.mbox", "wb") as file:
     for message in server.inbox[:50]:
