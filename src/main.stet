@@ -240,6 +240,38 @@ fn chase(file: cli.File, options: Options) {
 }
 
 fn nudge(file: cli.File, names: [Text], options: Options) {
+  // It sends no first message, and nothing for a chapter that wasn't named.
+  claim before outbox.deliver(_, _, loaded, at, _) {
+    not loaded.chapters[at].messages.is_empty() and names.has(loaded.chapters[at].name)
+  }
+
+  // The queries are as the mailbox left them, so none that it closed is asked.
+  claim before outbox.deliver(_, _, loaded, _, _) {
+    last mailbox.read(_, given, after_reading) returned _
+      and given == file
+      and loaded.only_adds_messages(after_reading)
+  }
+
+  claim before outbox.deliver(_, _, _, _, _) { is_report_printed() }
+  claim if succeeds { is_report_printed() }
+
+  // A wrong name stops it before any reply is read.
+  claim before mailbox.read(_, _, loaded) {
+    every name in names {
+      any chapter in loaded.chapters { chapter.name == name }
+    }
+  }
+
+  claim if succeeds and not options.dry_run {
+    last sending.choose_nudges(_, chosen_from, named) returned chosen
+      and named == names
+      and last mailbox.read(_, _, after_reading) returned _
+      and chosen_from == after_reading
+      and sending.send(batch: chosen) returned _
+  }
+
+  claim if options.dry_run { outbox.deliver never called and Book.save never called }
+
   settings = config.read()
   _lock = book.lock()
   var saved = read_loaded_book()

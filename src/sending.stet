@@ -27,6 +27,20 @@ fn Batch.includes(self, chapter: Chapter, config: Config, day: time.Date) -> Boo
 
 // Says why each named chapter that can't be nudged is passed over, and returns a batch of the rest.
 pub fn choose_nudges(config: Config, saved: Book, names: [Text]) -> Batch {
+  // A named chapter is left out only if it isn't being chased, or the floor hasn't passed.
+  claim if succeeds {
+    result is :nudges(kept)
+      and (every name in kept { names.has(name) })
+      and last calendar.now returned now
+      and every chapter in saved.chapters {
+        if names.has(chapter.name)
+            and not chapter.messages.is_empty()
+            and chapter.may_be_sent(config.cadence.floor_days, now.day) {
+          kept.has(chapter.name)
+        }
+      }
+  }
+
   day = calendar.now().day
   var chosen = List<Text>()
   for chapter in saved.chapters {
