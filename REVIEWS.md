@@ -97,3 +97,114 @@ README.md or NOTES.md allows each of these. I saw each one, and it could hurt a 
    query that's been shortened; a sign-off below an answer that's directly under its quoted query;
    and `Q2:` at the start of a wrapped line. These leave the author chased for what she has answered:
    an empty export, and `Appendix B` in a book that also has `Appendix`.
+
+## 2027-01-07, second review, at 07a062b
+
+The code is as it was for the review above, and I don't repeat what that found. The book and the
+setup are the same too, unless a case says otherwise.
+
+**Tried, with no bug found:** 23 pairs of charset and text; odd and misleading `From:` headers;
+attached messages; mailboxes with CR LF or `From ` in a body, and files that aren't mailboxes; time
+zones; 29 daily runs under two cadences; a server that defers, is slow or answers nonsense; `load`,
+`answer`, `handover` and `nudge` during a slow `chase`; 139 sends killed at random moments, with no
+message sent twice or unrecorded; an 800 MB mailbox (0.3 s); and 3,000 replies to a book of 500 named
+chapters (4 s).
+
+### Bugs, worst first
+
+**1. If two quoted queries share a line, the answer to the second closes the first.**
+- Input: a reply whose quotation has been run together.
+
+  ```
+  > [Q1] (p. 3) 1987 or 1978? [Q2] Is Smyth the Smith of p. 2?
+
+  Yes.
+
+  > [Q3] Pages?
+  ```
+  It's the same in an HTML-only reply whose `<blockquote>` has the two queries with just newlines
+  between them.
+- Right: Q2 closes, or else neither does and the reply is pointed out. The answer is directly below a
+  whole copy of Q2. NOTES.md says that a copy may begin anywhere in a line, and that in doubt a query
+  stays open.
+- Seen: `Chapter 1: Q1 answered: Yes.`, with no warning. The sheet answers "1987 or 1978?" with
+  `Author: Yes.` The next reminder lists Q2 and Q3, so Q1 is never asked again.
+
+**2. A text file that's attached inline can close a query, if it comes first in the reply.**
+- Input: a multipart/mixed reply with two text/plain parts. The first has
+  `Content-Disposition: inline; filename="interview.txt"`, and says `Q2: Where were you born?` The
+  second is the author's own `Q1: See the transcript above.`
+- Right: only Q1 closes. NOTES.md says that attachments never answer anything. The same file is
+  ignored when it comes below her text.
+- Seen: `Chapter 1: Q2 answered: Where were you born?`, with no warning, and that's on the sheet. It's
+  the same if the file is the reply's only part.
+
+**3. An HTML-only reply loses its links' addresses, its list numbers and its pictures' text.**
+This is akin to bug 2 above, but here part of the answer is gone.
+- Input, as text/html:
+
+  ```html
+  <div>Q1: Please cite <a href="https://example.org/tides">this page</a>.</div>
+  <div>Q2: The order is<ol start=4><li>Smith<li>Jones</ol></div>
+  <div>Q3: Use the symbol <img alt="∮" src="cid:x"> here.<span style="display:none">hidden</span></div>
+  ```
+- Right: answers with the address, the numbers 4 and 5, and the symbol, or else a line that tells the
+  editor to check the reply. README.md says that all of an answer is kept.
+- Seen: all three close with no warning. The sheet has `Please cite this page.`, `Smith` and `Jones`
+  with no numbers, and `Use the symbol here.hidden`, with a word that the author couldn't see.
+
+**4. `Q2.` or `Q2)` isn't a label on a line of its own, or before a tab or a no-break space.**
+- Input, in plain text: `Q1: 1978.`, a blank line, `Q2.`, and on the next line `Yes.`
+- Right: Q1 is `1978.` and Q2 is `Yes.`, as they are with `Q2:`. NOTES.md allows a full stop or a
+  parenthesis, and asks only that the answer begin in the same paragraph.
+- Seen: Q2 stays open, and the editor is told that the reply may also answer it. But Q1's answer on
+  the sheet is `1978.`, `Q2.` and `Yes.`, which the report doesn't show.
+
+**5. An answer below a long query is missed if the quotation has blank lines between its lines.**
+- Input: Q1 is long enough for the chaser to wrap it, and the reply is this. It's the same in HTML
+  that gives each quoted line its own `<blockquote>` or `<p>`.
+
+  ```
+  > [Q1] (p. 3) The text gives 1987 for the flood, but the caption to
+  >
+  > Figure 2 gives 1978. Which is right?
+
+  1978.
+
+  > [Q2] Is Smyth the Smith of p. 2?
+  ```
+- Right: Q1 closes. The answer is after a blank line below the query, as README.md asks, and NOTES.md
+  says that a copy may go on over blank lines.
+- Seen: `no answer was found in it.` Q1 stays open, and so goes on being chased.
+
+**6. The mail program's `On ... wrote:` line is read as the author's, if it has a chapter's name.**
+- Input: a book whose chapters are `March` and `January`. The reply to March has the line
+  `On 7 January 2027 at 16:05, Ed Marsh <ed@press.example> wrote:` above its `>` quotation, and
+  `Q1: 1978.` either at the top or at the bottom.
+- Right: Q1 closes with `1978.` NOTES.md says that such an introduction counts as quoted.
+- Seen: with the answer at the top, the introduction is part of it on the sheet. With it at the
+  bottom, Q1 stays open: `it turns to January, and the answers after that weren't taken.`
+
+### Gaps for the owner to decide
+
+The documents allow each of these, or don't say. I saw each one, and only the last gives any
+warning.
+
+1. **The subject is ignored.** A reply to Chapter 1's message, with its subject changed to
+   `Re: Tides, Chapter 2: copyeditor's queries`, says `Q1: Jones 1990.` That closes Chapter 1's Q1.
+2. **Answers written above their quoted queries move up by one.** With `1978.` above `> [Q1]`, and
+   `Yes, the same man.` above `> [Q2]`, Q1 closes with `Yes, the same man.`, and `1978.` is lost.
+3. **Answers like `Chapter 2, Q1: Jones 1990.` go unnoticed.** Below `Q1: 1987.` in the Preface's
+   thread, that line ends up in the Preface's answer on the sheet, and Chapter 2's Q1 stays open.
+4. **Nobody is told of an attachment.** `Q1: Here is the text:`, with new.txt attached, closes Q1, and
+   the sheet has only those words.
+5. **Some lines that answer nothing close a query.** An empty `Q2:` directly above Outlook's line of
+   underscores is answered by the underscores. `Q1 - 3: all fine as they stand.` closes just Q1, with
+   `3: all fine as they stand.`
+6. **`load` flattens a query's line breaks and special spaces,** and no document says so. A cell that
+   offers two ways to break a verse reaches the author as
+   `Break as The sea is calm tonight or as The sea is calm tonight?`
+7. **`status --all` shows a set-aside answer as if it stood.** After `Q1: 1987.`, `reopen` and `close`,
+   it has `answered` and `Reply: 1987.` The sheet is right.
+8. **If `read` can't print its report, the new answers are saved unseen.** With its output on a full
+   disk, it exits 101. The next `read` finds 0 new answers, so `Q1: I'll check.` isn't looked over.
