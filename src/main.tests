@@ -1696,3 +1696,79 @@ test "nudges and a chase at the same time send each reminder once" with scenario
     expect copies_for("Chapter 1") == 2 and copies_for("Preface") == 2
   })
 }
+
+// The author is Ann Lee, and the chapters' first messages are in the inbox in this order.
+fn with_four_chapters(scene: fn()) {
+  rows = """
+    chapter,number,location,query
+    1,1,p. 3,1987 or 1978?
+    1,2,,Is Smyth the Smith of p. 2?
+    1,3,,Pages?
+    2,1,,Whose is the photo?
+    2,2,,And the map?
+    3,1,,Cut this?
+    3,2,,Source?
+    3,3,,Please reword.
+    Preface,1,,"Date, please?"
+    """
+  with_queries(rows, () => {
+    write_file("chaser.json", config_json.replace(`"Ann"`, `"Ann Lee"`))
+    _ = output("send")
+    scene()
+  })
+}
+
+// Returns a reply that has a Message-ID.
+fn known_reply(id: Int, sent: Int, text: Str, content_type: Str = "text/plain") -> Text {
+  headers = "{replying_to(sent)}\nMessage-ID: <r{id}@home.example>\nContent-Type: {content_type}"
+  mail_from("Ann Lee <ann@home.example>", headers, text)
+}
+
+fn html_reply(id: Int, sent: Int, source: Str) -> Text {
+  known_reply(id, sent, source, "text/html; charset=utf-8")
+}
+
+fn two_part_reply(id: Int, sent: Int, plain: Str, source: Str) -> Text {
+  body = "--b\nContent-Type: text/plain\n\n{plain}\n--b\nContent-Type: text/html\n\n{source}\n--b--"
+  known_reply(id, sent, body, "multipart/alternative; boundary=b")
+}
+
+fn check_line(heading: Str, reason: Str) -> Text {
+  "{heading}: check the reply from ann@home.example (1 Mar 2027): {reason}."
+}
+
+const formatted = "it has struck-out, raised or lowered text"
+
+test "a new answer whose formatting is lost is pointed out" with scenarios {
+  with_four_chapters(() => {
+    expect read_mail([
+      html_reply(1, 0, "<div>Q1: He was <s>not</s> there.</div>"),
+      html_reply(
+        2,
+        2,
+        "<div>Q3: About 10<sup>6</sup> tonnes.</div><div><br></div><div>Q2 is hard.</div>",
+      ),
+      two_part_reply(
+        3,
+        1,
+        "Q1: Smith Jones took it.",
+        `<p>Q1: <span style="text-decoration: line-through">Smith</span> Jones took it.</p>`,
+      ),
+      html_reply(4, 3, "<p>Q1: 4<sup>th</sup> May 2025.</p>"),
+    ]) == """
+      Chapter 1: Q1 answered: He was not there.
+      Chapter 3: Q3 answered: About 106 tonnes.
+      Chapter 2: Q1 answered: Smith Jones took it.
+      Preface: Q1 answered: 4th May 2025.
+      {check_line("Chapter 1", formatted)}
+      {check_line("Chapter 3", "it may also answer Q2")}
+      {check_line("Chapter 3", formatted)}
+      {check_line("Chapter 2", formatted)}
+      Read 4 messages, and found 4 new answers.
+      """
+    expect output("read in.mbox") == """
+      {check_line("Chapter 3", "it may also answer Q2")}
+      Read 4 messages, and found 0 new answers.
+      """
+  })
+}
