@@ -1772,3 +1772,63 @@ test "a new answer whose formatting is lost is pointed out" with scenarios {
       """
   })
 }
+
+// A way to mark up some text, and what a reader then sees.
+table Markup    | start: Str                                  | end: Str                | is_struck: Bool | is_shifted: Bool {
+  bold          | "<b>"                                       | "</b>"                  | false           | false
+  small         | "<small>"                                   | "</small>"              | false           | false
+  underlined    | `<span style="text-decoration: underline">` | "</span>"               | false           | false
+  unruled       | `<span class="line-through">`               | "</span>"               | false           | false
+  after_empty   | `<s></s><sup> </sup><img style="text-decoration: line-through">` | "" | false           | false
+  after_comment | "<!-- <s>not</s> -->"                       | ""                      | false           | false
+  s             | "<S>"                                       | "</S>"                  | true            | false
+  strike        | "<strike>"                                  | "</strike>"             | true            | false
+  deleted       | "<del>"                                     | "</del>"                | true            | false
+  styled        | `<font style="TEXT-DECORATION: underline line-through">` | "</font>"  | true            | false
+  long_styled   | `<i style="color: red; text-decoration-line: line-through">` | "</i>" | true            | false
+  ruled         | `<span class="big gone">`                   | "</span>"               | true            | false
+  raised        | "<sup>"                                     | "</sup>"                | false           | true
+  lowered       | "<sub>"                                     | "</sub>"                | false           | true
+}
+
+table Marked | source: Str | is_seen: Bool | is_ordinal: Bool {
+  word       | "not"       | true          | false
+  digit      | "6"         | true          | false
+  longer     | "the"       | true          | false
+  blank      | "&nbsp;"    | false         | false
+  first      | "st"        | true          | true
+  second     | "nd "       | true          | true
+  third      | "&#114;d"   | true          | true
+  fourth     | "<u>t</u>h" | true          | true
+}
+
+type MarkedPieces = List<(Markup, Markup?, Marked)> where it.size <= 3
+
+test "a new answer is pointed out just if its reply shows text that's struck out, raised or lowered" (
+  pieces: MarkedPieces,
+  is_quoted: Bool,
+  has_plain_version: Bool,
+) with scenarios {
+  var source = "<style>.gone \{ text-decoration: line-through }</style><p>Q1: Yes.</p>"
+  var is_lost = false
+  if is_quoted { source.add("<blockquote>") }
+  for (outer, drawn, marked) in pieces {
+    inner = drawn else Markup.bold
+    source.add("10{outer.start}{inner.start}{marked.source}{inner.end}{outer.end} or so. ")
+    is_struck = outer.is_struck or inner.is_struck
+    is_shifted = outer.is_shifted or inner.is_shifted
+    if marked.is_seen and (is_struck or (is_shifted and not marked.is_ordinal)) { is_lost = true }
+  }
+
+  with_four_chapters(() => {
+    mail = if has_plain_version {
+      two_part_reply(1, 3, "Q1: Yes.", source)
+    } else {
+      html_reply(1, 3, source)
+    }
+
+    warning = if is_lost { "{check_line("Preface", formatted)}\n" } else { "" }
+    expect read_mail([mail])
+      == "Preface: Q1 answered: Yes.\n{warning}Read 1 message, and found 1 new answer."
+  })
+}
