@@ -90,6 +90,9 @@
 - A reply that couldn't be used, or that's from someone other than the author or the editor, is
   pointed out at every reading until its chapter drops out. Rule 9 may keep it there for longer.
   A chapter counts for that even if it's named inside an answer, but not below where reading stops.
+- Formatting counts anywhere in a reply's HTML, even in a quotation or a signature, but not if it
+  covers only spaces. A line-through style may come from a `<style>` rule above it. An ordinal's
+  ending has to be in lower case, and be all the text of its `sup` or `sub`.
 - A record in which a chapter's queries are out of order, or share a number, is refused as damaged.
 - A mailbox that has a message of over 256 MiB can't be read.
 - In a whole answer, a line that has only `>` counts as blank, and only the line breaks that are

@@ -90,4 +90,4 @@ table edge_of(element: Str) -> Edge {
   else                                         => :inline
 }
 
-fn hides_text(element: Str) -> Bool { element is "style" | "script" | "title" }
+pub fn hides_text(element: Str) -> Bool { element is "style" | "script" | "title" }

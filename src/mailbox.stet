@@ -15,7 +15,11 @@ import ./reply { Heading }
 data Findings { answers: List<Text> = [], doubts: List<Doubt> = [] }
 
 // A reply that the editor should read, since the chaser couldn't use all of it.
-data Doubt { about: Text, reason: Reason }
+data Doubt {
+  about: Text,
+  reason: Reason,
+  is_news: Bool = false,  // It's given at this reading, even if all that it concerns is done.
+}
 
 type Reason =
   | unused(why: Text, chapters: List<Text>)  // It concerns the chapters with these headings.
@@ -160,6 +164,7 @@ fn read_reply(
     findings.doubt(chapter, heading, "no answer was found in it")
   }
 
+  var has_new_answer = false
   for at, answer in found.answers {
     // These steps keep the claims quick to prove.
     invariant every done in 0..at {
@@ -174,8 +179,10 @@ fn read_reply(
 
     received = Received { reply_id: heading.id, text: answer.text, whole: answer.whole }
     match chapter.take_answer(heading.refers_to, answer.number, received) {
-      :answered =>
+      :answered => {
         findings.answers.push("{chapter.heading()}: Q{answer.number} answered: {answer.text}")
+        has_new_answer = true
+      }
       :not_asked =>
         findings.doubt(chapter, heading, "it answers Q{answer.number}, which it wasn't asked")
       :seen_before => {}
@@ -185,6 +192,10 @@ fn read_reply(
   if findings.doubts.size == earlier_doubts {
     reason = Reason.partly_used(own, found.unanswered)
     findings.doubts.push(Doubt { about: describe(chapter, heading), reason })
+  }
+
+  if has_new_answer and reply.loses_formatting(message) {
+    findings.doubt(chapter, heading, "it has struck-out, raised or lowered text", is_news: true)
   }
 }
 
@@ -205,15 +216,16 @@ fn Findings.doubt(
   heading: Heading,
   why: Str,
   other_chapters: [Text] = [],
+  is_news: Bool = false,
 ) {
   reason = Reason.unused(why, [chapter.heading()] + other_chapters)
-  @doubts.push(Doubt { about: describe(chapter, heading), reason })
+  @doubts.push(Doubt { about: describe(chapter, heading), reason, is_news })
 }
 
 // Returns none once the doubt no longer matters. `open` has the headings of the open chapters.
 fn Doubt.current_line(self, saved: Book, open: Set<Text>) -> Text? {
   match @reason {
-    :unused(why, chapters) => if chapters.any(heading => open.has(heading)) {
+    :unused(why, chapters) => if @is_news or chapters.any(heading => open.has(heading)) {
       @line(why)
     } else {
       none
@@ -244,6 +256,10 @@ fn report(findings: Findings, saved: Book, count: Int) -> Text {
         }) {
       result.contains(doubt.line(why))
     }
+  }
+
+  claim every doubt in findings.doubts {
+    if doubt.is_news and doubt.reason is :unused(why, _) { result.contains(doubt.line(why)) }
   }
 
   claim every doubt in findings.doubts {

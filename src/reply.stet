@@ -1,6 +1,7 @@
 // Reads what the chaser needs from a message in the editor's mailbox.
 import extra/mime
 import ./answers { Found }
+import ./formatting
 import ./html_text
 import ./line_breaks
 import ./outline { Outline }
@@ -44,6 +45,15 @@ pub fn read_answers(message: [u8], book: Outline = Outline {}, own: Int = 0) -> 
   (root, _flaws) = mime.parse(message, mime.Limits {})
   text = root.body_parts("text/plain").map(part => plain_text(part)).join("\n\n")
   answers.find(text, book, own)
+}
+
+// The HTML version counts even if the answers were read from a plain one, which lacks the same.
+pub fn loses_formatting(message: [u8]) -> Bool {
+  (root, _flaws) = mime.parse(message, mime.Limits {})
+  root.body_parts("text/html").any(
+    part => part.headers.content_type() == "text/html"
+      and formatting.changes_meaning(part.text_lossy())
+  )
 }
 
 fn plain_text(part: mime.Part) -> Text {
