@@ -1832,3 +1832,30 @@ test "a new answer is pointed out just if its reply shows text that's struck out
       == "Preface: Q1 answered: Yes.\n{warning}Read 1 message, and found 1 new answer."
   })
 }
+
+const no_answer = "no answer was found in it"
+
+test "a correction is pointed out at its first reading, even if its chapter is done"
+    with scenarios {
+  with_four_chapters(() => {
+    automatic = "{replying_to(3)}\nMessage-ID: <r3@home.example>\nAuto-Submitted: auto-replied"
+    expect read_mail([
+      known_reply(1, 3, "Q1: 1987."),
+      known_reply(2, 3, "Sorry, I was wrong: the date is 1978."),
+      mail_from("ann@home.example", automatic, "I am away."),
+      mail_from("ann@home.example", replying_to(3), "Thank you."),
+      known_reply(5, 1, "I'll look at these on Monday."),
+    ]) == """
+      Preface: Q1 answered: 1987.
+      {check_line("Preface", no_answer)}
+      {check_line("Preface", no_answer)}
+      {check_line("Chapter 2", no_answer)}
+      Read 5 messages, and found 1 new answer.
+      """
+    expect output("read in.mbox") == """
+      {check_line("Preface", no_answer)}
+      {check_line("Chapter 2", no_answer)}
+      Read 5 messages, and found 0 new answers.
+      """
+  })
+}
