@@ -1859,3 +1859,89 @@ test "a correction is pointed out at its first reading, even if its chapter is d
       """
   })
 }
+
+// A reply to the Preface in which no answer is found. An automatic one has no reason.
+table Answerless | headers: Str         | text: Str               | reason: Str {
+  correction     | ""                   | "Sorry, it's 1978."     | "no answer was found in it"
+  empty          | ""                   | ""                      | "no answer was found in it"
+  turning        | ""                   | "Chapter 2\nQ1: Jones." | "it turns to Chapter 2, and the answers after that weren't taken"
+  automatic      | "\nX-Autoreply: yes" | "I am away."            | ""
+}
+
+table Reading | command: Str                | is_dry: Bool {
+  read        | "read in.mbox"              | false
+  chase       | "chase in.mbox"             | false
+  nudge       | "nudge in.mbox 1"           | false
+  dry_chase   | "chase in.mbox --dry-run"   | true
+  dry_nudge   | "nudge in.mbox 1 --dry-run" | true
+}
+
+type Happening = arrives(Answerless, id: OneToThree?) | read(Reading) | mark(is_closed: Bool)
+type Happenings = List<Happening> where it.size <= 10
+
+test "a reply with no answer is pointed out until a reading is saved, and while its chapter is open" (
+  happenings: Happenings,
+) with scenarios {
+  with_four_chapters(() => {
+    for query in ["2 1", "2 2", "Preface 1"] { _ = output("close {query}") }
+    var mail = "", arrived = List<(Answerless, Int?)>(), known = Set<Int>(), is_open = false
+    for happening in happenings + [Happening.read(:read), :read(:read)] {
+      match happening {
+        :arrives(kind, id) => {
+          id_header = id.map(number => "\nMessage-ID: <{number}@x>") else ""
+          mail.add(
+            mail_from("ann@home.example", replying_to(3) + id_header + kind.headers, kind.text)
+          )
+          arrived.push((kind, id.map(number => Int(number))))
+        }
+        :mark(is_closed) => {
+          _ = output("{if is_closed { "close" } else { "reopen" }} Preface 1")
+          is_open = not is_closed
+        }
+        :read(reading) => {
+          var seen = known, expected = ""
+          for (kind, id) in arrived {
+            if kind is :automatic { continue }
+            is_first = if id is some(number) { seen.add(number) } else { true }
+            if is_first or is_open { expected.add("{check_line("Preface", kind.reason)}\n") }
+          }
+
+          write_file("in.mbox", mail)
+          expect output(reading.command).cut_text("Read ").0 == expected
+          if not reading.is_dry { known = seen }
+        }
+      }
+    }
+  })
+}
+
+test "whatever fails, a reply with no answer is pointed out at least once" with scenarios {
+  reading = each(Reading.read, :chase, :nudge)
+  with_four_chapters(() => {
+    _ = output("close Preface 1")
+    write_file("in.mbox", known_reply(1, 3, "Sorry, it's 1978."))
+    first = simulate(() => run_command(reading.command))
+    expect (first.stdout + output("read in.mbox")).contains(check_line("Preface", no_answer))
+  })
+}
+
+test "a reply is pointed out again if the report was lost" with scenarios {
+  reading = each(Reading.read, :chase, :nudge)
+  with_four_chapters(() => {
+    _ = output("close Preface 1")
+    write_file("in.mbox", known_reply(1, 3, "Sorry, it's 1978."))
+    unheard = scenarios.start_command(reading.command, has_piped_output: true)
+    unheard.close_output()
+    expect unheard.wait_for_exit(1m) != 0
+    expect output("read in.mbox").starts_with(check_line("Preface", no_answer))
+  })
+}
+
+test "of two readings at the same time, one points out a new reply" with scenarios {
+  with_four_chapters(() => {
+    _ = output("close Preface 1")
+    write_file("in.mbox", known_reply(1, 3, "Sorry, it's 1978."))
+    reports = simulate(only: [], () => tasks.map_index(2, at => output(Reading.all[at].command)))
+    expect reports.join("\n").count(no_answer) == 1
+  })
+}
