@@ -32,6 +32,7 @@
 14. `handover` never overwrites a file.
 15. `nudge` sends nothing for a chapter that wasn't named, and never a chapter's first message.
 16. `nudge` never asks a query that the mailbox it was given has just closed.
+17. An author's reply in which no answer is found is pointed out at least once, unless it's automatic.
 
 ## Other rules
 - Gaps are calendar days in the editor's time zone. A message counts for the day on which its
@@ -90,6 +91,9 @@
 - A reply that couldn't be used, or that's from someone other than the author or the editor, is
   pointed out at every reading until its chapter drops out. Rule 9 may keep it there for longer.
   A chapter counts for that even if it's named inside an answer, but not below where reading stops.
+- A reply in which no answer is found gets the line about its turn, if it has one, in place of
+  `no answer was found in it`. A reply to a query that it wasn't asked does have an answer, so it
+  isn't pointed out once its chapter is done.
 - Formatting counts anywhere in a reply's HTML, even in a quotation or a signature, but not if it
   covers only spaces. A line-through style may come from a `<style>` rule above it. An ordinal's
   ending has to be in lower case, and be all the text of its `sup` or `sub`.

@@ -141,14 +141,8 @@ test "an unlabeled answer needs the quotation to go on before another chapter's 
 test "labeled answers are taken up to the first turn, and others up to the first heading" (
   parts: List<Part>,
 ) {
-  var meant = List<Number>()
-  for at, part in parts {
-    turns = parts[..at].filter(earlier => earlier.turns_to() is not none)
-    if part is :labeled(_) and turns.is_empty() { meant.push(at + 1) }
-    if part is :under_query(_) and not turns.any(turn => turn is :heading(_)) { meant.push(at + 1) }
-  }
-
-  expect find(drafts.write(parts), drafts.book()).answers.map(answer => answer.number) == meant
+  expect find(drafts.write(parts), drafts.book()).answers.map(answer => answer.number)
+    == drafts.answered(parts)
 }
 
 test "the editor's words, copied without marks below a line that introduces them, answer nothing" {

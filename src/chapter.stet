@@ -109,7 +109,8 @@ pub data Message is Json {
 pub type Chapter {
   pub readonly name: Text,
   pub readonly queries: List<Query> = [],
-  pub readonly messages: List<Message> = [],  // the original, and then each reminder
+  pub readonly messages: List<Message> = [],     // the original, and then each reminder
+  pub readonly replies_read: Set<Text> = Set(),  // the Message-IDs of the author's replies
 }
   // No two queries share a number, so an answer to one can't leave its twin open.
   claim every at in 1..@queries.size { @queries[at - 1].number < @queries[at].number }
@@ -145,6 +146,9 @@ pub type Chapter {
       query.told is :nothing or (old @queries).any(was => was.number == query.number)
     }
   }
+
+  // A reply counts as read only once it's been noted.
+  claim every method except [note_reply] { @replies_read == old @replies_read }
 
 pub Chapter is Json
 
@@ -297,6 +301,14 @@ pub fn Chapter.load_query(edit self, number: Number, location: Str, text: Str) -
   query.location = location
   query.text = text
   :corrected
+}
+
+// Returns true at a reply's first reading, and at every reading of one that has no Message-ID.
+pub fn Chapter.note_reply(edit self, id: Str) -> Bool {
+  claim result == (id.is_empty() or not (old @replies_read).has(id))
+  claim every known in @replies_read { known == id or (old @replies_read).has(known) }
+
+  id.is_empty() or @replies_read.add(id)
 }
 
 pub type Taken = answered | seen_before | not_asked

@@ -1,5 +1,6 @@
 // Builds replies to Chapter 1 out of parts whose meaning is known, so that a test can tell what the
 // author meant without reading the text. The book's other chapters are 2 and Preface.
+import ./chapter { Number }
 import ./outline { Outline }
 
 // A book that begins with Chapter 1.
@@ -45,6 +46,18 @@ pub fn write(parts: [Part]) -> Text {
   }
 
   text
+}
+
+// Returns the numbers of the answers that are meant for Chapter 1.
+pub fn answered(parts: [Part]) -> List<Number> {
+  var meant = List<Number>()
+  for at, part in parts {
+    turns = parts[..at].filter(earlier => earlier.turns_to() is not none)
+    if part is :labeled(_) and turns.is_empty() { meant.push(at + 1) }
+    if part is :under_query(_) and not turns.any(turn => turn is :heading(_)) { meant.push(at + 1) }
+  }
+
+  meant
 }
 
 // Returns the heading of the chapter that the author turns to here.

@@ -145,6 +145,16 @@ fn read_reply(
       and doubt.covers(own, (old chapter).heading(), found.unanswered)
   }
 
+  // A reply with no answer is news at its first reading.
+  claim every reply.read_answers(_, _, _) returned found {
+    if found.answers.is_empty()
+        and (heading.id.is_empty() or not (old chapter).replies_read.has(heading.id)) {
+      findings.doubts.get((old findings).doubts.size) is some(doubt)
+        and doubt.is_news
+        and doubt.reason is :unused(_, _)
+    }
+  }
+
   if not config.author.writes_from(heading.sender) {
     // An export often has the editor's own mail too. Anything else, such as a bounce, is news.
     if not config.editor.writes_from(heading.sender) {
@@ -157,11 +167,12 @@ fn read_reply(
   if heading.is_automatic { return }
   earlier_doubts = findings.doubts.size
   found = reply.read_answers(message, contents, own)
+  is_news = chapter.note_reply(heading.id) and found.answers.is_empty()
   if found.passed_over_for is some(other) {
     reason = "it turns to {other}, and the answers after that weren't taken"
-    findings.doubt(chapter, heading, reason, other_chapters: [other] + found.concerns.keys())
+    findings.doubt(chapter, heading, reason, [other] + found.concerns.keys(), is_news)
   } else if found.answers.is_empty() {
-    findings.doubt(chapter, heading, "no answer was found in it")
+    findings.doubt(chapter, heading, "no answer was found in it", is_news: is_news)
   }
 
   var has_new_answer = false

@@ -43,6 +43,13 @@ claim never uses Chapter.finish_handover except [handover.write]
 claim never uses Chapter.mark_by_hand except [mark]
 claim never uses Chapter.take_answer except [mailbox.read]
 
+// A reply is remembered as read only once the report on it has been written out.
+claim never uses Chapter.note_reply except [mailbox.read]
+
+claim before Book.save(_) {
+  every mailbox.read returned report { print_report(report) returned _ }
+}
+
 // `Book.save` is the only way to change the record, so the rules on it hold for every command. Any
 // other file is written by `save_new`, which never overwrites one.
 claim never uses files except [files.read, book.lock, Book.save, io.save_new]
@@ -214,9 +221,8 @@ fn read(file: cli.File) {
   settings = config.read()
   _lock = book.lock()
   var saved = read_loaded_book()
-  report = mailbox.read(settings, file, edit saved)
+  print_report(mailbox.read(settings, file, edit saved))
   saved.save()
-  Console.print(report)
 }
 
 fn chase(file: cli.File, options: Options) {
@@ -233,7 +239,7 @@ fn chase(file: cli.File, options: Options) {
   settings = config.read()
   _lock = book.lock()
   var saved = read_loaded_book()
-  Console.print(mailbox.read(settings, file, edit saved))
+  print_report(mailbox.read(settings, file, edit saved))
   if options.dry_run { return sending.preview(settings, saved, :reminders) }
   saved.save()
   sending.send(settings, edit saved, :reminders)
@@ -276,15 +282,22 @@ fn nudge(file: cli.File, names: [Text], options: Options) {
   _lock = book.lock()
   var saved = read_loaded_book()
   for name in names { _ = saved.require_chapter(name) }
-  Console.print(mailbox.read(settings, file, edit saved))
+  print_report(mailbox.read(settings, file, edit saved))
   batch = sending.choose_nudges(settings, saved, names)
   if options.dry_run { return sending.preview(settings, saved, batch) }
   saved.save()
   sending.send(settings, edit saved, batch)
 }
 
+// Some lines are given at only one reading, so the run mustn't go on if they're lost.
+fn print_report(report: Str) {
+  claim if succeeds { io.write_stdout("{report}\n") returned _ }
+
+  io.write_stdout("{report}\n")
+}
+
 spec fn is_report_printed() -> Bool {
-  last mailbox.read returned report and Console.print(report) called
+  last mailbox.read returned report and print_report(report) returned _
 }
 
 fn status(view: View) {

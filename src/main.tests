@@ -351,8 +351,13 @@ test "the editor is told of replies that couldn't be used, while the chapter is 
       "chaser.json",
       config_json.replace(`"Ann",`, `"Ann", "other_emails": ["ann@work.example"],`),
     )
-    expect read_mail(unclear)
-      == "Preface: Q1 answered: May.\nRead 3 messages, and found 1 new answer."
+
+    // The first has no answer and no Message-ID, so it's always pointed out.
+    expect read_mail(unclear) == """
+      Preface: Q1 answered: May.
+      Preface: check the reply from Ann@Home.example (1 Mar 2027): no answer was found in it.
+      Read 3 messages, and found 1 new answer.
+      """
   })
 }
 
@@ -785,7 +790,9 @@ test "any reply whose answers are passed over is pointed out, while a chapter in
     }
 
     ending = if ends_with_copy { "> [Q2] OK to cut?" } else { "" }
-    report = read_mail([reply_to(0, drafts.write(parts) + ending)])
+    headers = "{replying_to(0)}\nMessage-ID: <r1@home.example>"
+    first = read_mail([mail_from("Ann@Home.example", headers, drafts.write(parts) + ending)])
+    second = output("read in.mbox")
     copied: List<Text> = if ends_with_copy { ["Chapter 2"] } else { [] }
     concerned = ["Chapter 1"] + parts.flat_map(part => part.names()) + copied
     status = output("status")  // It lists only the chapters that have an open query.
@@ -797,8 +804,11 @@ test "any reply whose answers are passed over is pointed out, while a chapter in
       break
     }
 
-    expect report.lines().filter(line => line.contains("it turns to")).join("\n")
-      == if is_open and turn is some(heading) { turn_report(heading) } else { "" }
+    is_answerless = drafts.answered(parts).is_empty()
+    for (report, is_given) in [(first, is_open or is_answerless), (second, is_open)] {
+      expect report.lines().filter(line => line.contains("it turns to")).join("\n")
+        == if is_given and turn is some(heading) { turn_report(heading) } else { "" }
+    }
   })
 }
 
