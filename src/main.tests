@@ -1955,3 +1955,30 @@ test "of two readings at the same time, one points out a new reply" with scenari
     expect reports.join("\n").count(no_answer) == 1
   })
 }
+
+fn cut_off_line(heading: Str, number: Int) -> Text {
+  check_line(heading, "its answer to Q{number} may be cut off")
+}
+
+fn replacement_replies() -> List<Text> {
+  dates = "Q1: Please change the dates\nFrom: 1987\nTo: 1978"
+  indented = `<blockquote style="margin:0 0 0 40px;border:none">Hume, Essays, p. 4.</blockquote>`
+  spaced = "<div>Q3: Make it:</div><div><br></div><div>The tide turned.</div>"
+  [
+    known_reply(1, 0, "{dates}\n\nFrom: Ed Marsh\nSent: Monday\n\nDear Ann Lee,"),
+    html_reply(2, 2, "<div>Q2: Use this:</div>{indented}{spaced}"),
+  ]
+}
+
+test "replacement text is kept, or else its answer is pointed out" with scenarios {
+  with_four_chapters(() => {
+    expect read_mail(replacement_replies()) == """
+      Chapter 1: Q1 answered: Please change the dates From: 1987 To: 1978
+      Chapter 3: Q2 answered: Use this:
+      Chapter 3: Q3 answered: Make it:
+      {cut_off_line("Chapter 3", 2)}
+      Read 2 messages, and found 3 new answers.
+      """
+    expect output("read in.mbox") == "Read 2 messages, and found 0 new answers."
+  })
+}
