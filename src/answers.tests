@@ -455,3 +455,36 @@ test "a whole answer has each line down to the next label or quotation, or where
   while expected.contains("\n\n\n") { expected = expected.replace("\n\n\n", "\n\n") }
   expect first?.whole == expected
 }
+
+// A line that's like one of an earlier message's header.
+table Field | text: Str                 | is_from: Bool | is_date: Bool {
+  year      | "From: 1987"              | true          | false
+  bold      | "*FROM:* Ed Marsh"        | true          | false
+  bare      | "From:"                   | true          | false
+  address   | "from : ed@press.example" | true          | false
+  sent      | "Sent: Monday"            | false         | true
+  dated     | "*Date:* 1 March"         | false         | true
+  to        | "To: ann@home.example"    | false         | false
+  sentence  | "Date of birth: 1950"     | false         | false
+  word      | "Sent"                    | false         | false
+  blank     | ""                        | false         | false
+}
+
+test "an answer has all its lines, down to a \"From:\" that has an address or a date below it" (
+  lines: List<Field>,
+) {
+  var kept = "Change it", is_after_blank = false, has_header = false
+  for at, line in lines {
+    next = lines[at + 1..].first_where(later => later is not :blank)
+    has_header = line.is_from and (line is :address or next?.is_date == true)
+    if has_header { break }
+    if line is not :blank {
+      kept.add("{if is_after_blank { "\n" } else { "" }}\n{line.text}")
+    }
+
+    is_after_blank = line is :blank
+  }
+
+  below = lines.map(line => "{line.text}\n").join("")
+  expect wholes("Q1: Change it\n{below}Q2: Yes") == if has_header { kept } else { "{kept}|Yes" }
+}

@@ -1982,3 +1982,47 @@ test "replacement text is kept, or else its answer is pointed out" with scenario
     expect output("read in.mbox") == "Read 2 messages, and found 0 new answers."
   })
 }
+
+// An answer in HTML, and whether the part of it that's read ends with a colon.
+table Replacement | source: Str                              | is_cut_off: Bool {
+  complete        | "Use this: ebb."                         | false
+  continued       | "Use this:<p>Ebb.</p>"                   | false
+  above_quotation | "Yes.<blockquote>Dear Ann,</blockquote>" | false
+  indented        | "Use this:<blockquote>Ebb.</blockquote>" | true
+  indented_later  | "Yes.<p>But use this:&nbsp;</p><blockquote>Ebb.</blockquote>" | true
+  above_rule      | "Use this:<br>____"                      | true
+  missing         | "Use this:"                              | true
+}
+
+test "each new answer that ends with a colon gets a line, after any others about its reply" (
+  drawn: [Replacement?; 3],
+  has_formatting: Bool,
+  has_stray_answer: Bool,
+) with scenarios {
+  var source = if has_formatting { "<p>m<sup>2</sup></p>" } else { "" }
+  var cut_off = List<Text>()
+  for at, given in drawn {
+    replacement = given else continue
+    source.add("<div>Q{at + 1}: {replacement.source}</div>")
+    if replacement.is_cut_off { cut_off.push(cut_off_line("Chapter 3", at + 1)) }
+  }
+
+  has_answer = drawn.any(given => given is not none)
+  var expected = List<Text>()
+  if has_stray_answer {
+    source.add("<p>Q8: Use this:</p>")
+    if drawn.has(none) {
+      expected.push(check_line("Chapter 3", "it answers Q8, which it wasn't asked"))
+    }
+  } else if not has_answer {
+    expected.push(check_line("Chapter 3", no_answer))
+  }
+
+  if has_formatting and has_answer { expected.push(check_line("Chapter 3", formatted)) }
+  with_four_chapters(() => {
+    report = read_mail([html_reply(1, 2, source)])
+    expect report.lines().filter(line => line.contains("check the reply")).join("\n")
+      == (expected + cut_off).join("\n")
+    expect not output("read in.mbox").contains("cut off")
+  })
+}
