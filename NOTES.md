@@ -1,10 +1,13 @@
 # Notes
 
 ## Open questions about the spec
-- **May `nudge` go below the floor?** Its ticket says that the reminder goes out today, and doesn't
-  mention the floor. SPEC.md says that no gap is ever shorter than the floor (rule 2). For now the
-  floor wins: a chapter whose last message is more recent than that is passed over, with a line that
-  says how long to wait, and it isn't an error. So even an urgent new query may wait for the floor.
+- **Is an answer cut off if it runs on into `Chapter 2 answers:`?** The ticket asks for
+  `may be cut off` whenever a new answer's whole text ends with a colon. But the owner's first example
+  has just such an answer, and no such line. For now the example wins: the line isn't given if the
+  colon ends a turn to another chapter, and a label or that chapter's query comes next.
+- **Should `Von:`, `De:` and their like be treated as `From:` is?** The ticket on `From: 1987` names
+  only the English headers, and a German one has `Gesendet:` below it. So for now a line that begins
+  with `Von:`, `De:`, `Da:`, `Van:`, `Fra:`, `Från:` or `Od:` always begins an earlier message.
 
 ## Rules that must always hold
 1. A reminder never falls due after a longer gap than the one before it. A missed daily run, a
@@ -75,7 +78,8 @@
   query of another chapter.
 - Quoted text, attachments and automatic replies never answer anything. Nor does what follows a
   signature's `--`, or an earlier message copied without `>` marks. Such a copy begins at a
-  divider, a `From:` line, a line that begins like `[Q1]`, or a mail program's introduction.
+  divider, a line that begins like `[Q1]`, a mail program's introduction, or a `From:` line that has
+  an `@` or whose next line with text is `Sent:` or `Date:`. Those may be in bold, and in any case.
 - An introduction is `On ... wrote:` with a time of day or an address in `<>`, or its like in another
   language with both. If the next line with any text is quoted, the introduction counts as quoted
   too, and reading goes on.

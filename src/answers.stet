@@ -19,6 +19,8 @@ pub data Answer {
   number: Number,
   text: Text,  // its first paragraph, on one line
   whole: Text,
+  // It ends with a colon. What that introduces may have been indented, and taken for a quotation.
+  may_be_cut_off: Bool = false,
 }
 
 pub data Found {
@@ -152,7 +154,8 @@ fn pick_answers(blocks: [Block], lines: [Line]) -> Found {
       found.passed_over_for = turned_to
     } else {
       whole = whole_answer.gather(lines[block.start..])
-      found.answers.push(Answer { number, text: block.words.join(" "), whole })
+      may_be_cut_off = whole.ends_with(":") and not ends_with_turn(blocks[at + 1..])
+      found.answers.push(Answer { number, text: block.words.join(" "), whole, may_be_cut_off })
     }
   }
 
@@ -190,6 +193,13 @@ fn query_above(blocks: [Block], at: Int) -> Number? {
   }
 
   none
+}
+
+// Whether an answer that's above these blocks ends with a line like "Chapter 2 answers:", which
+// introduces the answers that are passed over.
+fn ends_with_turn(below: [Block]) -> Bool {
+  end = below.find_where(block => block.kind is not :unlabeled | :turn | :heading) else return false
+  below[end].kind is :labeled(_) | :foreign_query and below.get(end - 1)?.first_named is not none
 }
 
 fn split_into_blocks(lines: [Line]) -> List<Block> {

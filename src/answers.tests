@@ -70,8 +70,8 @@ test "nothing counts in a signature, or in an earlier message that has no marks"
   start = each(
     "-- ",
     "-----Original Message-----",
-    "From: Ed",
-    "*From:* Ed",
+    "From: Ed <ed@press.example>",
+    "*From:* Ed\n\n*Sent:* Monday",
     "De : Ed",
     "[Q1] Compare",
     "---------- Forwarded message ---------",
@@ -406,7 +406,7 @@ test wholes {
   "> [Q1] When?\n\nA\n>\nB\n\n> Thank you,\n\nAnn"        => "A\n\nB"
   "Q1: A\n\nB\n\nOn 3/1/27 10:00, Ed wrote:\n> Dear Ann," => "A\n\nB"
   "Q1: A\n\nB\n-- \nAnn Lee"                              => "A\n\nB"
-  "Q1: A\n___\nB_\n\n___\n\n_\nFrom: Ed\n\nC"             => "A\n___\nB_"
+  "Q1: A\n___\nB_\n\n___\n\n_\nFrom: ed@x\n\nC"           => "A\n___\nB_"
   "Q1: ___\n\n___"                                        => "___"
 }
 
@@ -431,7 +431,7 @@ table Below | text: Str           | kept: Str           | ends_answer: Bool {
   quoted    | "> Thank you,"      | ""                  | true
   query     | "> [Q2] Who?"       | ""                  | true
   signature | "-- "               | ""                  | true
-  earlier   | "From: Ed"          | ""                  | true
+  earlier   | "From: ed@x"        | ""                  | true
 }
 
 test "a whole answer has each line down to the next label or quotation, or where reading stops" (
@@ -487,4 +487,15 @@ test "an answer has all its lines, down to a \"From:\" that has an address or a 
 
   below = lines.map(line => "{line.text}\n").join("")
   expect wholes("Q1: Change it\n{below}Q2: Yes") == if has_header { kept } else { "{kept}|Yes" }
+}
+
+fn may_be_cut_off(text: Str) -> Bool { find(text, drafts.book()).answers[0].may_be_cut_off }
+
+test may_be_cut_off {
+  "Q1: Use this:\nQ2: Yes."                                  => true
+  "Q1: As in chapter 2:\nQ2: Yes."                           => true
+  "Q1: Use\nthe chapter 2 version:\nQ2: Yes."                => true
+  "Q1: Yes.\n\nAs in chapter 2, use this:\n> Ebb.\nQ2: Yes." => true
+  "Q1: Use this:\n> Ebb.\n\nChapter 2 answers:\nQ1: Hume."   => true
+  "Q1: Yes.\n\nChapter 2 answers:\nQ1: Hume."                => false
 }

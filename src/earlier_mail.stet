@@ -11,7 +11,7 @@ pub type Introduces =
 pub fn introduced_by(lines: [Str], at: Int) -> Introduces {
   line = lines[at]
   below = lines.get(at + 1) else ""
-  if is_header(line, below) { return :unmarked_copy }
+  if is_from_field(line, lines[at + 1..]) or is_header(line, below) { return :unmarked_copy }
   size = if is_attribution(line) {
     1
   } else if below.ends_with(":")
@@ -33,6 +33,22 @@ fn is_attribution(line: Str) -> Bool {
   }
 
   line.ends_with(":") and has_address(line) and has_any_time(line)
+}
+
+const from_in_other_words: List<Text> = ["von", "de", "da", "van", "fra", "från", "od"]
+
+// Recognizes "From: Ed" above "Sent: Monday", but not the author's "From: 1987" above "To: 1978".
+fn is_from_field(line: Str, later: [Str]) -> Bool {
+  name = field_name(line) else return false
+  if name != "from" { return from_in_other_words.has(name) }
+  next = later.first_where(below => not below.is_empty()) else ""
+  line.has('@') or field_name(next) is some("sent" | "date")
+}
+
+// Returns what comes before the line's colon, in lower case and without stars for bold.
+fn field_name(line: Str) -> Text? {
+  (name, some(_)) = line.cut(':') else return none
+  unicode.lower(unicode.trim_where(name, c => c == '*' or c.is_space()))
 }
 
 // Recognizes "От: Ed <ed@press.example>", above "Отправлено: 1 марта 2027 г. 10:00".

@@ -175,7 +175,7 @@ fn read_reply(
     findings.doubt(chapter, heading, "no answer was found in it", is_news: is_news)
   }
 
-  var has_new_answer = false
+  var has_new_answer = false, cut_off = List<Int>()
   for at, answer in found.answers {
     // These steps keep the claims quick to prove.
     invariant every done in 0..at {
@@ -193,6 +193,7 @@ fn read_reply(
       :answered => {
         findings.answers.push("{chapter.heading()}: Q{answer.number} answered: {answer.text}")
         has_new_answer = true
+        if answer.may_be_cut_off { cut_off.push(answer.number) }
       }
       :not_asked =>
         findings.doubt(chapter, heading, "it answers Q{answer.number}, which it wasn't asked")
@@ -207,6 +208,10 @@ fn read_reply(
 
   if has_new_answer and reply.loses_formatting(message) {
     findings.doubt(chapter, heading, "it has struck-out, raised or lowered text", is_news: true)
+  }
+
+  for number in cut_off {
+    findings.doubt(chapter, heading, "its answer to Q{number} may be cut off", is_news: true)
   }
 }
 

@@ -69,7 +69,9 @@ test "a reply that's only HTML is read as it looks" {
   expect answers_in_html(
     "<style>\nQ9: x</style><div><b>Q1:</b>&nbsp;A &amp;\nB</div><div>Q2: No</div><div><br></div>Ann"
   ) == "1=A & B; 2=No"
-  expect answers_in_html("<p>Q1: Yes</p><p>Ann</p><hr><b>From:</b> Ed<p>Q2: Well?</p>") == "1=Yes"
+  expect answers_in_html(
+    "<p>Q1: Yes</p><p>Ann</p><hr><b>From:</b> Ed<br><b>Sent:</b> Monday<p>Q2: Well?</p>"
+  ) == "1=Yes"
   expect answers_in_html(
     "<blockquote>[Q1] Why?</blockquote>Because.<blockquote>Thank you</blockquote>"
   ) == "1=Because."

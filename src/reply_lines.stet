@@ -127,12 +127,6 @@ fn is_divider(line: Str) -> Bool {
   line.starts_with("-----") and line.chars.any(c => unicode.is_letter(c))
 }
 
-const from_in_other_words: List<Text> = ["from", "von", "de", "da", "van", "fra", "från", "od"]
-
 // Whether a signature begins here, or an earlier message that's been copied without ">" marks, as
 // Outlook does.
-fn ends_own_words(line: Str) -> Bool {
-  if line == "--" or entry_number(line) is not none { return true }
-  (name, some(_)) = line.cut(':') else return false
-  from_in_other_words.has(unicode.lower(unicode.trim_where(name, c => c == '*' or c.is_space())))
-}
+fn ends_own_words(line: Str) -> Bool { line == "--" or entry_number(line) is not none }
