@@ -2026,3 +2026,15 @@ test "each new answer that ends with a colon gets a line, after any others about
     expect not output("read in.mbox").contains("cut off")
   })
 }
+
+const cut_short = "The mailbox is cut short, so its last message wasn't read."
+
+test "a message that the export cut off in mid-line adds no answer" with scenarios {
+  with_four_chapters(() => {
+    pages = known_reply(1, 0, "Q3: pp. 104-119.")
+    _ = read_mail([pages])
+    expect read_mail([pages.trim_suffix("9.\n\n")])
+      == "{cut_short}\nRead 0 messages, and found 0 new answers."
+    expect listed_answers() == "Reply: pp. 104-119."
+  })
+}
