@@ -2038,3 +2038,44 @@ test "a message that the export cut off in mid-line adds no answer" with scenari
     expect listed_answers() == "Reply: pp. 104-119."
   })
 }
+
+type Place = Int where 0 <= it <= 999
+
+test "a mailbox that's cut off in mid-line is read as if it lacked its last message" (
+  last: OneToThree,
+  place: Place,
+  has_carriage_returns: Bool,
+  reading: Reading,
+) with scenarios {
+  with_four_chapters(() => {
+    mail = [
+      known_reply(1, 0, "Q3: pp. 104-119."),
+      known_reply(2, 3, "Not yet."),
+      known_reply(3, 1, "Q1: Use this:\n\nFrom the archive."),
+    ].map(message => if has_carriage_returns { message.replace("\n", "\r\n") } else { message })
+    message = mail[last - 1]
+    start = message.find_or_end('\n')  // A message begins once its "From " line is whole.
+    cut = message[..start + place % (message.size - start)].trim_chars("\n")
+    before = read_file("chaser-data/book.json") else ""
+    write_file("in.mbox", mail[..last - 1].join(""))
+    expected = output(reading.command).replace("Read ", "{cut_short}\nRead ")
+    after = read_file("chaser-data/book.json")
+
+    write_file("chaser-data/book.json", before)
+    write_file("in.mbox", mail[..last - 1].join("") + cut)
+    expect output(reading.command) == expected and read_file("chaser-data/book.json") == after
+  })
+}
+
+test "wherever a mailbox's only message is cut off in mid-line, the record stays as it was"
+    with scenarios {
+  with_four_chapters(() => {
+    before = read_file("chaser-data/book.json")
+    message = known_reply(1, 0, "Q1: Use this.\n\nFrom the archive.")
+    for end in 1..message.size {
+      if message[end - 1] == '\n' { continue }
+      expect read_mail([message[..end]]) == "{cut_short}\nRead 0 messages, and found 0 new answers."
+      expect read_file("chaser-data/book.json") == before
+    }
+  })
+}
