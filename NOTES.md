@@ -36,6 +36,7 @@
 15. `nudge` sends nothing for a chapter that wasn't named, and never a chapter's first message.
 16. `nudge` never asks a query that the mailbox it was given has just closed.
 17. An author's reply in which no answer is found is pointed out at least once, unless it's automatic.
+18. A message that the mailbox cuts off in mid-line never changes the record.
 
 ## Other rules
 - Gaps are calendar days in the editor's time zone. A message counts for the day on which its
@@ -102,6 +103,8 @@
   covers only spaces. A line-through style may come from a `<style>` rule above it. An ordinal's
   ending has to be in lower case, and be all the text of its `sup` or `sub`.
 - A record in which a chapter's queries are out of order, or share a number, is refused as damaged.
+- A mailbox that ends with a bare CR is cut short. If it stops in a `From ` line that can't yet be
+  told from a message's text, the message above that counts as its last.
 - A mailbox that has a message of over 256 MiB can't be read.
 - In a whole answer, a line that has only `>` counts as blank, and only the line breaks that are
   marked as the mail program's are taken out. Its first line is kept even if it's all underscores.

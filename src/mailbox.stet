@@ -1,18 +1,17 @@
 // Goes through an exported mailbox, and marks the queries that the author has answered.
 import cli
-import io
 import printf
-import extra/mbox
 import ./book { Book }
 import ./chapter { Chapter, Query }
 import ./config { Config }
+import ./export_file { Export }
 import ./outline { Outline }
 import ./problem { Problem }
 import ./recorded { Received }
 import ./reply { Heading }
 
 // What the editor is told.
-data Findings { answers: List<Text> = [], doubts: List<Doubt> = [] }
+data Findings { answers: List<Text> = [], doubts: List<Doubt> = [], is_cut_short: Bool = false }
 
 // A reply that the editor should read, since the chaser couldn't use all of it.
 data Doubt {
@@ -62,10 +61,9 @@ pub fn read(config: Config, file: cli.File, edit saved: Book) -> Text {
 
   threads = chapters_by_message_id(saved)
   contents = Outline(saved.chapters)
-  var source = io.reader(file.path()), reader = mbox.Reader.new()
-  var findings = Findings {}, count = 0
+  var export = Export(file.path()), findings = Findings {}, count = 0
   loop {
-    next = reader.next(() => source.next()) catch e {
+    next = export.next() catch e {
       fail Problem { message: "can't read the mailbox {file.text()}: {e}" }
     }
 
@@ -76,6 +74,7 @@ pub fn read(config: Config, file: cli.File, edit saved: Book) -> Text {
     read_reply(config, heading, message, contents, at, edit saved.chapters[at], edit findings)
   }
 
+  findings.is_cut_short = export.is_cut_short()
   report(findings, saved, count)
 }
 
@@ -298,6 +297,10 @@ fn report(findings: Findings, saved: Book, count: Int) -> Text {
     invariant every done in lines[..at] { text.contains(done) }
 
     text.add("{line}\n")
+  }
+
+  if findings.is_cut_short {
+    text.add("The mailbox is cut short, so its last message wasn't read.\n")
   }
 
   found = findings.answers.size.with_noun("new answer", "new answers")

@@ -711,8 +711,8 @@ test "an answer that an export cut short doesn't close a reopened query once it'
   with_book(() => {
     _ = output("send")
     headers = "{replying_to(0)}\nMessage-ID: <r1@home.example>"
-    stalling = mail_from("ann@home.example", headers, "Q1: I'll check next week.")
-    expect read_mail([stalling.trim_suffix("xt week.\n\n")]).contains("answered: I'll check ne\n")
+    stalling = mail_from("ann@home.example", headers, "Q1: I'll check\nnext week.")
+    expect read_mail([stalling.trim_suffix("next week.\n\n")]).contains("answered: I'll check\n")
     _ = output("reopen 1 Q1")
     expect read_mail([stalling]) == "Read 1 message, and found 0 new answers."
   })
@@ -2064,6 +2064,13 @@ test "a mailbox that's cut off in mid-line is read as if it lacked its last mess
     write_file("chaser-data/book.json", before)
     write_file("in.mbox", mail[..last - 1].join("") + cut)
     expect output(reading.command) == expected and read_file("chaser-data/book.json") == after
+  })
+}
+
+test "a file with no line break that isn't a mailbox is still an error" with scenarios {
+  with_book(() => {
+    write_file("in.mbox", each("Q1: Yes.", "From: Ann"))
+    expect complaint("chase in.mbox").starts_with("can't read the mailbox in.mbox")
   })
 }
 
