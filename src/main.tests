@@ -2086,3 +2086,33 @@ test "wherever a mailbox's only message is cut off in mid-line, the record stays
     }
   })
 }
+
+test "an answer that was cut at a line's end gives way to the whole one" with scenarios {
+  with_four_chapters(() => {
+    unchanged = known_reply(3, 0, "Q2: No change\nis needed.")
+    pages = known_reply(4, 0, "Q3: pp. 104-119.")
+    _ = read_mail([unchanged.trim_suffix("is needed.\n\n")])
+    _ = read_mail(replacement_replies())
+    expect read_mail(replacement_replies() + [unchanged, pages.trim_suffix("9.\n\n")]) == """
+      Chapter 1: Q2 answered: No change is needed.
+      {cut_short}
+      Read 3 messages, and found 1 new answer.
+      """
+    expect read_mail(replacement_replies() + [unchanged, pages])
+      == "Chapter 1: Q3 answered: pp. 104-119.\nRead 4 messages, and found 1 new answer."
+    expect output("handover one.csv --dry-run") == """
+      chapter,number,location,query,state,answer
+      1,1,p. 3,1987 or 1978?,new,"Author: Please change the dates
+      From: 1987
+      To: 1978"
+      1,2,,Is Smyth the Smith of p. 2?,new,"Author: No change
+      is needed."
+      1,3,,Pages?,new,Author: pp. 104-119.
+      3,2,,Source?,new,Author: Use this:
+      3,3,,Please reword.,new,"Author: Make it:
+
+      The tide turned."
+      Dry run: 5 new, 0 revised, 0 withdrawn.
+      """
+  })
+}
