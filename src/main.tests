@@ -2116,3 +2116,59 @@ test "an answer that was cut at a line's end gives way to the whole one" with sc
       """
   })
 }
+
+// What may follow the start of an answer, in quoted-printable, where "=" hides a line break.
+table Sequel  | text: Str {
+  same_word   | "=\n9"
+  next_line   | "\nor so"
+  paragraph   | "\n\nAnn"
+  begun_alike | "\nQ1: pp. 104-11\n\nOr see note #"
+  longer      | "\nQ1: pp. 104-11#"
+  other       | "\nQ1: See note #"
+  next_query  | "\nQ2: See note #"
+}
+
+type Sequels = List<Sequel> where it.size <= 5
+type Cuts = List<u8> where it.size <= 4
+
+test "however a reply is cut at its lines' ends, the sheet is as if only the longest had been read" (
+  sequels: Sequels,
+  cuts: Cuts,
+  is_set_aside: Bool,
+) with scenarios {
+  with_four_chapters(() => {
+    headers =
+      "{replying_to(0)}\nMessage-ID: <r1@home.example>\nContent-Transfer-Encoding: quoted-printable"
+    var text = "Q1: pp. 104-11"
+    for at, sequel in sequels { text.add(sequel.text.replace("#", "{at}")) }
+    body = text.lines()
+    ends = cuts.map(cut => Int(cut) % body.size + 1) + [body.size]
+    exports = ends.map(end => mail_from("ann@home.example", headers, body[..end].join("\n")))
+    before = read_file("chaser-data/book.json") else ""
+    _ = read_mail(exports.last_items(1))
+    expected = output("handover one.csv --dry-run")
+
+    write_file("chaser-data/book.json", before)
+    for at, export in exports + exports {
+      report = read_mail([export.trim_suffix("\n")])
+      if at >= exports.size { expect report.ends_with("found 0 new answers.") }
+      if is_set_aside and at == 0 { _ = output("reopen 1 Q1") }
+    }
+
+    if is_set_aside {
+      expect output("status").contains("Q1  open")
+    } else {
+      expect output("handover one.csv --dry-run") == expected
+    }
+  })
+}
+
+test "a reply's own answers are all kept, even if one is the start of another" with scenarios {
+  (first, second) = each(("p. 12", "p. 123"), ("p. 123", "p. 12"), ("No.", "No. Sorry, yes."))
+  with_four_chapters(() => {
+    mail = [known_reply(1, 0, "Q1: {first}\nQ1: {second}")]
+    expect read_mail(mail).ends_with("found 2 new answers.")
+    expect read_mail(mail).ends_with("found 0 new answers.")
+    expect listed_answers() == "Reply: {first}|Reply: {second}"
+  })
+}
