@@ -92,7 +92,8 @@
   and not as the start of an earlier message.
 - After `reopen`, only a reply that hasn't answered the query before closes it again. A reply is
   known by its Message-ID, or if it has none, by the answer's first paragraph. The first words of an
-  answer that's been read from the same reply aren't a new one.
+  answer that's been read from the same reply aren't a new one. Otherwise two answers in one reading
+  are both kept, even if one is the start of the other.
 - A reply that couldn't be used, or that's from someone other than the author or the editor, is
   pointed out at every reading until its chapter drops out. Rule 9 may keep it there for longer.
   A chapter counts for that even if it's named inside an answer, but not below where reading stops.
@@ -110,7 +111,8 @@
   marked as the mail program's are taken out. Its first line is kept even if it's all underscores.
 - Reading a reply again never takes anything away from an answer, even if the export was cut short.
   What doesn't count as a new answer, such as a reply's second one that begins with the same
-  paragraph, is added to the end of the recorded one, unless it's there already.
+  paragraph, is added to the end of the recorded one, unless it's there already. An answer that grows
+  keeps its place among the query's others.
 - Once a reply's answer to a query has been set aside, so is any other that's later found for that
   query in the same reply, going by its Message-ID. That keeps rule 13 if an export was cut short.
 - `status` shows the editor's answer in full, with spaces for its line breaks and tabs.

@@ -61,10 +61,16 @@ data ReceivedV1 is Json { reply_id: Text, text: Text }
 
 // Returns the position of the recorded answer that this is another reading of, or none if it's new.
 // Once a query has been reopened, a reply that answered it before has nothing new.
-fn Query.find_earlier_reading(self, answer: Received) -> Int? {
+fn Query.find_earlier_reading(self, answer: Received, given_above: Set<Text>) -> Int? {
   if @answers.find_where(earlier => earlier.is_same(answer)) is some(at) { return at }
   if @answers.find_where(earlier => earlier.runs_on_from(answer)) is some(at) { return at }
-  if @is_answered { return none }
+
+  // One that the reply has just given is another answer, however alike they begin.
+  cut = @answers.find_where(
+    earlier => (earlier.is_start_of(answer) or earlier.starts_with(answer))
+      and not given_above.has(earlier.text)
+  )
+  if cut is not none or @is_answered { return cut }
   @answers.find_last_where(earlier => earlier.is_from(answer.reply_id))
 }
 
@@ -311,15 +317,21 @@ pub fn Chapter.note_reply(edit self, id: Str) -> Bool {
   id.is_empty() or @replies_read.add(id)
 }
 
-pub type Taken = answered | seen_before | not_asked
+pub type Taken =
+  | answered
+  | lengthened  // The first paragraph of a standing answer has grown.
+  | seen_before
+  | not_asked
 
 // Takes an answer from a reply that refers to the messages in `refers_to`. The query has to have
 // been asked by then, or a mistyped number in an old reply would close a query that's loaded later.
+// `given_above` has the first paragraphs of the reply's earlier answers to the same query.
 pub fn Chapter.take_answer(
   edit self,
   refers_to: [Text],
   number: Number,
   answer: Received,
+  given_above: Set<Text> = Set(),
 ) -> Taken {
   // A reply counts only if it refers to a message that the chaser sent.
   claim if not (any message in @messages { refers_to.has(message.id) }) { result is :not_asked }
@@ -359,7 +371,22 @@ pub fn Chapter.take_answer(
     }
   }
 
-  // Nor does a reply close a query a second time, however its text has come to be read.
+  // A longer reading takes the place of the shorter, and is news only if that stands.
+  claim if result is :lengthened {
+    every at, was in old @queries {
+      if was.number == number {
+        any index, earlier in was.answers {
+          earlier.is_start_of(answer)
+            and earlier.text != answer.text
+            and not earlier.is_set_aside
+            and @queries[at].answers[index].is_same(answer)
+            and @queries[at].answers[index].whole == answer.whole
+        }
+      }
+    }
+  }
+
+  // No reply closes a query a second time, however its text has come to be read.
   claim every at, was in old @queries {
     if not answer.reply_id.is_empty()
         and (any earlier in was.answers { earlier.reply_id == answer.reply_id }) {
@@ -370,7 +397,7 @@ pub fn Chapter.take_answer(
   claim if result is :not_asked { identical(self, old self) }
 
   // Filling in an old answer adds no new one, and closes nothing.
-  claim if result is :seen_before {
+  claim if result is :seen_before | :lengthened {
     every at, was in old @queries {
       @queries[at].is_answered == was.is_answered and @queries[at].answers.size == was.answers.size
     }
@@ -387,9 +414,11 @@ pub fn Chapter.take_answer(
   referred = @messages.find_last_where(message => refers_to.has(message.id)) else return :not_asked
   if not @messages[..referred + 1].any(message => message.listed.has(number)) { return :not_asked }
   edit query = @queries.first_where(query => query.number == number) else return :not_asked
-  if query.find_earlier_reading(answer) is some(at) {
-    query.answers[at].fill_in(answer)
-    return :seen_before
+  if query.find_earlier_reading(answer, given_above) is some(at) {
+    edit earlier = query.answers[at]
+    has_grown = earlier.is_start_of(answer) and earlier.text != answer.text
+    earlier.fill_in(answer)
+    return if has_grown and not earlier.is_set_aside { :lengthened } else { :seen_before }
   }
 
   // An answer that an export cut short may have been set aside before all of it was read.

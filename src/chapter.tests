@@ -167,5 +167,20 @@ test "an answer that was set aside when it was cut short doesn't stand once it's
   expect sample.after_reading(["I'll check next week."]) == ["I'll check next week."]
   _ = sample.mark_by_hand(1, :close)
   _ = sample.after_reading(["I'll check next week."])
+  expect sample.set_aside() == [true]
+  _ = sample.after_reading(["I'll check next week.", "Or the week after."])
   expect sample.set_aside() == [true, true]
+}
+
+test "a first paragraph that grows is news unless it's set aside, and keeps its place" {
+  var sample = chased_on([0])
+  whole: Text? = each(some("pp. 104-11"), none)  // An old record lacks it.
+  sample.queries[0].answers.push(Recorded { reply_id: "r@x", text: "pp. 104-11", whole })
+  is_set_aside = each(false, true)
+  if is_set_aside { _ = sample.mark_by_hand(1, :reopen) }
+  _ = sample.mark_by_hand(1, :answer("pp. 4-9."))
+  expect sample.take_answer(["day0@x"], 1, received("r@x", "pp. 104-119."))
+    == if is_set_aside { Taken.seen_before } else { Taken.lengthened }
+  expect sample.after_reading(["pp. 104-11"]) == ["pp. 104-119.", "pp. 4-9."]
+  expect sample.set_aside() == [is_set_aside, false]
 }

@@ -32,7 +32,7 @@ pub fn read(config: Config, file: cli.File, edit saved: Book) -> Text {
 
   // An answer is one that was found in the author's own reply, and comes with that reply's
   // references.
-  claim before Chapter.take_answer(_, refers_to, number, received) {
+  claim before Chapter.take_answer(_, refers_to, number, received, _) {
     last reply.read_heading(headed) returned heading
       and last reply.read_answers(message, _, _) returned found
       and message == headed
@@ -88,7 +88,7 @@ spec fn is_closed_by_answers(chapter: Chapter, earlier: Chapter) -> Bool {
 }
 
 pub spec fn is_answer_taken(name: Str, number: Int) -> Bool {
-  any Chapter.take_answer(answered, _, answered_number, _) returned :answered {
+  any Chapter.take_answer(answered, _, answered_number, _, _) returned :answered {
     answered.name == name and answered_number == number
   }
 }
@@ -174,7 +174,7 @@ fn read_reply(
     findings.doubt(chapter, heading, "no answer was found in it", is_news: is_news)
   }
 
-  var has_new_answer = false, cut_off = List<Int>()
+  var has_new_answer = false, cut_off = List<Int>(), given = Map<Int, Set<Text>>()
   for at, answer in found.answers {
     // These steps keep the claims quick to prove.
     invariant every done in 0..at {
@@ -188,8 +188,11 @@ fn read_reply(
     }
 
     received = Received { reply_id: heading.id, text: answer.text, whole: answer.whole }
-    match chapter.take_answer(heading.refers_to, answer.number, received) {
-      :answered => {
+    edit given_above = given.get_or_insert(answer.number, Set())
+    taken = chapter.take_answer(heading.refers_to, answer.number, received, given_above)
+    given_above.add(answer.text)
+    match taken {
+      :answered | :lengthened => {
         findings.answers.push("{chapter.heading()}: Q{answer.number} answered: {answer.text}")
         has_new_answer = true
         if answer.may_be_cut_off { cut_off.push(answer.number) }

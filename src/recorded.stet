@@ -43,27 +43,59 @@ pub fn Recorded.runs_on_from(self, answer: Received) -> Bool {
   @is_from(answer.reply_id) and @text.starts_with("{answer.text} ")
 }
 
+// Whether this is what an export that was cut short would have left of the reading.
+pub fn Recorded.is_start_of(self, reading: Received) -> Bool {
+  @is_from(reading.reply_id)
+    and reading.text.starts_with(@text)
+    and reading.whole.starts_with(@whole else "")
+}
+
+// Whether the reading is what such an export would have left of this.
+pub fn Recorded.starts_with(self, reading: Received) -> Bool {
+  @is_from(reading.reply_id)
+    and @text.starts_with(reading.text)
+    and (@whole else reading.whole).starts_with(reading.whole)
+}
+
 // Adds what another reading of this answer has. That may have less, if an export was cut short, or
 // something else, if the author began two answers alike.
 pub fn Recorded.fill_in(edit self, reading: Received) {
   claim @keeps(old self) and @is_set_aside == old @is_set_aside
   claim if @is_same(reading) { @whole is some(whole) and whole.contains(reading.whole) }
+  claim if @text != old @text { @is_same(reading) and @whole == reading.whole }
 
-  if @whole is some(kept) {
+  if @is_start_of(reading) {
+    @text = reading.text
+    @whole = reading.whole
+  } else if @whole is some(kept) {
     if reading.whole.starts_with(kept) {
       @whole = reading.whole
     } else if not kept.contains(reading.whole) {
-      @whole = "{kept}\n\n{reading.whole}"
+      @whole = append(kept, reading)
     }
   } else if @text == reading.text or unicode.words(reading.whole).join(" ").starts_with(@text) {
     @whole = reading.whole
   }
 }
 
+// `kept` may already end with the reading's first paragraphs, from an export that was cut short.
+fn append(kept: Str, reading: Received) -> Text {
+  claim result.starts_with(kept) and result.ends_with(reading.whole)
+
+  for at in 0..=kept.size - reading.text.size {
+    if kept.bytes[..at].ends_with("\n\n") and reading.whole.starts_with(kept[at..]) {
+      return kept[..at] + reading.whole
+    }
+  }
+
+  "{kept}\n\n{reading.whole}"
+}
+
 // It's the earlier answer, perhaps with more at its end. What's set aside stays so.
 pub spec fn Recorded.keeps(self, earlier: Recorded) -> Bool {
   @reply_id == earlier.reply_id
-    and @text == earlier.text
+    and @text.starts_with(earlier.text)
+    and (@text == earlier.text or (@reply_id is some(id) and not id.is_empty()))
     and (@is_set_aside or not earlier.is_set_aside)
     and if earlier.whole is some(was) { @whole is some(whole) and whole.starts_with(was) }
 }
