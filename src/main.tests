@@ -2172,3 +2172,11 @@ test "a reply's own answers are all kept, even if one is the start of another" w
     expect listed_answers() == "Reply: {first}|Reply: {second}"
   })
 }
+
+test "an answer below two quoted queries on one line closes the second" with scenarios {
+  with_four_chapters(() => {
+    quoted = "> [Q1] (p. 3) 1987 or 1978? [Q2] Is Smyth the Smith of p. 2?"
+    expect read_mail([known_reply(1, 0, "{quoted}\n\nYes.\n\n> [Q3] Pages?")])
+      == "Chapter 1: Q2 answered: Yes.\nRead 1 message, and found 1 new answer."
+  })
+}
