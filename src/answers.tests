@@ -499,3 +499,59 @@ test may_be_cut_off {
   "Q1: Use this:\n> Ebb.\n\nChapter 2 answers:\nQ1: Hume."   => true
   "Q1: Yes.\n\nChapter 2 answers:\nQ1: Hume."                => false
 }
+
+// What may come before a copy of a query, and whether that begins a line with ">" or without.
+table Lead       | text: Str              | is_quoted: Bool? {
+  same_line      | " "                    | none
+  next_line      | "\n> "                 | true
+  next_paragraph | "\n>\n> "              | true
+  after_words    | "\n> and "             | true
+  bold           | "\n>> *"               | true
+  unmarked       | "\nand "               | false
+  pasted         | "\n\nYou ask: "        | false
+  after_name     | "\nas in chapter\n2, " | false
+}
+
+type Pasted = Int where 0 <= it <= 3
+type Pastings = List<(Lead, Pasted)> where 1 <= it.size <= 3
+
+fn book_of_questions() -> Outline {
+  var chapters = [Chapter.new("1"), Chapter.new("2")]
+  for at, wording in ["When?", "Who is it?", "Which pages?"] {
+    _ = chapters[0].load_query(at + 1, "", wording)
+  }
+
+  _ = chapters[1].load_query(1, "", "Whose map?")
+  Outline(chapters)
+}
+
+test "an unlabeled answer below a whole copy of a query closes no other" (
+  pastings: Pastings,
+  is_wrapped: Bool,
+) {
+  entries = ["[Q1] When?", "[Q2] Who is it?", "[Q3] Which pages?", "[Q1] Whose map?"]
+  var text = "> [Q1] When?", is_quoted = true, is_all_quoted = true
+  for at, (lead, pasted) in pastings {
+    // A paragraph of the author's above the last copy would be an answer itself.
+    if lead is :pasted and at + 1 < pastings.size { continue }
+    text.add("{lead.text}{entries[pasted]}")
+    is_quoted = lead.is_quoted else is_quoted
+    is_all_quoted = is_all_quoted and is_quoted
+  }
+
+  if is_wrapped and is_quoted {
+    text = "{text.cut_last(' ').0}\n> {text.cut_last(' ').1 else ""}"
+  }
+
+  last = pastings[pastings.size - 1].1
+  read = find("{text}\n\nYes.\n\n> Thank you,", book_of_questions())
+  expect read.answers.all(answer => last < 3 and answer.number == last + 1)
+  if is_all_quoted and pastings.all(pasting => pasting.1 < 3) {
+    expect read == Found { answers: [Answer { number: last + 1, text: "Yes.", whole: "Yes." }] }
+  }
+}
+
+test "labels count directly below two queries on one line" {
+  read = find("> [Q1] When? [Q2] Who is it?\nQ1: 1978.\nQ2: Smith.", book_of_questions())
+  expect read.answers.map(answer => answer.number) == [1, 2]
+}
