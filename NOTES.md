@@ -37,6 +37,7 @@
 16. `nudge` never asks a query that the mailbox it was given has just closed.
 17. An author's reply in which no answer is found is pointed out at least once, unless it's automatic.
 18. A message that the mailbox cuts off in mid-line never changes the record.
+19. An unlabeled answer directly below a whole copy of one query never closes another.
 
 ## Other rules
 - Gaps are calendar days in the editor's time zone. A message counts for the day on which its
@@ -66,6 +67,9 @@
 - A copy of a query may begin anywhere in a line, and is quoted if that line is. It may go on over
   blank lines, and lines that have lost their `>`. But a quoted one never goes on into a paragraph
   that begins with no `>`.
+- A quoted line in which a copy begins counts as that query's, for answers and for mentions, whatever
+  it begins with. If the copy's line has no `>`, an unlabeled answer that begins in it or directly
+  below it closes nothing, unless the quoted query above is the same one.
 - A `[Q7]` inside a copy of another query is just part of its wording.
 - For mentions, a quoted `[Q2]` paragraph ends at a blank line, the next quoted query, or a line with
   no `>` that isn't part of a copy. It counts even below where reading stops, though a copy of another

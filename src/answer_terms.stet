@@ -13,7 +13,11 @@ spec fn answered_query(blocks: [Block], at: Int) -> Number? {
       and (every above in 0..below { blocks[above].kind is not :heading | :foreign_query })
   }
 
-  if kind is :unlabeled and is_inside_quote { number } else { none }
+  if kind is :unlabeled and is_inside_quote and not blocks[at - 1].is_displaced {
+    number
+  } else {
+    none
+  }
 }
 
 // The author names another chapter here, outside any answer.

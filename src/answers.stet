@@ -169,6 +169,8 @@ data Block {
   words: List<Str> = [],
   // the first other chapter that it copies, or names outside a quotation
   first_named: Text? = none,
+  // It's a quoted query, and a copy of another follows with no ">", before any answer.
+  is_displaced: Bool = false,
 } where kind is not :foreign_query or first_named is not none
 
 type Kind =
@@ -183,7 +185,9 @@ type Kind =
 // Returns the query that an unlabeled block was written under. The quotation has to go on below it,
 // or it might be a closing remark about the whole message.
 fn query_above(blocks: [Block], at: Int) -> Number? {
-  :quoted_query(number) = (try blocks.get(at - 1)).kind else return none
+  above = try blocks.get(at - 1)
+  :quoted_query(number) = above.kind else return none
+  if above.is_displaced { return none }
   for block in blocks[at + 1..] {
     match block.kind {
       :quoted_query(_) | :other_quote => return number
@@ -232,10 +236,17 @@ fn split_into_blocks(lines: [Line]) -> List<Block> {
         blocks.push(Block { kind: :other_quote, start: at })
       }
       :unquoted(own) => {
-        if own.label is some((number, rest)) and may_label(open, blocks, number) {
+        if own.label is some((number, rest))
+            and (own.is_below_run_in or may_label(open, blocks, number)) {
           open = :labeled(number)
           blocks.push(Block { kind: :labeled(number), start: at, words: unicode.words(rest) })
           continue
+        }
+
+        if own.copied is some(copied) and edit blocks.last() is some(last) {
+          if last.kind is :quoted_query(number) and not copied.is_own(number) {
+            last.is_displaced = true
+          }
         }
 
         if own.is_heading {

@@ -37,7 +37,7 @@ pub fn remove_misleading(lines: [Written], names: Names) -> List<Written> {
       and names.first_in(above) is none  // Joining could hide a heading.
     goes_on =
       is_own and not above.is_empty() and (is_wrapped_number or cuts_name(names, above, line.text))
-    if goes_on { joined[joined.size - 1].join(line.text) } else { joined.push(line) }
+    if goes_on { joined[joined.size - 1].join(line) } else { joined.push(line) }
     is_in_list = is_own and (is_in_list or (is_loose and not goes_on))
     above = if is_own { line.text } else { "" }
   }

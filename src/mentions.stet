@@ -29,8 +29,8 @@ pub fn find(lines: [Written]) -> Set<Int> {
 }
 
 fn query_begun_by(line: Written) -> Number? {
-  if reply_lines.entry_number(line.content()) is some(number) { return number }
-  if line.place is :start(copied) { copied.number } else { none }
+  if line.place is :start(copied) { return copied.number }
+  reply_lines.entry_number(line.content())
 }
 
 // Finds each "Q2" or "AQ2" that's a whole word.

@@ -3,7 +3,7 @@ import unicode
 import ./chapter { Number }
 import ./chapter_names { Mention, Names }
 import ./earlier_mail
-import ./written { Written }
+import ./written { Copied, Written }
 
 pub type Line =
   | blank
@@ -18,6 +18,9 @@ pub data Unquoted {
   label: (Number, Str)?,  // the query that it's labeled with, and what follows the label
   mention: Mention?,      // the first other chapter that it names
   is_heading: Bool,       // It ends with another chapter's heading, or is a divider that names one.
+  copied: Copied?,        // the copy of a query that begins in it
+  // The last quoted query above it is a copy that began in mid-line, and has ended.
+  is_below_run_in: Bool,
 }
 
 pub fn Unquoted.begins_with_name(self) -> Bool { @mention?.begins_line else false }
@@ -26,10 +29,11 @@ pub fn Unquoted.begins_with_name(self) -> Bool { @mention?.begins_line else fals
 pub fn read(reply: [Written], names: Names) -> List<Line> {
   from reply
 
-  var lines = List<Line>()
+  var lines = List<Line>(), is_run_in = false
   texts = reply.map(given => given.text[..])
   for at, given in reply {
-    line = classify(given, names) else break
+    line = classify(given, names, is_run_in) else break
+    if line is :quoted_query(number) { is_run_in = entry_number(given.content()) != number }
     :unquoted(own) = line else {
       lines.push(line)
       continue
@@ -49,7 +53,7 @@ pub fn read(reply: [Written], names: Names) -> List<Line> {
   lines
 }
 
-fn classify(given: Written, names: Names) -> Line? {
+fn classify(given: Written, names: Names, is_after_run_in: Bool) -> Line? {
   from given
 
   // A quoted line never has a label, and any other keeps the chapter that it names.
@@ -68,11 +72,21 @@ fn classify(given: Written, names: Names) -> Line? {
   if ends_own_words(line) or (is_divider(line) and mention is none) { return none }
   label = if mention?.begins_line == true { none } else { split_label(line) }
   is_heading = mention is not none and (is_divider(line) or names.ends_with_heading(line))
-  :unquoted(Unquoted { text: line, joints: given.joints, label, mention, is_heading })
+  :unquoted(Unquoted {
+    text: line,
+    joints: given.joints,
+    label,
+    mention,
+    is_heading,
+    copied: if given.place is :start(copied) { copied } else { none },
+    is_below_run_in: is_after_run_in and given.place is not :inside,
+  })
 }
 
 fn classify_quoted(given: Written) -> Line {
-  if given.place is :start(copied) and copied.other_chapter is some(heading) {
+  // A copy ends its line, so it's what an answer below is about, whatever the line begins with.
+  if given.place is :start(copied) {
+    heading = copied.other_chapter else return :quoted_query(copied.number)
     return :foreign_query(heading)
   }
 

@@ -24,9 +24,15 @@ pub fn trim(line: Str) -> Str { unicode.trim_where(line, c => is_unseen(c)) }
 // Mail programs leave zero-width characters, even on lines that look empty.
 fn is_unseen(c: Char) -> Bool { c.is_space() or unicode.is_default_ignorable(c) }
 
-pub fn Written.join(edit self, below: Str) {
+pub fn Copied.is_own(self, number: Number) -> Bool { @number == number and @other_chapter is none }
+
+pub fn Written.join(edit self, below: Written) {
+  if below.place is :start(copied) {
+    @place = :start(Copied { ..copied, column: @text.size + 1 + copied.column })
+  }
+
   @joints.push(@text.size)
-  @text.add(" {below}")
+  @text.add(" {below.text}")
 }
 
 pub fn Written.is_quoted(self) -> Bool { @text.starts_with(">") }
