@@ -2180,3 +2180,20 @@ test "an answer below two quoted queries on one line closes the second" with sce
       == "Chapter 1: Q2 answered: Yes.\nRead 1 message, and found 1 new answer."
   })
 }
+
+test "a signature closes no query" with scenarios {
+  with_four_chapters(() => {
+    expect read_mail([
+      known_reply(2, 2, "Q1: Cut it.\nQ2:\nQ3:\nAnn"),
+      known_reply(3, 1, "Q1: Ann Lee\nQ2:\nAnn Lee drew it."),
+      known_reply(4, 3, "> [Q1] Date, please?\n\nAnn Lee\n\n> Thank you,\n> Ed Marsh"),
+    ]) == """
+      Chapter 3: Q1 answered: Cut it.
+      Chapter 2: Q1 answered: Ann Lee
+      Chapter 2: Q2 answered: Ann Lee drew it.
+      {check_line("Chapter 3", "it may also answer Q2, Q3")}
+      {check_line("Preface", no_answer)}
+      Read 3 messages, and found 3 new answers.
+      """
+  })
+}
