@@ -2197,3 +2197,46 @@ test "a signature closes no query" with scenarios {
       """
   })
 }
+
+table Author | name: Str           | first_word: Str {
+  usual      | "Ann Lee"           | "Ann"
+  single     | "Zoë"               | "Zoë"
+  long       | " Mary  de la Tour" | "Mary"
+}
+
+table Signed  | text: Str              | is_only_name: Bool {
+  full        | "NAME"                 | true
+  first       | "FIRST"                | true
+  spaced      | "\u{a0}FIRST \u{200b}" | true
+  above_rule  | "NAME\n________"       | true
+  sentence    | "NAME drew it."        | false
+  two_lines   | "FIRST\ndrew it."      | false
+  longer_word | "FIRSTa"               | false
+  other       | "Ed"                   | false
+}
+
+table Placing      | above: Str                 | below: Str {
+  on_label_line    | "Q1: "                     | ""
+  below_label      | "Q1:\n"                    | ""
+  below_bold_label | "*Q1:* \n"                 | "\n\nP.S. More soon."
+  below_query      | "> [Q1] Date, please?\n\n" | "\n\n> Thank you,"
+}
+
+test "a first paragraph is an answer unless it's only the author's name, on a line of its own" (
+  author: Author,
+  signed: Signed,
+  placing: Placing,
+  is_upper: Bool,
+) with scenarios {
+  typed = signed.text.replace("NAME", author.name).replace("FIRST", author.first_word)
+  text = "{placing.above}{if is_upper { unicode.upper(typed) } else { typed }}{placing.below}"
+  with_four_chapters(() => {
+    write_file("chaser.json", config_json.replace("Ann", author.name))
+    report = read_mail([known_reply(1, 3, text, "text/plain; charset=utf-8")])
+    is_answer = placing is :on_label_line or not signed.is_only_name
+    expect report.starts_with(
+      if is_answer { "Preface: Q1 answered: " } else { check_line("Preface", no_answer) }
+    )
+    expect output("status").contains("Preface") == not is_answer
+  })
+}
