@@ -63,6 +63,8 @@
 - A reply can't answer a query that was first sent after the message that it replies to.
 - A label is `Q3` or `AQ3`, in either case, followed by a colon, a full stop, a closing parenthesis
   or a dash with spaces around it. It may be in bold. The answer has to begin in the same paragraph.
+- A signature is compared with the author's name in chaser.json in any case, with any spacing, and
+  without a line of underscores below it.
 - Characters that can't be seen are ignored at either end of a line.
 - A copy of a query may begin anywhere in a line, and is quoted if that line is. It may go on over
   blank lines, and lines that have lost their `>`. But a quoted one never goes on into a paragraph

@@ -31,15 +31,18 @@ spec fn is_after_turn(blocks: [Block], at: Int) -> Bool {
   any earlier in 0..at { turns(blocks, earlier) }
 }
 
-spec fn is_passed_over(blocks: [Block], at: Int) -> Bool {
+spec fn is_passed_over(blocks: [Block], at: Int, author: Str) -> Bool {
   blocks.get(at) is some(block)
     and block.kind is :labeled(_)
-    and not block.words.is_empty()
+    and block.says_something(author)
     and is_after_turn(blocks, at)
 }
 
-spec fn taken_answer(blocks: [Block], at: Int) -> Number? {
-  if (try blocks.get(at)).words.is_empty() or is_passed_over(blocks, at) { return none }
+spec fn taken_answer(blocks: [Block], at: Int, author: Str) -> Number? {
+  if not (try blocks.get(at)).says_something(author) or is_passed_over(blocks, at, author) {
+    return none
+  }
+
   answered_query(blocks, at)
 }
 
@@ -146,7 +149,10 @@ spec fn covers(blocks: [Block], lines: [Line], end: Int) -> Bool {
     and (every at in 0..end {
       if is_plain_answer(lines, at) {
         any block in blocks {
-          block.start == at and block.kind is :labeled(_) and not block.words.is_empty()
+          block.start == at
+            and block.kind is :labeled(_)
+            and not block.words.is_empty()
+            and block.is_on_label_line
         }
       }
     })

@@ -51,7 +51,7 @@ pub fn find(text: Str, book: Outline = Outline {}, own: Int = 0) -> Found {
   copies.mark(edit lines, book, own)
   as_typed = line_breaks.remove_misleading(lines, names)
   own_part = reply_lines.read(as_typed, names)
-  var found = find_in_lines(own_part)
+  var found = find_in_lines(own_part, book.author)
   if found.passed_over_for is not none { found.concerns = chapters_in(own_part, names) }
   answered = Set.of(found.answers.map(answer => Int(answer.number)))
   found.unanswered = mentions.find(lines).difference(answered)
@@ -73,7 +73,7 @@ fn chapters_in(lines: [Line], names: Names) -> Set<Text> {
   headings
 }
 
-fn find_in_lines(lines: [Line]) -> Found {
+fn find_in_lines(lines: [Line], author: Str) -> Found {
   // A query is never closed by a label that the author wrote below a turn to another chapter, or by
   // anything below that chapter's query.
   claim every answer in result.answers {
@@ -93,24 +93,24 @@ fn find_in_lines(lines: [Line]) -> Found {
 
   claim if is_below_foreign_query(lines, lines.size) { result.passed_over_for is not none }
 
-  pick_answers(split_into_blocks(lines), lines)
+  pick_answers(split_into_blocks(lines), lines, author)
 }
 
-fn pick_answers(blocks: [Block], lines: [Line]) -> Found {
+fn pick_answers(blocks: [Block], lines: [Line], author: Str) -> Found {
   // Each answer was written below its quoted query, or was labeled before any turn.
   claim every answer in result.answers {
-    any at in 0..blocks.size { taken_answer(blocks, at) == answer.number }
+    any at in 0..blocks.size { taken_answer(blocks, at, author) == answer.number }
   }
 
   // None of those is missed.
   claim every at in 0..blocks.size {
-    if taken_answer(blocks, at) is some(number) { result.has_answer_to(number) }
+    if taken_answer(blocks, at, author) is some(number) { result.has_answer_to(number) }
   }
 
   // If a labeled answer is passed over, or another chapter's query is quoted, the first turn is
   // reported. Otherwise nothing is.
   claim (result.passed_over_for is not none) == (any at in 0..blocks.size {
-    is_passed_over(blocks, at) or blocks[at].kind is :foreign_query
+    is_passed_over(blocks, at, author) or blocks[at].kind is :foreign_query
   })
 
   claim if result.passed_over_for is not none {
@@ -149,7 +149,7 @@ fn pick_answers(blocks: [Block], lines: [Line]) -> Found {
       continue
     }
 
-    if block.words.is_empty() { continue }
+    if not block.says_something(author) { continue }
     if block.kind is :labeled(_) and turned_to is not none {
       found.passed_over_for = turned_to
     } else {
@@ -167,11 +167,26 @@ data Block {
   kind: Kind,
   start: Int,  // the position of its first line
   words: List<Str> = [],
+  is_on_label_line: Bool = false,  // Its first word is on the same line as its label.
   // the first other chapter that it copies, or names outside a quotation
   first_named: Text? = none,
   // It's a quoted query, and a copy of another follows with no ">", before any answer.
   is_displaced: Bool = false,
 } where kind is not :foreign_query or first_named is not none
+
+// The author's name on a line of its own is likely to be her signature.
+fn Block.says_something(self, author: Str) -> Bool {
+  not @words.is_empty() and (@is_on_label_line or not is_name(@words, author))
+}
+
+// Whether the words are just the name or its first word, in any case.
+fn is_name(words: [Str], name: Str) -> Bool {
+  // Outlook draws a line of underscores above the earlier message.
+  last = words.find_last_where(word => word.bytes.any(byte => byte != '_')) else return false
+  signed = unicode.name_key(words[..last + 1].join(" "))
+  parts = unicode.words(name)
+  [parts.join(" "), parts.first_items(1).join(" ")].any(form => unicode.name_key(form) == signed)
+}
 
 type Kind =
   | labeled(Number)
@@ -239,7 +254,9 @@ fn split_into_blocks(lines: [Line]) -> List<Block> {
         if own.label is some((number, rest))
             and (own.is_below_run_in or may_label(open, blocks, number)) {
           open = :labeled(number)
-          blocks.push(Block { kind: :labeled(number), start: at, words: unicode.words(rest) })
+          words = unicode.words(rest)
+          is_on_label_line = not words.is_empty()
+          blocks.push(Block { kind: :labeled(number), start: at, words, is_on_label_line })
           continue
         }
 

@@ -49,7 +49,7 @@ pub fn read(config: Config, file: cli.File, edit saved: Book) -> Text {
 
   // A reply is compared with the whole book, and with its own chapter's place in that.
   claim before read_reply(_, _, _, given, own, chapter, _) {
-    Outline.new((old saved).chapters) returned given
+    Outline.new((old saved).chapters, config.author.name) returned given
       and (old saved).chapters.get(own)?.name == chapter.name
   }
 
@@ -60,7 +60,7 @@ pub fn read(config: Config, file: cli.File, edit saved: Book) -> Text {
   }
 
   threads = chapters_by_message_id(saved)
-  contents = Outline(saved.chapters)
+  contents = Outline(saved.chapters, config.author.name)
   var export = Export(file.path()), findings = Findings {}, count = 0
   loop {
     next = export.next() catch e {

@@ -1,4 +1,5 @@
-// What a reply is compared with, to tell which chapter each part of it is about.
+// What a reply is compared with, to tell which chapter each part of it is about, and which is a
+// signature.
 import unicode
 import ./chapter { Chapter }
 
@@ -6,11 +7,12 @@ import ./chapter { Chapter }
 pub data Outline {
   headings: List<Text> = [],
   wordings: Map<Int, List<Wording>> = Map(),  // by the query's number, and in the book's order
+  author: Text = "",                          // her name
 }
 
 pub data Wording { chapter: Int, letters: Text }
 
-pub fn Outline.new(chapters: [Chapter]) -> Outline {
+pub fn Outline.new(chapters: [Chapter], author: Str = "") -> Outline {
   claim result.headings == chapters.map(chapter => chapter.heading())
 
   var wordings = Map<Int, List<Wording>>()
@@ -21,7 +23,7 @@ pub fn Outline.new(chapters: [Chapter]) -> Outline {
     }
   }
 
-  Outline { headings: chapters.map(chapter => chapter.heading()), wordings }
+  Outline { headings: chapters.map(chapter => chapter.heading()), wordings, author }
 }
 
 // Returns just the letters and digits, in lower case.
