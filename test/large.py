@@ -61,6 +61,21 @@ assert timed("handover", "one.csv") == "Handed over: 5000 new, 0 revised, 0 with
 assert "found 0 new answers." in timed("read", "replies.mbox")
 assert timed("handover", "two.csv") == "Nothing to hand over.\n"
 
+# Many replies with no answer, a long one in HTML, and one that the export cuts off.
+header = f"From: zoe@home.example\nIn-Reply-To: {server.inbox[0]['Message-ID'].strip()}\n".encode()
+with open("replies.mbox", "wb") as file:
+    for number in range(20_000):
+        file.write(start + header + b"Message-ID: <%d@home.example>\n\nThanks.\n\n" % number)
+    marked = b"<p>From: the 4<sup>th</sup></p>\n" * 200_000 + b"<p>10<sup>6</sup>:</p>"
+    file.write(start + header + b"Content-Type: text/html\n\n<p>Q2: Also</p>" + marked + b"\n\n")
+    file.write(start + header + b"\nQ3: " + b"On the whole,\n" * 200_000 + b"n")
+printed = timed("read", "replies.mbox")
+assert printed.count("no answer was found") == 20_000
+assert printed.count("raised or lowered") == printed.count("Q2 may be cut off") == 1
+ending = "The mailbox is cut short, so its last message wasn't read.\nRead 20,001 messages, and found"
+assert printed.endswith(f"{ending} 1 new answer.\n")
+assert timed("read", "replies.mbox") == f"{ending} 0 new answers.\n"
+
 csv.field_size_limit(10_000_000)
 with open("one.csv", encoding="utf-8-sig", newline="") as file:
     rows = list(csv.DictReader(file))
