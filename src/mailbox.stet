@@ -144,7 +144,8 @@ fn read_reply(
       and doubt.covers(own, (old chapter).heading(), found.unanswered)
   }
 
-  // A reply with no answer is news at its first reading.
+  // A reply with no answer is news at its first reading, which nothing else uses up.
+  claim before Chapter.note_reply(_, id) { id == heading.id and reply.read_answers returned _ }
   claim every reply.read_answers(_, _, _) returned found {
     if found.answers.is_empty()
         and (heading.id.is_empty() or not (old chapter).replies_read.has(heading.id)) {
