@@ -154,7 +154,7 @@ pub type Chapter {
   }
 
   // A reply counts as read only once it's been noted.
-  claim every method except [note_reply] { @replies_read == old @replies_read }
+  claim every method except [note_reply] { identical(@replies_read, old @replies_read) }
 
 pub Chapter is Json
 

@@ -1,6 +1,7 @@
 // Goes through an exported mailbox, and marks the queries that the author has answered.
 import cli
 import printf
+import ./answers { Answer }
 import ./book { Book }
 import ./chapter { Chapter, Query }
 import ./config { Config }
@@ -175,7 +176,7 @@ fn read_reply(
     findings.doubt(chapter, heading, "no answer was found in it", is_news: is_news)
   }
 
-  var has_new_answer = false, cut_off = List<Int>(), given = Map<Int, Set<Text>>()
+  var new_answers = List<Answer>(), given = Map<Int, Set<Text>>()
   for at, answer in found.answers {
     // These steps keep the claims quick to prove.
     invariant every done in 0..at {
@@ -188,6 +189,10 @@ fn read_reply(
         and chapters == [(old chapter).heading(), other] + found.concerns.keys()
     }
 
+    invariant if findings.doubts.get(earlier_doubts) is some(doubt) {
+      doubt.reason is :unused(_, chapters) and chapters.first() == (old chapter).heading()
+    }
+
     received = Received { reply_id: heading.id, text: answer.text, whole: answer.whole }
     edit given_above = given.get_or_insert(answer.number, Set())
     taken = chapter.take_answer(heading.refers_to, answer.number, received, given_above)
@@ -195,8 +200,7 @@ fn read_reply(
     match taken {
       :answered | :lengthened => {
         findings.answers.push("{chapter.heading()}: Q{answer.number} answered: {answer.text}")
-        has_new_answer = true
-        if answer.may_be_cut_off { cut_off.push(answer.number) }
+        new_answers.push(answer)
       }
       :not_asked =>
         findings.doubt(chapter, heading, "it answers Q{answer.number}, which it wasn't asked")
@@ -209,12 +213,26 @@ fn read_reply(
     findings.doubts.push(Doubt { about: describe(chapter, heading), reason })
   }
 
-  if has_new_answer and reply.loses_formatting(message) {
-    findings.doubt(chapter, heading, "it has struck-out, raised or lowered text", is_news: true)
+  findings.warn_of_losses(chapter, heading, message, new_answers)
+}
+
+// Points out what the sheet may lack of the answers that a reply has just given.
+fn Findings.warn_of_losses(
+  edit self,
+  chapter: Chapter,
+  heading: Heading,
+  message: [u8],
+  new_answers: [Answer],
+) {
+  claim @keeps_doubts(old self)
+
+  if not new_answers.is_empty() and reply.loses_formatting(message) {
+    @doubt(chapter, heading, "it has struck-out, raised or lowered text", is_news: true)
   }
 
-  for number in cut_off {
-    findings.doubt(chapter, heading, "its answer to Q{number} may be cut off", is_news: true)
+  for answer in new_answers {
+    if not answer.may_be_cut_off { continue }
+    @doubt(chapter, heading, "its answer to Q{answer.number} may be cut off", is_news: true)
   }
 }
 
