@@ -101,7 +101,7 @@
   answer that's been read from the same reply aren't a new one. Otherwise two answers in one reading
   are both kept, even if one is the start of the other.
 - A reply that couldn't be used, or that's from someone other than the author or the editor, is
-  pointed out at every reading until its chapter drops out. Rule 9 may keep it there for longer.
+  pointed out at every reading until its chapter drops out. Rules 9 and 17 may add to that.
   A chapter counts for that even if it's named inside an answer, but not below where reading stops.
 - A reply in which no answer is found gets the line about its turn, if it has one, in place of
   `no answer was found in it`. A reply to a query that it wasn't asked does have an answer, so it
