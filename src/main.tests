@@ -985,7 +985,9 @@ test "the editor is told of each reply that mentions an open query and gives no 
     var expected = List<Text>()
     for (mentioned, answered) in meant {
       labels = open.filter(number => mentioned.has(number)).map(number => "Q{number}")
-      if answered.is_empty() and not open.is_empty() {
+
+      // These replies have no Message-ID, so that's said even if the chapter is done.
+      if answered.is_empty() {
         expected.push(doubt_report("no answer was found in it"))
       } else if not labels.is_empty() {
         expected.push(doubt_report("it may also answer {labels.join(", ")}"))
