@@ -1,14 +1,5 @@
 # Notes
 
-## Open questions about the spec
-- **Is an answer cut off if it runs on into `Chapter 2 answers:`?** The ticket asks for
-  `may be cut off` whenever a new answer's whole text ends with a colon. But the owner's first example
-  has just such an answer, and no such line. For now the example wins: the line isn't given if the
-  colon ends a turn to another chapter, and a label or that chapter's query comes next.
-- **Should `Von:`, `De:` and their like be treated as `From:` is?** The ticket on `From: 1987` names
-  only the English headers, and a German one has `Gesendet:` below it. So for now a line that begins
-  with `Von:`, `De:`, `Da:`, `Van:`, `Fra:`, `Från:` or `Od:` always begins an earlier message.
-
 ## Rules that must always hold
 1. A reminder never falls due after a longer gap than the one before it. A missed daily run, a
    revived chapter or a raised floor may still lengthen a gap.
@@ -87,6 +78,10 @@
   signature's `--`, or an earlier message copied without `>` marks. Such a copy begins at a
   divider, a line that begins like `[Q1]`, a mail program's introduction, or a `From:` line that has
   an `@` or whose next line with text is `Sent:` or `Date:`. Those may be in bold, and in any case.
+- A line that begins with `Von:`, `De:`, `Da:`, `Van:`, `Fra:`, `Från:` or `Od:` always begins an
+  earlier message.
+- An answer's last colon isn't pointed out if it ends a turn to another chapter, and a label or another
+  chapter's query comes next.
 - An introduction is `On ... wrote:` with a time of day or an address in `<>`, or its like in another
   language with both. If the next line with any text is quoted, the introduction counts as quoted
   too, and reading goes on.
