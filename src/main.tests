@@ -157,7 +157,7 @@ test "a book that already has a chapter spelled two ways goes on working" with s
     write_file("more.csv", "chapter,number,query\n1,3,Why?\nChapter 1,2,Who?\n2,1,When?\n")
     expect output("load more.csv") == "Queries: 3 new, 0 corrected, 0 unchanged."
     expect output("send").count("Sent the first message") == 3
-    expect read_mail([reply_to(1, "> [Q2] Who?\n\nHume.\n\n> Thank you,")])
+    expect read_mail([reply_to(sent_id(1), "> [Q2] Who?\n\nHume.\n\n> Thank you,")])
       == "Chapter 1: Q2 answered: Hume.\nRead 1 message, and found 1 new answer."
   })
 }
@@ -255,11 +255,26 @@ fn mail_from(sender: Str, headers: Str, text: Str) -> Text {
   "From x Mon Mar  1 10:00:00 2027\nFrom: {sender}\nDate: 1 Mar 2027\n{headers}\n\n{text}\n\n"
 }
 
-fn replying_to(sent: Int) -> Text { "In-Reply-To: {inbox()[sent].header("message-id")}" }
+// Returns the Message-ID of the message at that position in the inbox.
+fn sent_id(position: Int) -> Text { inbox()[position].header("message-id") }
 
-// Returns the author's reply to the message at that position in the inbox.
-fn reply_to(sent: Int, text: Str) -> Text {
-  mail_from("Ann <Ann@Home.example>", replying_to(sent), text)
+// Returns a reply to the message whose Message-ID is `parent`. It has none itself without an `id`.
+// The author's address has capitals here, which chaser.json lacks.
+fn reply_to(
+  parent: Str,
+  text: Str,
+  id: Int? = none,
+  headers: [Text] = [],
+  sender: Str = "Ann Lee <Ann@Home.example>",
+) -> Text {
+  var fields: List<Text> = ["In-Reply-To: {parent}"]
+  if id is some(number) { fields.push("Message-ID: <r{number}@home.example>") }
+  mail_from(sender, (fields + headers).join("\n"), text)
+}
+
+// Returns the line that points out a reply of the author's.
+fn check_line(heading: Str, reason: Str) -> Text {
+  "{heading}: check the reply from Ann@Home.example (1 Mar 2027): {reason}."
 }
 
 fn read_mail(messages: [Text]) -> Text {
@@ -270,7 +285,7 @@ fn read_mail(messages: [Text]) -> Text {
 test "a reply answers the queries that it names, in its own chapter" with scenarios {
   with_book(() => {
     _ = output("send")
-    expect read_mail([reply_to(0, "Q1: 1978.")]) == """
+    expect read_mail([reply_to(sent_id(0), "Q1: 1978.")]) == """
       Chapter 1: Q1 answered: 1978.
       Read 1 message, and found 1 new answer.
       """
@@ -283,7 +298,7 @@ test "a reply answers the queries that it names, in its own chapter" with scenar
 test "a reply to the editor's own follow-up counts, by its References" with scenarios {
   with_book(() => {
     _ = output("send")
-    headers = "In-Reply-To: <own@press.example>\nReferences: {inbox()[1].header("message-id")} <own@press.example>"
+    headers = "In-Reply-To: <own@press.example>\nReferences: {sent_id(1)} <own@press.example>"
     expect read_mail([mail_from("ann@home.example", headers, "Q1: May.")])
       .contains("Preface: Q1 answered")
   })
@@ -309,7 +324,7 @@ test "a sender who only looks like the author answers nothing" with scenarios {
   )
   with_book(() => {
     _ = output("send")
-    expect read_mail([mail_from(sender, replying_to(0), "Q1: 1978.")])
+    expect read_mail([reply_to(sent_id(0), "Q1: 1978.", sender: sender)])
       .ends_with("that isn't the author's address.\nRead 1 message, and found 0 new answers.")
   })
 }
@@ -317,16 +332,16 @@ test "a sender who only looks like the author answers nothing" with scenarios {
 test "only the author's own reply to one of the chaser's messages counts" with scenarios {
   with_book(() => {
     _ = output("send")
-    id = inbox()[0].header("message-id")
+    id = sent_id(0)
     expect read_mail([
       mail_from(
         "ann@home.example",
         "Subject: Re: {inbox()[0].header("subject")}",
         "Q1: 1978. {id}",
       ),
-      mail_from("ann@home.example", "In-Reply-To: {id.replace("<", "<x")}", "Q1: 1978."),
-      mail_from("ann@home.example", "{replying_to(0)}\nAuto-Submitted: auto-replied", "Q1: away"),
-      mail_from("ed@press.example", replying_to(0), "Q1: could you check?"),
+      reply_to(id.replace("<", "<x"), "Q1: 1978."),
+      reply_to(id, "Q1: away", headers: ["Auto-Submitted: auto-replied"]),
+      reply_to(id, "Q1: could you check?", sender: "ed@press.example"),
     ]) == "Read 4 messages, and found 0 new answers."
   })
 }
@@ -336,9 +351,9 @@ test "the editor is told of replies that couldn't be used, while the chapter is 
   with_book(() => {
     _ = output("send")
     unclear = [
-      reply_to(1, "Next week!"),
-      reply_to(1, "Q8: May."),
-      mail_from("ann@work.example", replying_to(1), "Q1: May."),
+      reply_to(sent_id(1), "Next week!"),
+      reply_to(sent_id(1), "Q8: May."),
+      reply_to(sent_id(1), "Q1: May.", sender: "ann@work.example"),
     ]
     expect read_mail(unclear) == """
       Preface: check the reply from Ann@Home.example (1 Mar 2027): no answer was found in it.
@@ -364,7 +379,7 @@ test "the editor is told of replies that couldn't be used, while the chapter is 
 test "a reply can't put control characters on the editor's terminal" with scenarios {
   with_book(() => {
     _ = output("send")
-    expect read_mail([reply_to(0, "Q1: \u{1b}[2J")]).contains("answered: \u{fffd}[2J")
+    expect read_mail([reply_to(sent_id(0), "Q1: \u{1b}[2J")]).contains("answered: \u{fffd}[2J")
   })
 }
 
@@ -387,12 +402,12 @@ test "reminders come closer together, in the chapter's thread, until all is answ
   with_book(() => {
     _ = output("send 1")
     expect chase_daily(1, 12) == [7, 12]
-    write_file("in.mbox", reply_to(1, "Q1: 1978."))
+    write_file("in.mbox", reply_to(sent_id(1), "Q1: 1978."))
     expect chase_daily(13, 20) == [15, 17, 19]
-    write_file("in.mbox", reply_to(0, "Q2: Yes."))
+    write_file("in.mbox", reply_to(sent_id(0), "Q2: Yes."))
     expect chase_daily(21, 30) == []
 
-    original = inbox()[0].header("message-id")
+    original = sent_id(0)
     for earlier, reminder in inbox()[1..] {
       expect reminder.header("in-reply-to") == original
         and reminder.header("references") == original
@@ -442,7 +457,7 @@ test "a dry run of the chase takes account of new answers, and changes nothing" 
   with_book(() => {
     _ = output("send")
     move_clock(24h * 7)
-    write_file("in.mbox", reply_to(1, "Q1: May."))
+    write_file("in.mbox", reply_to(sent_id(1), "Q1: May."))
     before = read_file("chaser-data/book.json")
     expect output("chase in.mbox --dry-run").ends_with("Dry run: 1 message would be sent.")
     expect inbox().size == 2 and read_file("chaser-data/book.json") == before
@@ -470,7 +485,7 @@ test "status shows what's open, and how many times each query has been chased" w
   with_book(() => {
     _ = output("send")
     _ = chase_daily(1, 8)
-    _ = read_mail([reply_to(0, "Q1: 1978."), reply_to(1, "Q1: May.")])
+    _ = read_mail([reply_to(sent_id(0), "Q1: 1978."), reply_to(sent_id(1), "Q1: May.")])
     write_file("more.csv", "chapter,number,query\n1,3,Source?\n")
     _ = output("load more.csv")
     _ = chase_daily(9, 13)
@@ -514,11 +529,14 @@ test "a query that the editor closes isn't sent or chased" with scenarios {
 test "a reopened query is chased until there's a new answer" with scenarios {
   with_book(() => {
     _ = output("send Preface")
-    stalling = [reply_to(0, "Q1: I'll check."), reply_to(0, "Q1: Still checking.")]
+    stalling = [
+      reply_to(sent_id(0), "Q1: I'll check."),
+      reply_to(sent_id(0), "Q1: Still checking."),
+    ]
     _ = read_mail(stalling)
     expect output("reopen Preface Q1") == "Preface: Q1 is open."
     expect chase_daily(1, 8) == [7]
-    expect read_mail(stalling + [reply_to(1, "Q1: May.")]).contains("Q1 answered: May.")
+    expect read_mail(stalling + [reply_to(sent_id(1), "Q1: May.")]).contains("Q1 answered: May.")
     expect chase_daily(9, 14) == []
   })
 }
@@ -563,7 +581,7 @@ test "an answer is added again unless it's the last one, the editor's, and stand
     expect listed_answers() == "Editor: 1978"
 
     // This reply has no Message-ID, and still isn't taken for the editor's answer.
-    expect read_mail([reply_to(0, "Q1: 1978")]).ends_with("found 1 new answer.")
+    expect read_mail([reply_to(sent_id(0), "Q1: 1978")]).ends_with("found 1 new answer.")
     _ = output("answer 1 Q1 1978")
     _ = output("reopen 1 Q1")
     _ = output("answer 1 Q1 1978")
@@ -583,7 +601,7 @@ test "whatever fails, no first message goes twice, and every one can be answered
 
     // A message that never arrived is pointed out to the editor.
     expect inbox().size + output("status").count("didn't confirm") >= 2
-    replies = List.filled_by(inbox().size, sent => reply_to(sent, "Q1: Yes."))
+    replies = List.filled_by(inbox().size, sent => reply_to(sent_id(sent), "Q1: Yes."))
     expect read_mail(replies).count("Q1 answered") == replies.size
   })
 }
@@ -591,7 +609,7 @@ test "whatever fails, no first message goes twice, and every one can be answered
 test "whatever fails, no reminder goes twice, and the chase goes on" with scenarios {
   with_book(() => {
     _ = output("send")
-    write_file("in.mbox", reply_to(1, "Q1: May."))
+    write_file("in.mbox", reply_to(sent_id(1), "Q1: May."))
     move_clock(24h * 7)
     _ = simulate(() => run_command("chase in.mbox"))
     _ = output("chase in.mbox")
@@ -640,7 +658,7 @@ test "runs at the same time send each message once, and lose no change" with sce
 test "an answer meant for another chapter closes nothing in this one" with scenarios {
   with_book(() => {
     _ = output("send")
-    _ = read_mail([reply_to(0, "Chapter 1\nQ2: Yes.\n\nPreface\nQ1: May.")])
+    _ = read_mail([reply_to(sent_id(0), "Chapter 1\nQ2: Yes.\n\nPreface\nQ1: May.")])
     expect output("status").contains("Q1  open  chased 0 times  (p. 3)")
     expect output("status").contains("Open: 2 of 3 queries")
   })
@@ -660,7 +678,7 @@ fn with_three_chapters(scene: fn()) {
 test "answers after a turn to another chapter close nothing" with scenarios {
   turn = each("\nChapter 2 answers:", "\nCh. 2", "\nNow for chapter 2.", "Ch. 2 (The Flood)")
   with_three_chapters(() => {
-    report = read_mail([reply_to(0, "Q3: pp. 4-9.\n{turn}\nQ1: Hume.\nQ2: Cut it.")])
+    report = read_mail([reply_to(sent_id(0), "Q3: pp. 4-9.\n{turn}\nQ1: Hume.\nQ2: Cut it.")])
     expect report.starts_with("Chapter 1: Q3 answered: pp. 4-9.\n")
     expect output("status").contains("Chapter 1: 2 of 3 open")
     expect output("status").contains("Open: 5 of 6 queries")
@@ -682,7 +700,7 @@ test "a mention in an answer isn't a turn, and a turn hides no unlabeled answer"
       """
     inline =
       "Answers below, with chapter 2 to follow.\n\n> [Q3] Page numbers?\n\npp. 4-9.\n\n> Thank you,"
-    expect read_mail([reply_to(0, text), reply_to(0, inline)]) == """
+    expect read_mail([reply_to(sent_id(0), text), reply_to(sent_id(0), inline)]) == """
       Chapter 1: Q1 answered: 1978, the date that I also give in chapter 2, near the end.
       Chapter 1: Q2 answered: Smith.
       Chapter 1: Q3 answered: pp. 4-9.
@@ -695,8 +713,7 @@ test "an old answer doesn't close a reopened query when a turn has come to short
     with scenarios {
   with_book(() => {
     _ = output("send")
-    headers = "{replying_to(0)}\nMessage-ID: <r1@home.example>"
-    stalling = mail_from("ann@home.example", headers, "Q1: I'll check.\nCh. 2 is on its way.")
+    stalling = reply_to(sent_id(0), "Q1: I'll check.\nCh. 2 is on its way.", id: 1)
     expect read_mail([stalling]).contains("Q1 answered: I'll check. Ch. 2 is on its way.")
     _ = output("reopen 1 Q1")
 
@@ -710,50 +727,45 @@ test "an answer that an export cut short doesn't close a reopened query once it'
     with scenarios {
   with_book(() => {
     _ = output("send")
-    headers = "{replying_to(0)}\nMessage-ID: <r1@home.example>"
-    stalling = mail_from("ann@home.example", headers, "Q1: I'll check\nnext week.")
+    stalling = reply_to(sent_id(0), "Q1: I'll check\nnext week.", id: 1)
     expect read_mail([stalling.trim_suffix("next week.\n\n")]).contains("answered: I'll check\n")
     _ = output("reopen 1 Q1")
     expect read_mail([stalling]) == "Read 1 message, and found 0 new answers."
   })
 }
 
-fn doubt_report(reason: Str) -> Text {
-  "Chapter 1: check the reply from Ann@Home.example (1 Mar 2027): {reason}."
-}
-
-fn turn_report(heading: Str) -> Text {
-  doubt_report("it turns to {heading}, and the answers after that weren't taken")
+fn turn_line(heading: Str, from: Str = "Chapter 1") -> Text {
+  check_line(from, "it turns to {heading}, and the answers after that weren't taken")
 }
 
 test "the editor is told once of a reply whose answers were passed over" with scenarios {
   turn = each("\nChapter 2", "\nChapter 2 answers:", "Ch. 2 (The Flood)")
   with_three_chapters(() => {
-    expect read_mail([reply_to(0, "Q3: pp. 4-9.\n{turn}\nQ1: Hume.\nQ2: Cut it.")]) == """
+    expect read_mail([reply_to(sent_id(0), "Q3: pp. 4-9.\n{turn}\nQ1: Hume.\nQ2: Cut it.")]) == """
       Chapter 1: Q3 answered: pp. 4-9.
-      {turn_report("Chapter 2")}
+      {turn_line("Chapter 2")}
       Read 1 message, and found 1 new answer.
       """
-    expect output("chase in.mbox").starts_with("{turn_report("Chapter 2")}\nRead 1 message")
+    expect output("chase in.mbox").starts_with("{turn_line("Chapter 2")}\nRead 1 message")
   })
 }
 
 test "the first chapter that's named is given, in place of \"no answer was found\"" with scenarios {
   with_three_chapters(() => {
     text = "I began with the preface, and will do chapter 2 later.\n\nQ1: 3 May 2023."
-    expect read_mail([reply_to(0, text)])
-      == "{turn_report("Preface")}\nRead 1 message, and found 0 new answers."
+    expect read_mail([reply_to(sent_id(0), text)])
+      == "{turn_line("Preface")}\nRead 1 message, and found 0 new answers."
   })
 }
 
 test "a turn is pointed out until both chapters have dropped out" with scenarios {
   with_three_chapters(() => {
     text = "Q1: 1978.\nQ2: Smith.\nQ3: pp. 4-9.\n\nPreface\nQ1: 3 May 2023."
-    expect read_mail([reply_to(0, text)]) == """
+    expect read_mail([reply_to(sent_id(0), text)]) == """
       Chapter 1: Q1 answered: 1978.
       Chapter 1: Q2 answered: Smith.
       Chapter 1: Q3 answered: pp. 4-9.
-      {turn_report("Preface")}
+      {turn_line("Preface")}
       Read 1 message, and found 3 new answers.
       """
     expect output("close Preface Q1") == "Preface: Q1 is closed."
@@ -766,11 +778,11 @@ test "a turn is pointed out while a chapter that's named after it is open" with 
   with_three_chapters(() => {
     _ = output("close Preface Q1")
     first = "Q1: 1978.\nQ2: Smith.\nQ3: pp. 4-9.\n\nI sent the preface yesterday."
-    expect read_mail([reply_to(0, "{first}\n\n{second}\nQ1: Hume.")]) == """
+    expect read_mail([reply_to(sent_id(0), "{first}\n\n{second}\nQ1: Hume.")]) == """
       Chapter 1: Q1 answered: 1978.
       Chapter 1: Q2 answered: Smith.
       Chapter 1: Q3 answered: pp. 4-9.
-      {turn_report("Preface")}
+      {turn_line("Preface")}
       Read 1 message, and found 3 new answers.
       """
     for number in 1..=2 { _ = output("close 2 {number}") }
@@ -790,8 +802,7 @@ test "any reply whose answers are passed over is pointed out, while a chapter in
     }
 
     ending = if ends_with_copy { "> [Q2] OK to cut?" } else { "" }
-    headers = "{replying_to(0)}\nMessage-ID: <r1@home.example>"
-    first = read_mail([mail_from("Ann@Home.example", headers, drafts.write(parts) + ending)])
+    first = read_mail([reply_to(sent_id(0), drafts.write(parts) + ending, id: 1)])
     second = output("read in.mbox")
     copied: List<Text> = if ends_with_copy { ["Chapter 2"] } else { [] }
     concerned = ["Chapter 1"] + parts.flat_map(part => part.names()) + copied
@@ -807,7 +818,7 @@ test "any reply whose answers are passed over is pointed out, while a chapter in
     is_answerless = drafts.answered(parts).is_empty()
     for (report, is_given) in [(first, is_open or is_answerless), (second, is_open)] {
       expect report.lines().filter(line => line.contains("it turns to")).join("\n")
-        == if is_given and turn is some(heading) { turn_report(heading) } else { "" }
+        == if is_given and turn is some(heading) { turn_line(heading) } else { "" }
     }
   })
 }
@@ -844,9 +855,9 @@ test "an answer below another chapter's quoted query closes nothing in this one"
 
       Cut it.
       """
-    expect read_mail([reply_to(0, text)]) == """
+    expect read_mail([reply_to(sent_id(0), text)]) == """
       Chapter 1: Q3 answered: pp. 4-9.
-      {turn_report("Chapter 2")}
+      {turn_line("Chapter 2")}
       Read 1 message, and found 1 new answer.
       """
   })
@@ -855,7 +866,7 @@ test "an answer below another chapter's quoted query closes nothing in this one"
 test "a quotation that was edited, or that both chapters have, goes by its number" with scenarios {
   with_twin_chapters("1", "2", () => {
     text = "> [Q1] ... or 1978?\n\n1978.\n\n> [Q3] Page numbers?\n\npp. 4-9.\n\n> Thank you,\n> Ed"
-    expect read_mail([reply_to(0, text)]) == """
+    expect read_mail([reply_to(sent_id(0), text)]) == """
       Chapter 1: Q1 answered: 1978.
       Chapter 1: Q3 answered: pp. 4-9.
       Read 1 message, and found 2 new answers.
@@ -868,31 +879,33 @@ test "a query that mentions another is answered below its quotation, however tha
   with_queries("chapter,number,query\n1,1,Same man as in [Q2] below?\n1,2,Smyth?", () => {
     _ = output("send")
     text = "> [Q1] Same man as in\n> [Q2] below?\n\nYes.\n\n> Thank you,"
-    expect read_mail([reply_to(0, text)])
+    expect read_mail([reply_to(sent_id(0), text)])
       == "Chapter 1: Q1 answered: Yes.\nRead 1 message, and found 1 new answer."
   })
 }
 
 test "answers below a titled chapter's number close nothing in this one" with scenarios {
   with_twin_chapters("1 Ebb", "2 The Flood", () => {
-    expect read_mail([reply_to(0, "Q3: pp. 4-9.\n\nChapter 2\nQ1: Hume.\nQ2: Cut it.")]) == """
-      1 Ebb: Q3 answered: pp. 4-9.
-      {turn_report("2 The Flood").replace("Chapter 1", "1 Ebb")}
-      Read 1 message, and found 1 new answer.
-      """
+    expect read_mail([reply_to(sent_id(0), "Q3: pp. 4-9.\n\nChapter 2\nQ1: Hume.\nQ2: Cut it.")])
+      == """
+        1 Ebb: Q3 answered: pp. 4-9.
+        {turn_line("2 The Flood", from: "1 Ebb")}
+        Read 1 message, and found 1 new answer.
+        """
   })
 }
 
 test "a reply that's only partly read is pointed out, while what it mentions is open"
     with scenarios {
   with_twin_chapters("1", "2", () => {
-    expect read_mail([reply_to(0, "Q1: 1978.\n[Q2] Smith.\nQ3: pp. 4-9.")]) == """
+    expect read_mail([reply_to(sent_id(0), "Q1: 1978.\n[Q2] Smith.\nQ3: pp. 4-9.")]) == """
       Chapter 1: Q1 answered: 1978.
-      {doubt_report("it may also answer Q2, Q3")}
+      {check_line("Chapter 1", "it may also answer Q2, Q3")}
       Read 1 message, and found 1 new answer.
       """
     _ = output("close 1 Q2")
-    expect output("chase in.mbox").starts_with("{doubt_report("it may also answer Q3")}\nRead 1")
+    expect output("chase in.mbox")
+      .starts_with("{check_line("Chapter 1", "it may also answer Q3")}\nRead 1")
     _ = output("close 1 Q3")
     _ = output("reopen 1 Q1")
     expect output("read in.mbox") == "Read 1 message, and found 0 new answers."
@@ -931,10 +944,10 @@ test "a copy of a query doesn't mention it, and a later reply may settle one tha
       Thank you,
       Ed Marsh
       """
-    expect read_mail([reply_to(0, inline), reply_to(0, above_copy)]) == """
+    expect read_mail([reply_to(sent_id(0), inline), reply_to(sent_id(0), above_copy)]) == """
       Chapter 1: Q1 answered: 1978.
       Chapter 1: Q2 answered: Smith.
-      {doubt_report("it may also answer Q3")}
+      {check_line("Chapter 1", "it may also answer Q3")}
       Read 2 messages, and found 2 new answers.
       """
   })
@@ -977,7 +990,7 @@ test "the editor is told of each reply that mentions an open query and gives no 
         if passage.stops_reading { is_read = false }
       }
 
-      mail.push(reply_to(0, text))
+      mail.push(reply_to(sent_id(0), text))
       meant.push((mentioned, answered))
     }
 
@@ -988,9 +1001,9 @@ test "the editor is told of each reply that mentions an open query and gives no 
 
       // These replies have no Message-ID, so that's said even if the chapter is done.
       if answered.is_empty() {
-        expected.push(doubt_report("no answer was found in it"))
+        expected.push(check_line("Chapter 1", "no answer was found in it"))
       } else if not labels.is_empty() {
-        expected.push(doubt_report("it may also answer {labels.join(", ")}"))
+        expected.push(check_line("Chapter 1", "it may also answer {labels.join(", ")}"))
       }
     }
 
@@ -1130,7 +1143,7 @@ fn Model.take_step(edit self, step: Step) {
     :reply(to_sent, number) => {
       if @delivered.is_empty() { return }
       sent = Int(to_sent) % @delivered.size
-      @mailbox.add(reply_to(sent, "Q{number}: See note {@mailbox.size}."))
+      @mailbox.add(reply_to(sent_id(sent), "Q{number}: See note {@mailbox.size}."))
       (at, position) = @delivered[sent]
       if @threads[at].sent[..position + 1].any(message => message.listed.has(number)) {
         @unread.push((at, number))
@@ -1254,19 +1267,16 @@ const first_rows = `
 
   `
 
-fn reply_with_id(id: Str, text: Str) -> Text {
-  headers = "Message-ID: <{id}@home.example>\nIn-Reply-To: <first-1@press.example>"
-  mail_from("Ann Lee <ann@home.example>", headers, text)
-}
-
 test "an old book's answers are filled in and handed over, and then what has changed"
     with scenarios {
   with_book(() => {
     write_file("chaser-data/book.json", old_record)
     inline =
       "> [Q4] Whose is the map?\n\nIt is\nMercator's.\n\nNo permission is needed.\n\n> Thank you,"
-    expect read_mail([reply_with_id("r1", old_reply), reply_with_id("r2", inline)])
-      == "Chapter 1: Q4 answered: It is Mercator's.\nRead 2 messages, and found 1 new answer."
+    expect read_mail([
+      reply_to("<first-1@press.example>", old_reply, id: 1),
+      reply_to("<first-1@press.example>", inline, id: 2),
+    ]) == "Chapter 1: Q4 answered: It is Mercator's.\nRead 2 messages, and found 1 new answer."
     expect output("answer 1 Q3 ' pp. 4-9 (by phone) '")
       == "Chapter 1: Q3 answered: pp. 4-9 (by phone)"
     expect output("handover one.csv --dry-run")
@@ -1290,7 +1300,7 @@ test "an answer that's filled in after it was handed over is revised" with scena
   with_book(() => {
     write_file("chaser-data/book.json", old_record)
     _ = output("handover one.csv")
-    _ = read_mail([reply_with_id("r1", old_reply)])
+    _ = read_mail([reply_to("<first-1@press.example>", old_reply, id: 1)])
     expect output("handover two.csv") == "Handed over: 0 new, 1 revised, 0 withdrawn."
     _ = output("read in.mbox")
     expect output("handover three.csv") == "Nothing to hand over."
@@ -1324,7 +1334,7 @@ test "a dry run, or a file that exists or can't be written, changes nothing" wit
 test "a dry run can't put control characters on the editor's terminal" with scenarios {
   with_book(() => {
     _ = output("send")
-    _ = read_mail([reply_to(0, "Q1: Yes.\n\na\t\u{1b}[2J")])
+    _ = read_mail([reply_to(sent_id(0), "Q1: Yes.\n\na\t\u{1b}[2J")])
     expect output("handover one.csv --dry-run").contains("Yes.\n\na\t\u{fffd}[2J")
     _ = output("handover one.csv")
     expect read_file("one.csv")?.contains("Yes.\n\na\t\u{1b}[2J") == true
@@ -1471,8 +1481,7 @@ test "each sheet agrees with a plain model of the answers" (events: Events) with
       match event {
         :reply(which) => {
           whole = "Use this:\n\n\"Note\",\n{at}"
-          headers = "{replying_to(0)}\nMessage-ID: <{at}@home.example>"
-          mail.push(mail_from("ann@home.example", headers, "Q{which}: {whole}"))
+          mail.push(reply_to(sent_id(0), "Q{which}: {whole}", id: at))
           _ = read_mail(mail)
           if which == 3 { continue }
           queries[which - 1].answers.push(("Author", whole))
@@ -1539,8 +1548,8 @@ fn with_urgent_book(scene: fn()) {
     slow = config_json.replace(`"Tides",`, `"Tides", "cadence": {"first_gap_days": 3650},`)
     write_file("chaser.json", slow.replace(`"Ed"`, `"Ed Marsh"`).replace(`"Ann"`, `"Ann Lee"`))
     write_file("chaser-data/book.json", urgent_record)
-    cut = mail_from("ann@home.example", "In-Reply-To: <first-3@press.example>", "Q1: Cut it.")
-    write_file("in.mbox", reply_with_id("r1", "Q1: 1978.") + cut)
+    cut = reply_to("<first-3@press.example>", "Q1: Cut it.")
+    write_file("in.mbox", reply_to("<first-1@press.example>", "Q1: 1978.", id: 1) + cut)
     scene()
   })
 }
@@ -1651,7 +1660,8 @@ test "a nudge sends just the named chapters' reminders, and keeps every answer" 
       """
     expect inbox().map(mail => mail.header("in-reply-to")) == ["<first-1@press.example>"]
     expect output("status").contains("Q2  open  chased 1 time ")
-    expect read_mail([reply_to(0, "Q3: Mercator's.")]).starts_with("Chapter 1: Q3 answered")
+    expect read_mail([reply_to(sent_id(0), "Q3: Mercator's.")])
+      .starts_with("Chapter 1: Q3 answered")
   })
 }
 
@@ -1689,7 +1699,7 @@ test "a chapter that a nudge passes over isn't sent when the run goes past midni
 test "whatever fails, a nudge that's run again doesn't remind the author twice" with scenarios {
   with_book(() => {
     _ = output("send")
-    write_file("in.mbox", reply_to(0, "Q1: 1978."))
+    write_file("in.mbox", reply_to(sent_id(0), "Q1: 1978."))
     move_clock(24h * 3)
     _ = simulate(() => run_command("nudge in.mbox 1"))
     _ = output("nudge in.mbox 1")
@@ -1730,23 +1740,13 @@ fn with_four_chapters(scene: fn()) {
   })
 }
 
-// Returns a reply that has a Message-ID.
-fn known_reply(id: Int, sent: Int, text: Str, content_type: Str = "text/plain") -> Text {
-  headers = "{replying_to(sent)}\nMessage-ID: <r{id}@home.example>\nContent-Type: {content_type}"
-  mail_from("Ann Lee <ann@home.example>", headers, text)
+fn html_reply(parent: Str, source: Str, id: Int) -> Text {
+  reply_to(parent, source, id, ["Content-Type: text/html; charset=utf-8"])
 }
 
-fn html_reply(id: Int, sent: Int, source: Str) -> Text {
-  known_reply(id, sent, source, "text/html; charset=utf-8")
-}
-
-fn two_part_reply(id: Int, sent: Int, plain: Str, source: Str) -> Text {
+fn two_part_reply(parent: Str, plain: Str, source: Str, id: Int) -> Text {
   body = "--b\nContent-Type: text/plain\n\n{plain}\n--b\nContent-Type: text/html\n\n{source}\n--b--"
-  known_reply(id, sent, body, "multipart/alternative; boundary=b")
-}
-
-fn check_line(heading: Str, reason: Str) -> Text {
-  "{heading}: check the reply from ann@home.example (1 Mar 2027): {reason}."
+  reply_to(parent, body, id, ["Content-Type: multipart/alternative; boundary=b"])
 }
 
 const formatted = "it has struck-out, raised or lowered text"
@@ -1754,19 +1754,19 @@ const formatted = "it has struck-out, raised or lowered text"
 test "a new answer whose formatting is lost is pointed out" with scenarios {
   with_four_chapters(() => {
     expect read_mail([
-      html_reply(1, 0, "<div>Q1: He was <s>not</s> there.</div>"),
+      html_reply(sent_id(0), "<div>Q1: He was <s>not</s> there.</div>", id: 1),
       html_reply(
-        2,
-        2,
+        sent_id(2),
         "<div>Q3: About 10<sup>6</sup> tonnes.</div><div><br></div><div>Q2 is hard.</div>",
+        id: 2,
       ),
       two_part_reply(
-        3,
-        1,
+        sent_id(1),
         "Q1: Smith Jones took it.",
         `<p>Q1: <span style="text-decoration: line-through">Smith</span> Jones took it.</p>`,
+        id: 3,
       ),
-      html_reply(4, 3, "<p>Q1: 4<sup>th</sup> May 2025.</p>"),
+      html_reply(sent_id(3), "<p>Q1: 4<sup>th</sup> May 2025.</p>", id: 4),
     ]) == """
       Chapter 1: Q1 answered: He was not there.
       Chapter 3: Q3 answered: About 106 tonnes.
@@ -1834,9 +1834,9 @@ test "a new answer is pointed out just if its reply shows text that's struck out
 
   with_four_chapters(() => {
     mail = if has_plain_version {
-      two_part_reply(1, 3, "Q1: Yes.", source)
+      two_part_reply(sent_id(3), "Q1: Yes.", source, id: 1)
     } else {
-      html_reply(1, 3, source)
+      html_reply(sent_id(3), source, id: 1)
     }
 
     warning = if is_lost { "{check_line("Preface", formatted)}\n" } else { "" }
@@ -1850,13 +1850,12 @@ const no_answer = "no answer was found in it"
 test "a correction is pointed out at its first reading, even if its chapter is done"
     with scenarios {
   with_four_chapters(() => {
-    automatic = "{replying_to(3)}\nMessage-ID: <r3@home.example>\nAuto-Submitted: auto-replied"
     expect read_mail([
-      known_reply(1, 3, "Q1: 1987."),
-      known_reply(2, 3, "Sorry, I was wrong: the date is 1978."),
-      mail_from("ann@home.example", automatic, "I am away."),
-      mail_from("ann@home.example", replying_to(3), "Thank you."),
-      known_reply(5, 1, "I'll look at these on Monday."),
+      reply_to(sent_id(3), "Q1: 1987.", id: 1),
+      reply_to(sent_id(3), "Sorry, I was wrong: the date is 1978.", id: 2),
+      reply_to(sent_id(3), "I am away.", id: 3, headers: ["Auto-Submitted: auto-replied"]),
+      reply_to(sent_id(3), "Thank you."),
+      reply_to(sent_id(1), "I'll look at these on Monday.", id: 5),
     ]) == """
       Preface: Q1 answered: 1987.
       {check_line("Preface", no_answer)}
@@ -1873,11 +1872,11 @@ test "a correction is pointed out at its first reading, even if its chapter is d
 }
 
 // A reply to the Preface in which no answer is found. An automatic one has no reason.
-table Answerless | headers: Str         | text: Str               | reason: Str {
-  correction     | ""                   | "Sorry, it's 1978."     | "no answer was found in it"
-  empty          | ""                   | ""                      | "no answer was found in it"
-  turning        | ""                   | "Chapter 2\nQ1: Jones." | "it turns to Chapter 2, and the answers after that weren't taken"
-  automatic      | "\nX-Autoreply: yes" | "I am away."            | ""
+table Answerless | text: Str               | reason: Str {
+  correction     | "Sorry, it's 1978."     | "no answer was found in it"
+  empty          | ""                      | "no answer was found in it"
+  turning        | "Chapter 2\nQ1: Jones." | "it turns to Chapter 2, and the answers after that weren't taken"
+  automatic      | "I am away."            | ""
 }
 
 table Reading | command: Str                | is_dry: Bool {
@@ -1900,11 +1899,10 @@ test "a reply with no answer is pointed out until a reading is saved, and while 
     for happening in happenings + [Happening.read(:read), :read(:read)] {
       match happening {
         :arrives(kind, id) => {
-          id_header = id.map(number => "\nMessage-ID: <{number}@x>") else ""
-          mail.add(
-            mail_from("ann@home.example", replying_to(3) + id_header + kind.headers, kind.text)
-          )
-          arrived.push((kind, id.map(number => Int(number))))
+          known_as = id.map(number => Int(number))
+          headers: List<Text> = if kind is :automatic { ["X-Autoreply: yes"] } else { [] }
+          mail.add(reply_to(sent_id(3), kind.text, known_as, headers))
+          arrived.push((kind, known_as))
         }
         :mark(is_closed) => {
           _ = output("{if is_closed { "close" } else { "reopen" }} Preface 1")
@@ -1931,7 +1929,7 @@ test "whatever fails, a reply with no answer is pointed out at least once" with 
   reading = each(Reading.read, :chase, :nudge)
   with_four_chapters(() => {
     _ = output("close Preface 1")
-    write_file("in.mbox", known_reply(1, 3, "Sorry, it's 1978."))
+    write_file("in.mbox", reply_to(sent_id(3), "Sorry, it's 1978.", id: 1))
     first = simulate(() => run_command(reading.command))
     expect (first.stdout + output("read in.mbox")).contains(check_line("Preface", no_answer))
   })
@@ -1941,7 +1939,7 @@ test "a reply is pointed out again if the report was lost" with scenarios {
   reading = each(Reading.read, :chase, :nudge)
   with_four_chapters(() => {
     _ = output("close Preface 1")
-    write_file("in.mbox", known_reply(1, 3, "Sorry, it's 1978."))
+    write_file("in.mbox", reply_to(sent_id(3), "Sorry, it's 1978.", id: 1))
     unheard = scenarios.start_command(reading.command, has_piped_output: true)
     unheard.close_output()
     expect unheard.wait_for_exit(1m) != 0
@@ -1952,7 +1950,7 @@ test "a reply is pointed out again if the report was lost" with scenarios {
 test "of two readings at the same time, one points out a new reply" with scenarios {
   with_four_chapters(() => {
     _ = output("close Preface 1")
-    write_file("in.mbox", known_reply(1, 3, "Sorry, it's 1978."))
+    write_file("in.mbox", reply_to(sent_id(3), "Sorry, it's 1978.", id: 1))
     reports = simulate(only: [], () => tasks.map_index(2, at => output(Reading.all[at].command)))
     expect reports.join("\n").count(no_answer) == 1
   })
@@ -1967,8 +1965,8 @@ fn replacement_replies() -> List<Text> {
   indented = `<blockquote style="margin:0 0 0 40px;border:none">Hume, Essays, p. 4.</blockquote>`
   spaced = "<div>Q3: Make it:</div><div><br></div><div>The tide turned.</div>"
   [
-    known_reply(1, 0, "{dates}\n\nFrom: Ed Marsh\nSent: Monday\n\nDear Ann Lee,"),
-    html_reply(2, 2, "<div>Q2: Use this:</div>{indented}{spaced}"),
+    reply_to(sent_id(0), "{dates}\n\nFrom: Ed Marsh\nSent: Monday\n\nDear Ann Lee,", id: 1),
+    html_reply(sent_id(2), "<div>Q2: Use this:</div>{indented}{spaced}", id: 2),
   ]
 }
 
@@ -2022,7 +2020,7 @@ test "each new answer that ends with a colon gets a line, after any others about
 
   if has_formatting and has_answer { expected.push(check_line("Chapter 3", formatted)) }
   with_four_chapters(() => {
-    report = read_mail([html_reply(1, 2, source)])
+    report = read_mail([html_reply(sent_id(2), source, id: 1)])
     expect report.lines().filter(line => line.contains("check the reply")).join("\n")
       == (expected + cut_off).join("\n")
     expect not output("read in.mbox").contains("cut off")
@@ -2033,7 +2031,7 @@ const cut_short = "The mailbox is cut short, so its last message wasn't read."
 
 test "a message that the export cut off in mid-line adds no answer" with scenarios {
   with_four_chapters(() => {
-    pages = known_reply(1, 0, "Q3: pp. 104-119.")
+    pages = reply_to(sent_id(0), "Q3: pp. 104-119.", id: 1)
     _ = read_mail([pages])
     expect read_mail([pages.trim_suffix("9.\n\n")])
       == "{cut_short}\nRead 0 messages, and found 0 new answers."
@@ -2051,9 +2049,9 @@ test "a mailbox that's cut off in mid-line is read as if it lacked its last mess
 ) with scenarios {
   with_four_chapters(() => {
     mail = [
-      known_reply(1, 0, "Q3: pp. 104-119."),
-      known_reply(2, 3, "Not yet."),
-      known_reply(3, 1, "Q1: Use this:\n\nFrom the archive."),
+      reply_to(sent_id(0), "Q3: pp. 104-119.", id: 1),
+      reply_to(sent_id(3), "Not yet.", id: 2),
+      reply_to(sent_id(1), "Q1: Use this:\n\nFrom the archive.", id: 3),
     ].map(message => if has_carriage_returns { message.replace("\n", "\r\n") } else { message })
     message = mail[last - 1]
     start = message.find_or_end('\n')  // A message begins once its "From " line is whole.
@@ -2080,7 +2078,7 @@ test "wherever a mailbox's only message is cut off in mid-line, the record stays
     with scenarios {
   with_four_chapters(() => {
     before = read_file("chaser-data/book.json")
-    message = known_reply(1, 0, "Q1: Use this.\n\nFrom the archive.")
+    message = reply_to(sent_id(0), "Q1: Use this.\n\nFrom the archive.", id: 1)
     for end in 1..message.size {
       if message[end - 1] == '\n' { continue }
       expect read_mail([message[..end]]) == "{cut_short}\nRead 0 messages, and found 0 new answers."
@@ -2091,8 +2089,8 @@ test "wherever a mailbox's only message is cut off in mid-line, the record stays
 
 test "an answer that was cut at a line's end gives way to the whole one" with scenarios {
   with_four_chapters(() => {
-    unchanged = known_reply(3, 0, "Q2: No change\nis needed.")
-    pages = known_reply(4, 0, "Q3: pp. 104-119.")
+    unchanged = reply_to(sent_id(0), "Q2: No change\nis needed.", id: 3)
+    pages = reply_to(sent_id(0), "Q3: pp. 104-119.", id: 4)
     _ = read_mail([unchanged.trim_suffix("is needed.\n\n")])
     _ = read_mail(replacement_replies())
     expect read_mail(replacement_replies() + [unchanged, pages.trim_suffix("9.\n\n")]) == """
@@ -2139,13 +2137,12 @@ test "however a reply is cut at its lines' ends, the sheet is as if only the lon
   is_set_aside: Bool,
 ) with scenarios {
   with_four_chapters(() => {
-    headers =
-      "{replying_to(0)}\nMessage-ID: <r1@home.example>\nContent-Transfer-Encoding: quoted-printable"
+    headers: List<Text> = ["Content-Transfer-Encoding: quoted-printable"]
     var text = "Q1: pp. 104-11"
     for at, sequel in sequels { text.add(sequel.text.replace("#", "{at}")) }
     body = text.lines()
     ends = cuts.map(cut => Int(cut) % body.size + 1) + [body.size]
-    exports = ends.map(end => mail_from("ann@home.example", headers, body[..end].join("\n")))
+    exports = ends.map(end => reply_to(sent_id(0), body[..end].join("\n"), id: 1, headers: headers))
     before = read_file("chaser-data/book.json") else ""
     _ = read_mail(exports.last_items(1))
     expected = output("handover one.csv --dry-run")
@@ -2168,7 +2165,7 @@ test "however a reply is cut at its lines' ends, the sheet is as if only the lon
 test "a reply's own answers are all kept, even if one is the start of another" with scenarios {
   (first, second) = each(("p. 12", "p. 123"), ("p. 123", "p. 12"), ("No.", "No. Sorry, yes."))
   with_four_chapters(() => {
-    mail = [known_reply(1, 0, "Q1: {first}\nQ1: {second}")]
+    mail = [reply_to(sent_id(0), "Q1: {first}\nQ1: {second}", id: 1)]
     expect read_mail(mail).ends_with("found 2 new answers.")
     expect read_mail(mail).ends_with("found 0 new answers.")
     expect listed_answers() == "Reply: {first}|Reply: {second}"
@@ -2178,7 +2175,7 @@ test "a reply's own answers are all kept, even if one is the start of another" w
 test "an answer below two quoted queries on one line closes the second" with scenarios {
   with_four_chapters(() => {
     quoted = "> [Q1] (p. 3) 1987 or 1978? [Q2] Is Smyth the Smith of p. 2?"
-    expect read_mail([known_reply(1, 0, "{quoted}\n\nYes.\n\n> [Q3] Pages?")])
+    expect read_mail([reply_to(sent_id(0), "{quoted}\n\nYes.\n\n> [Q3] Pages?", id: 1)])
       == "Chapter 1: Q2 answered: Yes.\nRead 1 message, and found 1 new answer."
   })
 }
@@ -2186,9 +2183,9 @@ test "an answer below two quoted queries on one line closes the second" with sce
 test "a signature closes no query" with scenarios {
   with_four_chapters(() => {
     expect read_mail([
-      known_reply(2, 2, "Q1: Cut it.\nQ2:\nQ3:\nAnn"),
-      known_reply(3, 1, "Q1: Ann Lee\nQ2:\nAnn Lee drew it."),
-      known_reply(4, 3, "> [Q1] Date, please?\n\nAnn Lee\n\n> Thank you,\n> Ed Marsh"),
+      reply_to(sent_id(2), "Q1: Cut it.\nQ2:\nQ3:\nAnn", id: 2),
+      reply_to(sent_id(1), "Q1: Ann Lee\nQ2:\nAnn Lee drew it.", id: 3),
+      reply_to(sent_id(3), "> [Q1] Date, please?\n\nAnn Lee\n\n> Thank you,\n> Ed Marsh", id: 4),
     ]) == """
       Chapter 3: Q1 answered: Cut it.
       Chapter 2: Q1 answered: Ann Lee
@@ -2234,7 +2231,9 @@ test "a first paragraph is an answer unless it's only the author's name, on a li
   text = "{placing.above}{if is_upper { unicode.upper(typed) } else { typed }}{placing.below}"
   with_four_chapters(() => {
     write_file("chaser.json", config_json.replace("Ann", author.name))
-    report = read_mail([known_reply(1, 3, text, "text/plain; charset=utf-8")])
+    report = read_mail([
+      reply_to(sent_id(3), text, id: 1, headers: ["Content-Type: text/plain; charset=utf-8"]),
+    ])
     is_answer = placing is :on_label_line or not signed.is_only_name
     expect report.starts_with(
       if is_answer { "Preface: Q1 answered: " } else { check_line("Preface", no_answer) }
