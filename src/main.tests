@@ -15,11 +15,26 @@ const queries_csv = """
   Preface,1,,Please supply a date.
   """
 
+// The Q3s of Chapters 1 and 2 are worded alike.
+const four_chapters_csv = """
+  chapter,number,location,query
+  1,1,p. 3,1987 or 1978?
+  1,2,,Is Smyth the Smith of p. 2?
+  1,3,,Page numbers?
+  2,1,p. 30,Source for this quotation?
+  2,2,,OK to cut?
+  2,3,,Page numbers?
+  3,1,,Cut this?
+  3,2,,Source?
+  3,3,,Please reword.
+  Preface,1,,"Date, please?"
+  """
+
 const config_json = `
   {
     "title": "Tides",
-    "editor": {"name": "Ed", "email": "ed@press.example"},
-    "author": {"name": "Ann", "email": "ann@home.example"}
+    "editor": {"name": "Ed Marsh", "email": "ed@press.example"},
+    "author": {"name": "Ann Lee", "email": "ann@home.example"}
   }
   `
 
@@ -32,6 +47,14 @@ fn with_queries(rows: Str, scene: fn()) {
   scenarios.run(main, autostart: false, settings: settings, files: files, () => {
     count = rows.lines().size - 1
     expect output("load queries.csv") == "Queries: {count} new, 0 corrected, 0 unchanged."
+    scene()
+  })
+}
+
+// Runs the scene once four chapters have been sent. Their messages are in the inbox in their order.
+fn with_sent_book(scene: fn()) {
+  with_queries(four_chapters_csv, () => {
+    _ = output("send")
     scene()
   })
 }
@@ -364,7 +387,7 @@ test "the editor is told of replies that couldn't be used, while the chapter is 
 
     write_file(
       "chaser.json",
-      config_json.replace(`"Ann",`, `"Ann", "other_emails": ["ann@work.example"],`),
+      config_json.replace(`"Ann Lee",`, `"Ann Lee", "other_emails": ["ann@work.example"],`),
     )
 
     // The first has no answer and no Message-ID, so it's always pointed out.
@@ -664,29 +687,18 @@ test "an answer meant for another chapter closes nothing in this one" with scena
   })
 }
 
-// Chapter 1 has Q1 to Q3, Chapter 2 has Q1 and Q2, and the Preface has Q1. All have been sent, and
-// Chapter 1's message is the first in the inbox.
-fn with_three_chapters(scene: fn()) {
-  with_book(() => {
-    write_file("more.csv", "chapter,number,query\n1,3,Page numbers?\n2,1,Source?\n2,2,OK to cut?\n")
-    _ = output("load more.csv")
-    _ = output("send")
-    scene()
-  })
-}
-
 test "answers after a turn to another chapter close nothing" with scenarios {
   turn = each("\nChapter 2 answers:", "\nCh. 2", "\nNow for chapter 2.", "Ch. 2 (The Flood)")
-  with_three_chapters(() => {
+  with_sent_book(() => {
     report = read_mail([reply_to(sent_id(0), "Q3: pp. 4-9.\n{turn}\nQ1: Hume.\nQ2: Cut it.")])
     expect report.starts_with("Chapter 1: Q3 answered: pp. 4-9.\n")
     expect output("status").contains("Chapter 1: 2 of 3 open")
-    expect output("status").contains("Open: 5 of 6 queries")
+    expect output("status").contains("Open: 9 of 10 queries")
   })
 }
 
 test "a mention in an answer isn't a turn, and a turn hides no unlabeled answer" with scenarios {
-  with_three_chapters(() => {
+  with_sent_book(() => {
     text = """
       Chapter 1 answers, as I have no chapter 20 yet:
 
@@ -740,7 +752,7 @@ fn turn_line(heading: Str, from: Str = "Chapter 1") -> Text {
 
 test "the editor is told once of a reply whose answers were passed over" with scenarios {
   turn = each("\nChapter 2", "\nChapter 2 answers:", "Ch. 2 (The Flood)")
-  with_three_chapters(() => {
+  with_sent_book(() => {
     expect read_mail([reply_to(sent_id(0), "Q3: pp. 4-9.\n{turn}\nQ1: Hume.\nQ2: Cut it.")]) == """
       Chapter 1: Q3 answered: pp. 4-9.
       {turn_line("Chapter 2")}
@@ -751,7 +763,7 @@ test "the editor is told once of a reply whose answers were passed over" with sc
 }
 
 test "the first chapter that's named is given, in place of \"no answer was found\"" with scenarios {
-  with_three_chapters(() => {
+  with_sent_book(() => {
     text = "I began with the preface, and will do chapter 2 later.\n\nQ1: 3 May 2023."
     expect read_mail([reply_to(sent_id(0), text)])
       == "{turn_line("Preface")}\nRead 1 message, and found 0 new answers."
@@ -759,7 +771,7 @@ test "the first chapter that's named is given, in place of \"no answer was found
 }
 
 test "a turn is pointed out until both chapters have dropped out" with scenarios {
-  with_three_chapters(() => {
+  with_sent_book(() => {
     text = "Q1: 1978.\nQ2: Smith.\nQ3: pp. 4-9.\n\nPreface\nQ1: 3 May 2023."
     expect read_mail([reply_to(sent_id(0), text)]) == """
       Chapter 1: Q1 answered: 1978.
@@ -774,8 +786,12 @@ test "a turn is pointed out until both chapters have dropped out" with scenarios
 }
 
 test "a turn is pointed out while a chapter that's named after it is open" with scenarios {
-  second = each("Chapter 2", "As with the preface, so with chapter\n2.", "> [Q1] Source?")
-  with_three_chapters(() => {
+  second = each(
+    "Chapter 2",
+    "As with the preface, so with chapter\n2.",
+    "> [Q1] (p. 30) Source for this quotation?",
+  )
+  with_sent_book(() => {
     _ = output("close Preface Q1")
     first = "Q1: 1978.\nQ2: Smith.\nQ3: pp. 4-9.\n\nI sent the preface yesterday."
     expect read_mail([reply_to(sent_id(0), "{first}\n\n{second}\nQ1: Hume.")]) == """
@@ -785,7 +801,7 @@ test "a turn is pointed out while a chapter that's named after it is open" with 
       {turn_line("Preface")}
       Read 1 message, and found 3 new answers.
       """
-    for number in 1..=2 { _ = output("close 2 {number}") }
+    for number in 1..=3 { _ = output("close 2 {number}") }
     expect output("read in.mbox") == "Read 1 message, and found 0 new answers."
   })
 }
@@ -795,8 +811,8 @@ test "any reply whose answers are passed over is pointed out, while a chapter in
   is_done: [Bool; 3],
   ends_with_copy: Bool,
 ) with scenarios {
-  with_three_chapters(() => {
-    for at, (name, count) in [("1", 3), ("2", 2), ("Preface", 1)] {
+  with_sent_book(() => {
+    for at, (name, count) in [("1", 3), ("2", 3), ("Preface", 1)] {
       if not is_done[at] { continue }
       for number in 1..=count { _ = output("close {name} {number}") }
     }
@@ -823,26 +839,8 @@ test "any reply whose answers are passed over is pointed out, while a chapter in
   })
 }
 
-// Both numbered chapters have Q1 to Q3, and their Q3s are worded alike. All have been sent.
-fn with_twin_chapters(first: Str, second: Str, scene: fn()) {
-  rows = """
-    chapter,number,location,query
-    {first},1,p. 3,1987 or 1978?
-    {first},2,,Smyth or Smith?
-    {first},3,,Page numbers?
-    {second},1,p. 30,Source for this quotation?
-    {second},2,,OK to cut?
-    {second},3,,Page numbers?
-    Preface,1,,Date?
-    """
-  with_queries(rows, () => {
-    _ = output("send")
-    scene()
-  })
-}
-
 test "an answer below another chapter's quoted query closes nothing in this one" with scenarios {
-  with_twin_chapters("1", "2", () => {
+  with_sent_book(() => {
     text = """
       Q3: pp. 4-9.
 
@@ -864,7 +862,7 @@ test "an answer below another chapter's quoted query closes nothing in this one"
 }
 
 test "a quotation that was edited, or that both chapters have, goes by its number" with scenarios {
-  with_twin_chapters("1", "2", () => {
+  with_sent_book(() => {
     text = "> [Q1] ... or 1978?\n\n1978.\n\n> [Q3] Page numbers?\n\npp. 4-9.\n\n> Thank you,\n> Ed"
     expect read_mail([reply_to(sent_id(0), text)]) == """
       Chapter 1: Q1 answered: 1978.
@@ -885,7 +883,9 @@ test "a query that mentions another is answered below its quotation, however tha
 }
 
 test "answers below a titled chapter's number close nothing in this one" with scenarios {
-  with_twin_chapters("1 Ebb", "2 The Flood", () => {
+  rows = four_chapters_csv.replace("\n1,", "\n1 Ebb,").replace("\n2,", "\n2 The Flood,")
+  with_queries(rows, () => {
+    _ = output("send")
     expect read_mail([reply_to(sent_id(0), "Q3: pp. 4-9.\n\nChapter 2\nQ1: Hume.\nQ2: Cut it.")])
       == """
         1 Ebb: Q3 answered: pp. 4-9.
@@ -897,7 +897,7 @@ test "answers below a titled chapter's number close nothing in this one" with sc
 
 test "a reply that's only partly read is pointed out, while what it mentions is open"
     with scenarios {
-  with_twin_chapters("1", "2", () => {
+  with_sent_book(() => {
     expect read_mail([reply_to(sent_id(0), "Q1: 1978.\n[Q2] Smith.\nQ3: pp. 4-9.")]) == """
       Chapter 1: Q1 answered: 1978.
       {check_line("Chapter 1", "it may also answer Q2, Q3")}
@@ -914,7 +914,7 @@ test "a reply that's only partly read is pointed out, while what it mentions is 
 
 test "a copy of a query doesn't mention it, and a later reply may settle one that's mentioned"
     with scenarios {
-  with_twin_chapters("1", "2", () => {
+  with_sent_book(() => {
     inline = """
       I'll look up Q2 today.
 
@@ -936,7 +936,7 @@ test "a copy of a query doesn't mention it, and a later reply may settle one tha
 
       [Q1] (p. 3) 1987 or 1978?
 
-      [Q2] Smyth or Smith?
+      [Q2] Is Smyth the Smith of p. 2?
 
       [Q3] Page
       numbers?
@@ -976,8 +976,8 @@ test "the editor is told of each reply that mentions an open query and gives no 
   replies: [Passages; 2],
   closed: OneToThree?,
 ) with scenarios {
-  wordings: List<Text> = ["(p. 3) 1987 or 1978?", "Smyth or Smith?", "Page numbers?"]
-  with_twin_chapters("1", "2", () => {
+  wordings: List<Text> = ["(p. 3) 1987 or 1978?", "Is Smyth the Smith of p. 2?", "Page numbers?"]
+  with_sent_book(() => {
     if closed is some(number) { _ = output("close 1 {number}") }
     var mail = List<Text>(), meant = List<(Set<Int>, Set<Int>)>()
     for passages in replies {
@@ -1546,7 +1546,7 @@ const urgent_record = `
 fn with_urgent_book(scene: fn()) {
   with_book(() => {
     slow = config_json.replace(`"Tides",`, `"Tides", "cadence": {"first_gap_days": 3650},`)
-    write_file("chaser.json", slow.replace(`"Ed"`, `"Ed Marsh"`).replace(`"Ann"`, `"Ann Lee"`))
+    write_file("chaser.json", slow)
     write_file("chaser-data/book.json", urgent_record)
     cut = reply_to("<first-3@press.example>", "Q1: Cut it.")
     write_file("in.mbox", reply_to("<first-1@press.example>", "Q1: 1978.", id: 1) + cut)
@@ -1719,27 +1719,6 @@ test "nudges and a chase at the same time send each reminder once" with scenario
   })
 }
 
-// The author is Ann Lee, and the chapters' first messages are in the inbox in this order.
-fn with_four_chapters(scene: fn()) {
-  rows = """
-    chapter,number,location,query
-    1,1,p. 3,1987 or 1978?
-    1,2,,Is Smyth the Smith of p. 2?
-    1,3,,Pages?
-    2,1,,Whose is the photo?
-    2,2,,And the map?
-    3,1,,Cut this?
-    3,2,,Source?
-    3,3,,Please reword.
-    Preface,1,,"Date, please?"
-    """
-  with_queries(rows, () => {
-    write_file("chaser.json", config_json.replace(`"Ann"`, `"Ann Lee"`))
-    _ = output("send")
-    scene()
-  })
-}
-
 fn html_reply(parent: Str, source: Str, id: Int) -> Text {
   reply_to(parent, source, id, ["Content-Type: text/html; charset=utf-8"])
 }
@@ -1752,7 +1731,7 @@ fn two_part_reply(parent: Str, plain: Str, source: Str, id: Int) -> Text {
 const formatted = "it has struck-out, raised or lowered text"
 
 test "a new answer whose formatting is lost is pointed out" with scenarios {
-  with_four_chapters(() => {
+  with_sent_book(() => {
     expect read_mail([
       html_reply(sent_id(0), "<div>Q1: He was <s>not</s> there.</div>", id: 1),
       html_reply(
@@ -1832,7 +1811,7 @@ test "a new answer is pointed out just if its reply shows text that's struck out
     if marked.is_seen and (is_struck or (is_shifted and not marked.is_ordinal)) { is_lost = true }
   }
 
-  with_four_chapters(() => {
+  with_sent_book(() => {
     mail = if has_plain_version {
       two_part_reply(sent_id(3), "Q1: Yes.", source, id: 1)
     } else {
@@ -1849,7 +1828,7 @@ const no_answer = "no answer was found in it"
 
 test "a correction is pointed out at its first reading, even if its chapter is done"
     with scenarios {
-  with_four_chapters(() => {
+  with_sent_book(() => {
     expect read_mail([
       reply_to(sent_id(3), "Q1: 1987.", id: 1),
       reply_to(sent_id(3), "Sorry, I was wrong: the date is 1978.", id: 2),
@@ -1893,8 +1872,8 @@ type Happenings = List<Happening> where it.size <= 10
 test "a reply with no answer is pointed out until a reading is saved, and while its chapter is open" (
   happenings: Happenings,
 ) with scenarios {
-  with_four_chapters(() => {
-    for query in ["2 1", "2 2", "Preface 1"] { _ = output("close {query}") }
+  with_sent_book(() => {
+    for query in ["2 1", "2 2", "2 3", "Preface 1"] { _ = output("close {query}") }
     var mail = "", arrived = List<(Answerless, Int?)>(), known = Set<Int>(), is_open = false
     for happening in happenings + [Happening.read(:read), :read(:read)] {
       match happening {
@@ -1927,7 +1906,7 @@ test "a reply with no answer is pointed out until a reading is saved, and while 
 
 test "whatever fails, a reply with no answer is pointed out at least once" with scenarios {
   reading = each(Reading.read, :chase, :nudge)
-  with_four_chapters(() => {
+  with_sent_book(() => {
     _ = output("close Preface 1")
     write_file("in.mbox", reply_to(sent_id(3), "Sorry, it's 1978.", id: 1))
     first = simulate(() => run_command(reading.command))
@@ -1937,7 +1916,7 @@ test "whatever fails, a reply with no answer is pointed out at least once" with 
 
 test "a reply is pointed out again if the report was lost" with scenarios {
   reading = each(Reading.read, :chase, :nudge)
-  with_four_chapters(() => {
+  with_sent_book(() => {
     _ = output("close Preface 1")
     write_file("in.mbox", reply_to(sent_id(3), "Sorry, it's 1978.", id: 1))
     unheard = scenarios.start_command(reading.command, has_piped_output: true)
@@ -1948,7 +1927,7 @@ test "a reply is pointed out again if the report was lost" with scenarios {
 }
 
 test "of two readings at the same time, one points out a new reply" with scenarios {
-  with_four_chapters(() => {
+  with_sent_book(() => {
     _ = output("close Preface 1")
     write_file("in.mbox", reply_to(sent_id(3), "Sorry, it's 1978.", id: 1))
     reports = simulate(only: [], () => tasks.map_index(2, at => output(Reading.all[at].command)))
@@ -1971,7 +1950,7 @@ fn replacement_replies() -> List<Text> {
 }
 
 test "replacement text is kept, or else its answer is pointed out" with scenarios {
-  with_four_chapters(() => {
+  with_sent_book(() => {
     expect read_mail(replacement_replies()) == """
       Chapter 1: Q1 answered: Please change the dates From: 1987 To: 1978
       Chapter 3: Q2 answered: Use this:
@@ -2019,7 +1998,7 @@ test "each new answer that ends with a colon gets a line, after any others about
   }
 
   if has_formatting and has_answer { expected.push(check_line("Chapter 3", formatted)) }
-  with_four_chapters(() => {
+  with_sent_book(() => {
     report = read_mail([html_reply(sent_id(2), source, id: 1)])
     expect report.lines().filter(line => line.contains("check the reply")).join("\n")
       == (expected + cut_off).join("\n")
@@ -2030,7 +2009,7 @@ test "each new answer that ends with a colon gets a line, after any others about
 const cut_short = "The mailbox is cut short, so its last message wasn't read."
 
 test "a message that the export cut off in mid-line adds no answer" with scenarios {
-  with_four_chapters(() => {
+  with_sent_book(() => {
     pages = reply_to(sent_id(0), "Q3: pp. 104-119.", id: 1)
     _ = read_mail([pages])
     expect read_mail([pages.trim_suffix("9.\n\n")])
@@ -2047,7 +2026,7 @@ test "a mailbox that's cut off in mid-line is read as if it lacked its last mess
   has_carriage_returns: Bool,
   reading: Reading,
 ) with scenarios {
-  with_four_chapters(() => {
+  with_sent_book(() => {
     mail = [
       reply_to(sent_id(0), "Q3: pp. 104-119.", id: 1),
       reply_to(sent_id(3), "Not yet.", id: 2),
@@ -2076,7 +2055,7 @@ test "a file with no line break that isn't a mailbox is still an error" with sce
 
 test "wherever a mailbox's only message is cut off in mid-line, the record stays as it was"
     with scenarios {
-  with_four_chapters(() => {
+  with_sent_book(() => {
     before = read_file("chaser-data/book.json")
     message = reply_to(sent_id(0), "Q1: Use this.\n\nFrom the archive.", id: 1)
     for end in 1..message.size {
@@ -2088,7 +2067,7 @@ test "wherever a mailbox's only message is cut off in mid-line, the record stays
 }
 
 test "an answer that was cut at a line's end gives way to the whole one" with scenarios {
-  with_four_chapters(() => {
+  with_sent_book(() => {
     unchanged = reply_to(sent_id(0), "Q2: No change\nis needed.", id: 3)
     pages = reply_to(sent_id(0), "Q3: pp. 104-119.", id: 4)
     _ = read_mail([unchanged.trim_suffix("is needed.\n\n")])
@@ -2107,7 +2086,7 @@ test "an answer that was cut at a line's end gives way to the whole one" with sc
       To: 1978"
       1,2,,Is Smyth the Smith of p. 2?,new,"Author: No change
       is needed."
-      1,3,,Pages?,new,Author: pp. 104-119.
+      1,3,,Page numbers?,new,Author: pp. 104-119.
       3,2,,Source?,new,Author: Use this:
       3,3,,Please reword.,new,"Author: Make it:
 
@@ -2136,7 +2115,7 @@ test "however a reply is cut at its lines' ends, the sheet is as if only the lon
   cuts: Cuts,
   is_set_aside: Bool,
 ) with scenarios {
-  with_four_chapters(() => {
+  with_sent_book(() => {
     headers: List<Text> = ["Content-Transfer-Encoding: quoted-printable"]
     var text = "Q1: pp. 104-11"
     for at, sequel in sequels { text.add(sequel.text.replace("#", "{at}")) }
@@ -2164,7 +2143,7 @@ test "however a reply is cut at its lines' ends, the sheet is as if only the lon
 
 test "a reply's own answers are all kept, even if one is the start of another" with scenarios {
   (first, second) = each(("p. 12", "p. 123"), ("p. 123", "p. 12"), ("No.", "No. Sorry, yes."))
-  with_four_chapters(() => {
+  with_sent_book(() => {
     mail = [reply_to(sent_id(0), "Q1: {first}\nQ1: {second}", id: 1)]
     expect read_mail(mail).ends_with("found 2 new answers.")
     expect read_mail(mail).ends_with("found 0 new answers.")
@@ -2173,15 +2152,15 @@ test "a reply's own answers are all kept, even if one is the start of another" w
 }
 
 test "an answer below two quoted queries on one line closes the second" with scenarios {
-  with_four_chapters(() => {
+  with_sent_book(() => {
     quoted = "> [Q1] (p. 3) 1987 or 1978? [Q2] Is Smyth the Smith of p. 2?"
-    expect read_mail([reply_to(sent_id(0), "{quoted}\n\nYes.\n\n> [Q3] Pages?", id: 1)])
+    expect read_mail([reply_to(sent_id(0), "{quoted}\n\nYes.\n\n> [Q3] Page numbers?", id: 1)])
       == "Chapter 1: Q2 answered: Yes.\nRead 1 message, and found 1 new answer."
   })
 }
 
 test "a signature closes no query" with scenarios {
-  with_four_chapters(() => {
+  with_sent_book(() => {
     expect read_mail([
       reply_to(sent_id(2), "Q1: Cut it.\nQ2:\nQ3:\nAnn", id: 2),
       reply_to(sent_id(1), "Q1: Ann Lee\nQ2:\nAnn Lee drew it.", id: 3),
@@ -2229,8 +2208,8 @@ test "a first paragraph is an answer unless it's only the author's name, on a li
 ) with scenarios {
   typed = signed.text.replace("NAME", author.name).replace("FIRST", author.first_word)
   text = "{placing.above}{if is_upper { unicode.upper(typed) } else { typed }}{placing.below}"
-  with_four_chapters(() => {
-    write_file("chaser.json", config_json.replace("Ann", author.name))
+  with_sent_book(() => {
+    write_file("chaser.json", config_json.replace("Ann Lee", author.name))
     report = read_mail([
       reply_to(sent_id(3), text, id: 1, headers: ["Content-Type: text/plain; charset=utf-8"]),
     ])
