@@ -1,11 +1,16 @@
-// These tests run the real main on a simulated machine.
+// These tests, and those in scenes/, run the real main on a simulated machine. Each file there has
+// the tests of one rule. This one has the books that they start from, and helpers for running
+// commands.
 import csv
 import tasks
-import unicode
-import ./drafts { Part }
 import server/scenarios {
-  CommandResult, check_all_or_nothing, check_concurrent, checkpoint, mail_relay_address, move_clock,
-  OutgoingCall, read_file, run_command, set_peer, write_file,
+  CommandResult, check_all_or_nothing, check_concurrent, mail_relay_address, move_clock, read_file,
+  run_command, set_peer, write_file,
+}
+import ./drafts { Part }
+import ./scenes/mail {
+  check_line, copies_for, html_reply, inbox, mail_from, no_answer, read_mail, reply_to, sent_id,
+  two_part_reply,
 }
 
 const queries_csv = """
@@ -60,7 +65,7 @@ fn with_sent_book(scene: fn()) {
 }
 
 // Runs a command that has to succeed, and returns what it printed.
-fn output(arguments: Str) -> Text {
+pub fn output(arguments: Str) -> Text {
   ran = run_command(arguments)
   expect ran.stderr == "" and ran.exit_code == 0
   ran.stdout.trim_end()
@@ -71,11 +76,6 @@ fn complaint(arguments: Str) -> Text {
   ran = run_command(arguments)
   expect ran.exit_code == 1
   ran.stderr.trim_prefix("chaser: ").trim_end()
-}
-
-// Returns every message that the author has been sent.
-fn inbox() -> List<OutgoingCall> {
-  scenarios.Checkpoint {}.outgoing_calls("MAIL ann@home.example")
 }
 
 test "status lists the loaded queries in order" with scenarios {
@@ -271,38 +271,6 @@ test "wrong settings send nothing" with scenarios {
     expect complaint("send").contains("isn't an email address")
     expect inbox().is_empty()
   })
-}
-
-// Returns an entry for an mbox file.
-fn mail_from(sender: Str, headers: Str, text: Str) -> Text {
-  "From x Mon Mar  1 10:00:00 2027\nFrom: {sender}\nDate: 1 Mar 2027\n{headers}\n\n{text}\n\n"
-}
-
-// Returns the Message-ID of the message at that position in the inbox.
-fn sent_id(position: Int) -> Text { inbox()[position].header("message-id") }
-
-// Returns a reply to the message whose Message-ID is `parent`. It has none itself without an `id`.
-// The author's address has capitals here, which chaser.json lacks.
-fn reply_to(
-  parent: Str,
-  text: Str,
-  id: Int? = none,
-  headers: [Text] = [],
-  sender: Str = "Ann Lee <Ann@Home.example>",
-) -> Text {
-  var fields: List<Text> = ["In-Reply-To: {parent}"]
-  if id is some(number) { fields.push("Message-ID: <r{number}@home.example>") }
-  mail_from(sender, (fields + headers).join("\n"), text)
-}
-
-// Returns the line that points out a reply of the author's.
-fn check_line(heading: Str, reason: Str) -> Text {
-  "{heading}: check the reply from Ann@Home.example (1 Mar 2027): {reason}."
-}
-
-fn read_mail(messages: [Text]) -> Text {
-  write_file("in.mbox", messages.join(""))
-  output("read in.mbox")
 }
 
 test "a reply answers the queries that it names, in its own chapter" with scenarios {
@@ -610,10 +578,6 @@ test "an answer is added again unless it's the last one, the editor's, and stand
     _ = output("answer 1 Q1 1978")
     expect listed_answers() == "Editor: 1978|Reply: 1978|Editor: 1978|Editor: 1978"
   })
-}
-
-fn copies_for(chapter_name: Str) -> Int {
-  inbox().count(mail => mail.header("subject").contains(chapter_name))
 }
 
 test "whatever fails, no first message goes twice, and every one can be answered" with scenarios {
@@ -1719,15 +1683,6 @@ test "nudges and a chase at the same time send each reminder once" with scenario
   })
 }
 
-fn html_reply(parent: Str, source: Str, id: Int) -> Text {
-  reply_to(parent, source, id, ["Content-Type: text/html; charset=utf-8"])
-}
-
-fn two_part_reply(parent: Str, plain: Str, source: Str, id: Int) -> Text {
-  body = "--b\nContent-Type: text/plain\n\n{plain}\n--b\nContent-Type: text/html\n\n{source}\n--b--"
-  reply_to(parent, body, id, ["Content-Type: multipart/alternative; boundary=b"])
-}
-
 const formatted = "it has struck-out, raised or lowered text"
 
 test "a new answer whose formatting is lost is pointed out" with scenarios {
@@ -1823,8 +1778,6 @@ test "a new answer is pointed out just if its reply shows text that's struck out
       == "Preface: Q1 answered: Yes.\n{warning}Read 1 message, and found 1 new answer."
   })
 }
-
-const no_answer = "no answer was found in it"
 
 test "a correction is pointed out at its first reading, even if its chapter is done"
     with scenarios {
