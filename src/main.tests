@@ -4,8 +4,8 @@
 import csv
 import tasks
 import server/scenarios {
-  CommandResult, check_all_or_nothing, check_concurrent, mail_relay_address, move_clock, read_file,
-  run_command, set_peer, write_file,
+  CommandResult, check_concurrent, mail_relay_address, move_clock, read_file, run_command, set_peer,
+  write_file,
 }
 import ./drafts { Part }
 import ./scenes/mail {
@@ -13,7 +13,7 @@ import ./scenes/mail {
   two_part_reply,
 }
 
-const queries_csv = """
+pub const queries_csv = """
   chapter,number,location,query
   1,2,,Is Smyth the Smith of p. 2?
   1,1,p. 3,1987 or 1978?
@@ -44,9 +44,9 @@ const config_json = `
   `
 
 // Runs the scene in a folder whose queries have been loaded.
-fn with_book(scene: fn()) { with_queries(queries_csv, scene) }
+pub fn with_book(scene: fn()) { with_queries(queries_csv, scene) }
 
-fn with_queries(rows: Str, scene: fn()) {
+pub fn with_queries(rows: Str, scene: fn()) {
   settings: [Str] = ["SMTP={mail_relay_address("smtp")}", "TZ=UTC"]
   files: [(Str, [u8])] = [("queries.csv", rows), ("chaser.json", config_json), ("in.mbox", "")]
   scenarios.run(main, autostart: false, settings: settings, files: files, () => {
@@ -72,117 +72,10 @@ pub fn output(arguments: Str) -> Text {
 }
 
 // Runs a command that has to fail, and returns its message.
-fn complaint(arguments: Str) -> Text {
+pub fn complaint(arguments: Str) -> Text {
   ran = run_command(arguments)
   expect ran.exit_code == 1
   ran.stderr.trim_prefix("chaser: ").trim_end()
-}
-
-test "status lists the loaded queries in order" with scenarios {
-  with_book(() => {
-    expect output("status") == """
-      Chapter 1: 2 of 2 open. Not sent yet.
-        Q1  open  not sent  (p. 3) 1987 or 1978?
-        Q2  open  not sent  Is Smyth the Smith of p. 2?
-
-      Preface: 1 of 1 open. Not sent yet.
-        Q1  open  not sent  Please supply a date.
-
-      Open: 3 of 3 queries, in 2 of 2 chapters.
-      """
-  })
-}
-
-test "loading a file again adds and corrects queries" with scenarios {
-  with_book(() => {
-    write_file("queries.csv", queries_csv.replace("1978", "1789") + "\n2,1,,Source?")
-    expect output("load queries.csv") == "Queries: 1 new, 1 corrected, 2 unchanged."
-    expect output("status").contains("1987 or 1789?")
-  })
-}
-
-test "a file with a mistake loads nothing" with scenarios {
-  with_book(() => {
-    before = output("status")
-    write_file("bad.csv", "chapter,number,query\n2,1,Source?\n2,2,\n")
-    expect complaint("load bad.csv") == "bad.csv: line 3: the query is blank"
-    expect complaint("load none.csv") == "\"none.csv\": no such file or folder"
-    expect output("status") == before
-  })
-}
-
-fn respelling(file: Str, earlier: Str, later: Str) -> Text {
-  "{file}: \"{later}\" is nearly the name of the chapter \"{earlier}\". Spell each chapter's name one way"
-}
-
-test "a file that respells a chapter loads nothing" with scenarios {
-  with_queries("chapter,number,location,query\n01,1,p. 3,1987 or 1978?", () => {
-    rows = "chapter,number,location,query\n03,1,,Which edition?\n1,1,p. 3,1987 or 1978?\n"
-    write_file("again.csv", rows)
-    expect complaint("load again.csv") == respelling("again.csv", "01", "1")
-    write_file("again.csv", rows.replace("\n1,", "\n01,"))
-    expect output("load again.csv") == "Queries: 1 new, 0 corrected, 1 unchanged."
-  })
-}
-
-// Different chapters, with a "<" where a word may come, and a "#" where zeros may.
-table Named       | text: Str {
-  one             | "<#1"
-  ten             | "<#10"
-  hundred_and_one | "<#101"
-  eleven          | "<#11"
-  zero            | "<#0"
-  titled          | "<#1 Ebb"
-  lettered        | "Annexe É #1"
-  worded          | "Chapters"
-  like_worded     | "s"
-}
-
-table ChapterWord | text: Str {
-  nothing         | ""
-  whole           | "Chapter "
-  short           | "chap"
-  dotted          | "Ch. "
-}
-
-data Spelling { named: Named, word: ChapterWord, zeros: Bool, is_upper: Bool }
-
-fn Spelling.name(self) -> Text {
-  name = @named.text.replace("<", @word.text).replace("#", if @zeros { "00" } else { "" })
-  if @is_upper { unicode.upper(name) } else { name }
-}
-
-test "a chapter is added just if no other in the book or the file is the same one respelled" (
-  first: Spelling,
-  drawn: Spelling,
-  is_same_chapter: Bool,
-  is_loaded: Bool,
-) with scenarios {
-  second = if is_same_chapter { Spelling { ..drawn, named: first.named } } else { drawn }
-  row = "{first.name()},1,Why?"
-  with_queries("chapter,number,query\n{if is_loaded { row } else { "Index,1,Why?" }}", () => {
-    before = read_file("chaser-data/book.json")
-    rest = if is_loaded { "Index,1,Why?" } else { row }
-    write_file("more.csv", "chapter,number,query\n{rest}\n{second.name()},2,Who?\n")
-    if first.named == second.named and first.name() != second.name() {
-      expect complaint("load more.csv") == respelling("more.csv", first.name(), second.name())
-      expect read_file("chaser-data/book.json") == before
-    } else {
-      expect output("load more.csv") == "Queries: 2 new, 0 corrected, 0 unchanged."
-    }
-  })
-}
-
-test "a book that already has a chapter spelled two ways goes on working" with scenarios {
-  with_book(() => {
-    record = read_file("chaser-data/book.json") else ""
-    write_file("chaser-data/book.json", record.replace("Preface", "Chapter 1"))
-    write_file("more.csv", "chapter,number,query\n1,3,Why?\nChapter 1,2,Who?\n2,1,When?\n")
-    expect output("load more.csv") == "Queries: 3 new, 0 corrected, 0 unchanged."
-    expect output("send").count("Sent the first message") == 3
-    expect read_mail([reply_to(sent_id(1), "> [Q2] Who?\n\nHume.\n\n> Thank you,")])
-      == "Chapter 1: Q2 answered: Hume.\nRead 1 message, and found 1 new answer."
-  })
 }
 
 test "the wrong folder and a wrong command are reported" with scenarios {
@@ -208,21 +101,6 @@ test "a record in which two queries share a number counts as damaged" with scena
   })
 }
 
-test "whatever fails, a file is loaded whole or not at all" with scenarios {
-  with_book(() => {
-    write_file("more.csv", "chapter,number,query\n1,3,Source?\n2,1,Title?\n")
-    check_all_or_nothing("load more.csv", reads: ["status"])
-  })
-}
-
-test "two loads at once lose nothing" with scenarios {
-  with_book(() => {
-    write_file("a.csv", "chapter,number,query\n1,3,Source?\n")
-    write_file("b.csv", "chapter,number,query\n1,4,Title?\n")
-    check_concurrent("load a.csv", "load b.csv", reads: ["status"])
-  })
-}
-
 test "each chapter gets one first message" with scenarios {
   with_book(() => {
     expect output("send Preface") == "Sent the first message for Preface (Q1)."
@@ -241,14 +119,6 @@ test "a dry run sends and saves nothing" with scenarios {
     before = read_file("chaser-data/book.json")
     expect output("send --dry-run").ends_with("Dry run: 2 messages would be sent.")
     expect inbox().is_empty() and read_file("chaser-data/book.json") == before
-  })
-}
-
-test "a query that's been sent keeps its wording" with scenarios {
-  with_book(() => {
-    _ = output("send")
-    write_file("queries.csv", queries_csv.replace("1978", "1789"))
-    expect complaint("load queries.csv").contains("chapter 1 query 1 was sent with other wording")
   })
 }
 
@@ -375,7 +245,7 @@ test "a reply can't put control characters on the editor's terminal" with scenar
 }
 
 // Runs the chaser on each of these days, and returns those on which it sent anything.
-fn chase_daily(first: Int, last: Int) -> List<Int> {
+pub fn chase_daily(first: Int, last: Int) -> List<Int> {
   var days = List<Int>()
   for day in first..=last {
     // The editor doesn't run it at quite the same time each day.
@@ -472,112 +342,10 @@ test "the cadence can be set, within its rules" with scenarios {
   })
 }
 
-test "status shows what's open, and how many times each query has been chased" with scenarios {
-  with_book(() => {
-    _ = output("send")
-    _ = chase_daily(1, 8)
-    _ = read_mail([reply_to(sent_id(0), "Q1: 1978."), reply_to(sent_id(1), "Q1: May.")])
-    write_file("more.csv", "chapter,number,query\n1,3,Source?\n")
-    _ = output("load more.csv")
-    _ = chase_daily(9, 13)
-    expect output("status") == """
-      Chapter 1: 2 of 3 open. Last sent 2027-03-13. Next reminder in 2 days.
-        Q2  open  chased 2 times  Is Smyth the Smith of p. 2?
-        Q3  open  chased 0 times  Source?
-
-      Open: 2 of 4 queries, in 1 of 2 chapters.
-      """
-
-    move_clock(48h)
-    expect output("status --all") == """
-      Chapter 1: 2 of 3 open. Last sent 2027-03-13. A reminder is due.
-        Q1  answered  chased 1 time   (p. 3) 1987 or 1978?
-                                      Reply: 1978.
-        Q2  open      chased 2 times  Is Smyth the Smith of p. 2?
-        Q3  open      chased 0 times  Source?
-
-      Preface: 0 of 1 open. Last sent 2027-03-08. Done.
-        Q1  answered  chased 1 time  Please supply a date.
-                                     Reply: May.
-
-      Open: 2 of 4 queries, in 1 of 2 chapters.
-      """
-  })
-}
-
-test "a query that the editor closes isn't sent or chased" with scenarios {
-  with_book(() => {
-    expect output("close 1 Q2") == "Chapter 1: Q2 is closed."
-    expect output("close Preface 1") == "Preface: Q1 is closed."
-    expect output("send") == "Sent the first message for Chapter 1 (Q1)."
-    _ = output("close 1 1")
-    expect chase_daily(1, 8) == []
-    expect complaint("close 1 9") == "Chapter 1 has no query 9"
-    expect complaint("reopen 1 x") == "Chapter 1 has no query x"
-  })
-}
-
-test "a reopened query is chased until there's a new answer" with scenarios {
-  with_book(() => {
-    _ = output("send Preface")
-    stalling = [
-      reply_to(sent_id(0), "Q1: I'll check."),
-      reply_to(sent_id(0), "Q1: Still checking."),
-    ]
-    _ = read_mail(stalling)
-    expect output("reopen Preface Q1") == "Preface: Q1 is open."
-    expect chase_daily(1, 8) == [7]
-    expect read_mail(stalling + [reply_to(sent_id(1), "Q1: May.")]).contains("Q1 answered: May.")
-    expect chase_daily(9, 14) == []
-  })
-}
-
 // Returns the lines of `status --all` that give an answer.
-fn listed_answers() -> Text {
+pub fn listed_answers() -> Text {
   lines = output("status --all").lines().map(line => line.trim())
   lines.filter(line => line.starts_with("Editor: ") or line.starts_with("Reply: ")).join("|")
-}
-
-test "the editor's answer closes a query, and is shown as the editor's" with scenarios {
-  with_book(() => {
-    expect output("SMTP= answer 1 Q2 ' Yes (by phone)\u{a0}'")
-      == "Chapter 1: Q2 answered: Yes (by phone)"
-    expect output("send 1") == "Sent the first message for Chapter 1 (Q1)."
-    expect output("answer -- 1 2 '- No,\n\nsorry.'") == "Chapter 1: Q2 answered: - No,\n\nsorry."
-    expect listed_answers() == "Editor: Yes (by phone)|Editor: - No, sorry."
-  })
-}
-
-test "a blank answer, or one to a query that isn't there, is refused" with scenarios {
-  with_book(() => {
-    before = read_file("chaser-data/book.json")
-    for text in ["", " \n\t", "\u{a0}\u{200b}"] {
-      expect complaint("answer 1 Q1 '{text}'") == "the answer is blank"
-    }
-
-    expect complaint("answer 1 Q9 Yes") == "Chapter 1 has no query Q9"
-    expect complaint("answer 9 Q1 Yes") == "there's no chapter called 9"
-    expect read_file("chaser-data/book.json") == before
-  })
-}
-
-test "an answer is added again unless it's the last one, the editor's, and standing"
-    with scenarios {
-  with_book(() => {
-    _ = output("send 1")
-    for _ in 0..2 {
-      expect output("answer 1 Q1 1978") == "Chapter 1: Q1 answered: 1978"
-    }
-
-    expect listed_answers() == "Editor: 1978"
-
-    // This reply has no Message-ID, and still isn't taken for the editor's answer.
-    expect read_mail([reply_to(sent_id(0), "Q1: 1978")]).ends_with("found 1 new answer.")
-    _ = output("answer 1 Q1 1978")
-    _ = output("reopen 1 Q1")
-    _ = output("answer 1 Q1 1978")
-    expect listed_answers() == "Editor: 1978|Reply: 1978|Editor: 1978|Editor: 1978"
-  })
 }
 
 test "whatever fails, no first message goes twice, and every one can be answered" with scenarios {
@@ -1005,7 +773,7 @@ data Thread {
   gap: Int = 7,
 }
 
-data Sent { id: Text, day: Int, listed: List<Int> }
+pub data Sent { id: Text, day: Int, listed: List<Int> }
 
 data Model {
   threads: List<Thread>,
