@@ -4,13 +4,11 @@
 import csv
 import tasks
 import server/scenarios {
-  CommandResult, check_concurrent, mail_relay_address, move_clock, read_file, run_command, set_peer,
-  write_file,
+  check_concurrent, mail_relay_address, move_clock, read_file, run_command, write_file,
 }
 import ./drafts { Part }
 import ./scenes/mail {
-  check_line, copies_for, html_reply, inbox, mail_from, no_answer, read_mail, reply_to, sent_id,
-  two_part_reply,
+  check_line, html_reply, inbox, mail_from, no_answer, read_mail, reply_to, sent_id, two_part_reply,
 }
 
 pub const queries_csv = """
@@ -497,7 +495,7 @@ test "a copy of a query doesn't mention it, and a later reply may settle one tha
   })
 }
 
-type OneToThree = Int where 1 <= it <= 3
+pub type OneToThree = Int where 1 <= it <= 3
 
 // Something that a reply may have, about the query "[Q#] WORDING".
 table Passage | text: Str                                | mentions: Bool | answers: Bool | stops_reading: Bool {
@@ -553,193 +551,6 @@ test "the editor is told of each reply that mentions an open query and gives no 
 
     expect read_mail(mail).lines().filter(line => line.contains("check the reply")).join("\n")
       == expected.join("\n")
-  })
-}
-
-type Wait = Int where 0 <= it <= 8
-type Server = working | refusing | silent  // A silent one takes a message, and never says so.
-
-table Nudged | names: Str {
-  first      | "1"
-  preface    | "Preface"
-  both       | "Preface 1 Preface"
-}
-
-// A Bool picks the Preface, and not Chapter 1.
-type Step =
-  | load(Bool, OneToThree)
-  | send(Server)
-  | chase(Wait, Server)
-  | nudge(Wait, Nudged, Server)
-  | reply(to_sent: u8, OneToThree)
-  | mark(Bool, OneToThree, is_closed: Bool)
-
-type Steps = List<Step> where it.size <= 24
-
-// A chapter as the spec describes it, with the usual cadence.
-data Thread {
-  name: Text,
-  heading: Text,
-  is_open: Map<Int, Bool>,
-  sent: List<Sent> = [],
-  gap: Int = 7,
-}
-
-pub data Sent { id: Text, day: Int, listed: List<Int> }
-
-data Model {
-  threads: List<Thread>,
-  today: Int = 0,
-  delivered: List<(Int, Int)> = [],  // each message's thread, and its position there
-  unread: List<(Int, Int)> = [],     // each good answer's thread and query
-  mailbox: Text = "",
-}
-
-fn Thread.open(self) -> List<Int> {
-  @is_open.keys().filter(number => @is_open.get(number) == true).sorted()
-}
-
-// Runs `send`, `chase` or `nudge`, and checks that the author gets just the messages that are due.
-fn Model.run_sending(edit self, command: Str, server: Server) {
-  set_peer(
-    "smtp",
-    match server {
-      :working => :ok
-      :refusing => :down
-      :silent => :drop
-    },
-    optional: true,
-  )
-  ran = run_command(command)
-  var is_stopped = false, passed_over = List<Text>()
-  for at, edit thread in @threads {
-    is_nudged = command.starts_with("nudge") and command.words().has(thread.name)
-    is_due = match thread.sent.last() {
-      none => command == "send"
-      some(last) if is_nudged => @today - last.day >= 2
-      some(last) => command.starts_with("chase") and @today - last.day >= thread.gap
-    }
-
-    if is_nudged and thread.open().is_empty() {
-      passed_over.push("{thread.heading}: nothing is open.")
-    } else if is_nudged and thread.sent.is_empty() {
-      passed_over.push("{thread.heading}: not sent yet.")
-    } else if is_nudged and not is_due {
-      wait = if thread.sent.last()?.day == @today { "2 days" } else { "1 day" }
-      passed_over.push(
-        "{thread.heading}: too soon after its last message. It can be nudged in {wait}."
-      )
-    }
-
-    if is_stopped or not is_due or thread.open().is_empty() { continue }
-    is_stopped = server is not :working
-    if server is :refusing { continue }
-
-    mail = inbox()[@delivered.size]
-    expect mail.header("subject").contains(thread.heading)
-    expect [1, 2, 3].filter(number => mail.body.contains("[Q{number}]")) == thread.open()
-    if thread.sent.first() is some(original) {
-      expect mail.header("in-reply-to") == original.id and mail.header("references") == original.id
-      waited = @today - thread.sent[thread.sent.size - 1].day
-      thread.gap = max(min(7 - 2 * thread.sent.size, waited - 2), 2)
-    } else {
-      expect not mail.text.contains("In-Reply-To")
-    }
-
-    @delivered.push((at, thread.sent.size))
-    thread.sent.push(Sent { id: mail.header("message-id"), day: @today, listed: thread.open() })
-  }
-
-  expect inbox().size == @delivered.size
-  expect ran.exit_code == if is_stopped { 1 } else { 0 }
-  after_report = ran.stdout.cut_text("\nRead ").1 else ran.stdout
-  expect after_report.lines().filter(line => line.contains(": ")).join("\n")
-    == passed_over.join("\n")
-}
-
-// Lets the days pass, and exports the mailbox for a command that's about to read it.
-fn Model.export_after(edit self, days: Wait) {
-  move_clock(24h * days)
-  @today += days
-  for (at, number) in @unread { @threads[at].is_open[number] = false }
-  @unread.clear()
-  write_file("in.mbox", @mailbox)
-}
-
-fn Model.take_step(edit self, step: Step) {
-  match step {
-    :load(is_preface, number) => {
-      edit thread = @threads[if is_preface { 1 } else { 0 }]
-      if thread.is_open.has(number) { return }
-      write_file("more.csv", "chapter,number,query\n{thread.name},{number},Why?\n")
-      _ = output("load more.csv")
-      thread.is_open[number] = true
-    }
-    :send(server) => @run_sending("send", server)
-    :chase(days, server) => {
-      @export_after(days)
-      @run_sending("chase in.mbox", server)
-    }
-    :nudge(days, nudged, server) => {
-      @export_after(days)
-      @run_sending("nudge in.mbox {nudged.names}", server)
-    }
-    :reply(to_sent, number) => {
-      if @delivered.is_empty() { return }
-      sent = Int(to_sent) % @delivered.size
-      @mailbox.add(reply_to(sent_id(sent), "Q{number}: See note {@mailbox.size}."))
-      (at, position) = @delivered[sent]
-      if @threads[at].sent[..position + 1].any(message => message.listed.has(number)) {
-        @unread.push((at, number))
-      }
-    }
-    :mark(is_preface, number, is_closed) => {
-      edit thread = @threads[if is_preface { 1 } else { 0 }]
-      if not thread.is_open.has(number) { return }
-      _ = output("{if is_closed { "close" } else { "reopen" }} {thread.name} {number}")
-      thread.is_open[number] = not is_closed
-    }
-  }
-}
-
-// Checks each query's row in the summary.
-fn Model.check_status(self) {
-  var expected = List<Text>()
-  for thread in @threads {
-    for number in thread.is_open.keys().sorted() {
-      times = thread.sent.count(message => message.listed.has(number))
-      state = if thread.open().has(number) { "open" } else { "answered" }
-      expected.push(
-        "Q{number} {state} {if times == 0 { "not sent" } else { "chased {times - 1}" }}"
-      )
-    }
-  }
-
-  rows = output("status --all").lines().filter(line => line.starts_with("  Q"))
-  expect rows.map(row => row.words().list()[..4].join(" ")) == expected
-}
-
-test "the author's inbox and the summary agree with a plain model of the book" (steps: Steps)
-    with scenarios {
-  with_book(() => {
-    var model = Model {
-      threads: [
-        Thread { name: "1", heading: "Chapter 1", is_open: Map.of_pairs([(1, true), (2, true)]) },
-        Thread { name: "Preface", heading: "Preface", is_open: Map.of_pairs([(1, true)]) },
-      ],
-    }
-
-    // The ending shows whatever the steps have left in the record.
-    ending: List<Step> = [
-      :send(:working),
-      :chase(6, :working),
-      :chase(1, :working),
-      :chase(5, :working),
-    ]
-    for step in steps + ending {
-      model.take_step(step)
-      model.check_status()
-    }
   })
 }
 
@@ -1058,208 +869,6 @@ test "each sheet agrees with a plain model of the answers" (events: Events) with
         :handover(has_all) => check_handover(edit queries, "{at}.csv", has_all)
       }
     }
-  })
-}
-
-const urgent_record = `
-  {"chapters": [
-    {"name": "Preface", "queries": [{"number": 1, "location": "", "text": "Date, please?"}],
-      "messages": [
-        {"id": "first-preface@press.example", "subject": "Tides, Preface: copyeditor's queries",
-          "sent_on": "2016-03-07", "listed": [1], "is_confirmed": true},
-        {"id": "second-preface@press.example", "subject": "Re: Tides, Preface: copyeditor's queries",
-          "sent_on": "2026-03-05", "listed": [1], "is_confirmed": true}]},
-    {"name": "1", "queries": [
-      {"number": 1, "location": "p. 3", "text": "1987 or 1978?"},
-      {"number": 2, "location": "", "text": "Smyth or Smith?"},
-      {"number": 3, "location": "p. 9", "text": "Whose is the map?"}],
-      "messages": [{"id": "first-1@press.example", "subject": "Tides, Chapter 1: copyeditor's queries",
-        "sent_on": "2026-03-02", "listed": [1, 2], "is_confirmed": true}]},
-    {"name": "2", "queries": [{"number": 1, "location": "", "text": "Source?"}],
-      "messages": [{"id": "first-2@press.example", "subject": "Tides, Chapter 2: copyeditor's queries",
-        "sent_on": "2015-03-02", "listed": [1], "is_confirmed": true}]},
-    {"name": "3", "queries": [{"number": 1, "location": "", "text": "OK to cut?"}],
-      "messages": [{"id": "first-3@press.example", "subject": "Tides, Chapter 3: copyeditor's queries",
-        "sent_on": "2026-03-02", "listed": [1], "is_confirmed": true}]},
-    {"name": "4", "queries": [{"number": 1, "location": "", "text": "Page numbers?"}], "messages": []},
-    {"name": "Index", "queries": [{"number": 1, "location": "", "text": "Run in?", "is_answered": true}],
-      "messages": []}]}
-  `
-
-// Only Chapter 2's reminder is due. The mailbox answers Chapter 1's Q1, and all of Chapter 3.
-fn with_urgent_book(scene: fn()) {
-  with_book(() => {
-    slow = config_json.replace(`"Tides",`, `"Tides", "cadence": {"first_gap_days": 3650},`)
-    write_file("chaser.json", slow)
-    write_file("chaser-data/book.json", urgent_record)
-    cut = reply_to("<first-3@press.example>", "Q1: Cut it.")
-    write_file("in.mbox", reply_to("<first-1@press.example>", "Q1: 1978.", id: 1) + cut)
-    scene()
-  })
-}
-
-const urgent_report = """
-  Chapter 1: Q1 answered: 1978.
-  Chapter 3: Q1 answered: Cut it.
-  Read 2 messages, and found 2 new answers.
-  """
-
-// Returns what a dry run shows of a reminder.
-fn previewed(heading: Str, original: Str, middle: Str) -> Text {
-  """
-    To: ann@home.example
-    Subject: Re: Tides, {heading}: copyeditor's queries
-    In-Reply-To: <{original}@press.example>
-    References: <{original}@press.example>
-
-    Dear Ann Lee,
-
-    {middle}
-
-    To answer, reply to this message, and begin a line with the
-    query's number and a colon, as in "Q#: your answer". Please answer
-    each chapter in its own reply.
-
-    Thank you,
-    Ed Marsh
-
-    """
-}
-
-test "a dry run of a nudge shows the named chapters' reminders, in the book's order"
-    with scenarios {
-  preface = previewed(
-    "Preface",
-    "first-preface",
-    """
-      This is reminder 2 about Tides, Preface, which still has 1 query
-      waiting for your answer. I first wrote on 2016-03-07.
-
-      [Q1] Date, please?
-      """,
-  )
-  first = previewed(
-    "Chapter 1",
-    "first-1",
-    """
-      This is reminder 1 about Tides, Chapter 1, which still has 2
-      queries waiting for your answer. I first wrote on 2026-03-02.
-
-      [Q2] Smyth or Smith?
-
-      [Q3] New: (p. 9) Whose is the map?
-      """,
-  )
-  second = previewed(
-    "Chapter 2",
-    "first-2",
-    """
-      This is reminder 1 about Tides, Chapter 2, which still has 1 query
-      waiting for your answer. I first wrote on 2015-03-02.
-
-      [Q1] Source?
-      """,
-  )
-  passed_over = "Chapter 3: nothing is open.\nChapter 4: not sent yet.\nIndex: nothing is open."
-  with_urgent_book(() => {
-    expect output("nudge in.mbox 1 --dry-run")
-      == "{urgent_report}\n{first}\nDry run: 1 message would be sent."
-    expect output("nudge in.mbox 2 Preface 2 --dry-run")
-      == "{urgent_report}\n{preface}\n{second}\nDry run: 2 messages would be sent."
-    expect output("nudge in.mbox Index 4 3 1 --dry-run")
-      == "{urgent_report}\n{passed_over}\n{first}\nDry run: 1 message would be sent."
-    expect output("nudge in.mbox 4 4 --dry-run")
-      == "{urgent_report}\nChapter 4: not sent yet.\nDry run: 0 messages would be sent."
-    expect output("chase in.mbox --dry-run")
-      == "{urgent_report}\n{second}\nDry run: 1 message would be sent."
-    expect inbox().is_empty() and read_file("chaser-data/book.json") == urgent_record
-  })
-}
-
-test "a nudge with a wrong name, no name or no mailbox reads and sends nothing" with scenarios {
-  with_urgent_book(() => {
-    expect run_command("nudge in.mbox 1 Glossary")
-      == CommandResult { exit_code: 1, stderr: "chaser: there's no chapter called Glossary\n" }
-    expect run_command("nudge in.mbox") is CommandResult { exit_code: 2, stdout: "", .. }
-    for options in ["", " --dry-run"] {
-      ran = run_command("nudge missing.mbox 1{options}")
-      expect ran.exit_code == 1 and ran.stdout == "" and ran.stderr.contains("missing.mbox")
-    }
-
-    expect inbox().is_empty() and read_file("chaser-data/book.json") == urgent_record
-  })
-}
-
-test "a nudge sends just the named chapters' reminders, and keeps every answer" with scenarios {
-  with_urgent_book(() => {
-    expect output("nudge in.mbox 4") == """
-      {urgent_report}
-      Chapter 4: not sent yet.
-      Nothing is due to be sent.
-      """
-    expect output("nudge in.mbox 3 1 1") == """
-      Read 2 messages, and found 0 new answers.
-      Chapter 3: nothing is open.
-      Sent reminder 1 for Chapter 1 (Q2, Q3).
-      """
-    expect inbox().map(mail => mail.header("in-reply-to")) == ["<first-1@press.example>"]
-    expect output("status").contains("Q2  open  chased 1 time ")
-    expect read_mail([reply_to(sent_id(0), "Q3: Mercator's.")])
-      .starts_with("Chapter 1: Q3 answered")
-  })
-}
-
-test "a nudge waits for the floor, and the cadence goes on from it" with scenarios {
-  with_book(() => {
-    _ = output("send 1")
-    too_soon = "Chapter 1: too soon after its last message. It can be nudged in"
-    expect output("nudge in.mbox 1").ends_with("{too_soon} 2 days.\nNothing is due to be sent.")
-    move_clock(24h)
-    expect output("nudge in.mbox 1 --dry-run")
-      .ends_with("{too_soon} 1 day.\nDry run: 0 messages would be sent.")
-    move_clock(24h * 5)
-    expect output("nudge in.mbox 1").ends_with("Sent reminder 1 for Chapter 1 (Q1, Q2).")
-    expect output("nudge in.mbox 1").ends_with("{too_soon} 2 days.\nNothing is due to be sent.")
-
-    // That gap was 6 days, so the next is 4 and not the usual 5.
-    expect chase_daily(1, 8) == [4, 6, 8]
-  })
-}
-
-test "a chapter that a nudge passes over isn't sent when the run goes past midnight"
-    with scenarios {
-  with_book(() => {
-    _ = output("send 1")
-    move_clock(24h)
-    _ = output("send Preface")
-    move_clock(24h + 14h + 59m + 50s)  // It's now 10 seconds to midnight.
-    set_peer("smtp", :slow(20s))
-    expect output("nudge in.mbox 1 Preface")
-      .ends_with("It can be nudged in 1 day.\nSent reminder 1 for Chapter 1 (Q1, Q2).")
-    expect output("nudge in.mbox Preface").ends_with("Sent reminder 1 for Preface (Q1).")
-  })
-}
-
-test "whatever fails, a nudge that's run again doesn't remind the author twice" with scenarios {
-  with_book(() => {
-    _ = output("send")
-    write_file("in.mbox", reply_to(sent_id(0), "Q1: 1978."))
-    move_clock(24h * 3)
-    _ = simulate(() => run_command("nudge in.mbox 1"))
-    _ = output("nudge in.mbox 1")
-    expect copies_for("Chapter 1") <= 2 and copies_for("Preface") == 1
-    expect copies_for("Chapter 1") == 2 or output("status").contains("didn't confirm")
-    expect inbox()[2..].all(mail => not mail.body.contains("[Q1]"))
-  })
-}
-
-test "nudges and a chase at the same time send each reminder once" with scenarios {
-  with_book(() => {
-    _ = output("send")
-    move_clock(24h * 7)
-    commands: List<Text> = ["nudge in.mbox 1", "chase in.mbox", "nudge in.mbox 1 Preface"]
-    _ = simulate(only: [], () => tasks.map_index(3, at => output(commands[at])))
-    expect copies_for("Chapter 1") == 2 and copies_for("Preface") == 2
   })
 }
 

@@ -1,6 +1,6 @@
 // The editor's own `close`, `answer` and `reopen`.
 import server/scenarios { read_file }
-import ../main { Sent, chase_daily, complaint, listed_answers, output, with_book }
+import ../main { chase_daily, complaint, listed_answers, output, with_book }
 import ./mail { read_mail, reply_to, sent_id }
 
 test "a query that the editor closes isn't sent or chased" with scenarios {

@@ -1,6 +1,6 @@
 // `send` gives each chapter one first message, whatever fails.
 import server/scenarios { read_file, run_command, set_peer, write_file }
-import ../main { Sent, complaint, config_json, output, with_book }
+import ../main { complaint, config_json, output, with_book }
 import ./mail { copies_for, inbox, read_mail, reply_to, sent_id }
 
 test "each chapter gets one first message" with scenarios {

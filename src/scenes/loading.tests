@@ -1,7 +1,7 @@
 // `load` adds and corrects queries, and takes a file whole or not at all.
 import unicode
 import server/scenarios { check_all_or_nothing, check_concurrent, read_file, write_file }
-import ../main { Sent, complaint, output, queries_csv, with_book, with_queries }
+import ../main { complaint, output, queries_csv, with_book, with_queries }
 import ./mail { read_mail, reply_to, sent_id }
 
 test "loading a file again adds and corrects queries" with scenarios {

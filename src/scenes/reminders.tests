@@ -1,7 +1,7 @@
 // `chase` sends each reminder once, when it falls due.
 import tasks
 import server/scenarios { move_clock, read_file, run_command, write_file }
-import ../main { Sent, chase_daily, complaint, config_json, output, with_book }
+import ../main { chase_daily, complaint, config_json, output, with_book }
 import ./mail { copies_for, inbox, reply_to, sent_id }
 
 test "reminders come closer together, in the chapter's thread, until all is answered"
