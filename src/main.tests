@@ -3,9 +3,8 @@
 // commands.
 import tasks
 import server/scenarios { mail_relay_address, move_clock, read_file, run_command, write_file }
-import ./drafts { Part }
 import ./scenes/mail {
-  check_line, html_reply, inbox, mail_from, no_answer, read_mail, reply_to, sent_id, two_part_reply,
+  check_line, html_reply, inbox, no_answer, read_mail, reply_to, sent_id, two_part_reply,
 }
 
 pub const queries_csv = """
@@ -16,7 +15,7 @@ pub const queries_csv = """
   """
 
 // The Q3s of Chapters 1 and 2 are worded alike.
-const four_chapters_csv = """
+pub const four_chapters_csv = """
   chapter,number,location,query
   1,1,p. 3,1987 or 1978?
   1,2,,Is Smyth the Smith of p. 2?
@@ -52,7 +51,7 @@ pub fn with_queries(rows: Str, scene: fn()) {
 }
 
 // Runs the scene once four chapters have been sent. Their messages are in the inbox in their order.
-fn with_sent_book(scene: fn()) {
+pub fn with_sent_book(scene: fn()) {
   with_queries(four_chapters_csv, () => {
     _ = output("send")
     scene()
@@ -96,107 +95,6 @@ test "a record in which two queries share a number counts as damaged" with scena
   })
 }
 
-test "a reply answers the queries that it names, in its own chapter" with scenarios {
-  with_book(() => {
-    _ = output("send")
-    expect read_mail([reply_to(sent_id(0), "Q1: 1978.")]) == """
-      Chapter 1: Q1 answered: 1978.
-      Read 1 message, and found 1 new answer.
-      """
-    expect output("read in.mbox") == "Read 1 message, and found 0 new answers."
-    expect output("status").contains("Chapter 1: 1 of 2 open")
-    expect output("status").contains("Preface: 1 of 1 open")
-  })
-}
-
-test "a reply to the editor's own follow-up counts, by its References" with scenarios {
-  with_book(() => {
-    _ = output("send")
-    headers = "In-Reply-To: <own@press.example>\nReferences: {sent_id(1)} <own@press.example>"
-    expect read_mail([mail_from("ann@home.example", headers, "Q1: May.")])
-      .contains("Preface: Q1 answered")
-  })
-}
-
-test "a reply that refers to two chapters answers only the one that it replies to" with scenarios {
-  with_book(() => {
-    _ = output("send")
-    ids = inbox().map(mail => mail.header("message-id"))
-    headers = each("In-Reply-To: {ids[1]}\nReferences: {ids[0]}", "References: {ids[0]} {ids[1]}")
-    expect read_mail([mail_from("ann@home.example", headers, "Q1: May.")])
-      == "Preface: Q1 answered: May.\nRead 1 message, and found 1 new answer."
-  })
-}
-
-test "a sender who only looks like the author answers nothing" with scenarios {
-  sender = each(
-    `"ann@home.example" <bob@else.example>`,
-    "bob@else.example (ann@home.example)",
-    "joann@home.example",
-    "ann@home.example.else.example",
-    "",
-  )
-  with_book(() => {
-    _ = output("send")
-    expect read_mail([reply_to(sent_id(0), "Q1: 1978.", sender: sender)])
-      .ends_with("that isn't the author's address.\nRead 1 message, and found 0 new answers.")
-  })
-}
-
-test "only the author's own reply to one of the chaser's messages counts" with scenarios {
-  with_book(() => {
-    _ = output("send")
-    id = sent_id(0)
-    expect read_mail([
-      mail_from(
-        "ann@home.example",
-        "Subject: Re: {inbox()[0].header("subject")}",
-        "Q1: 1978. {id}",
-      ),
-      reply_to(id.replace("<", "<x"), "Q1: 1978."),
-      reply_to(id, "Q1: away", headers: ["Auto-Submitted: auto-replied"]),
-      reply_to(id, "Q1: could you check?", sender: "ed@press.example"),
-    ]) == "Read 4 messages, and found 0 new answers."
-  })
-}
-
-test "the editor is told of replies that couldn't be used, while the chapter is open"
-    with scenarios {
-  with_book(() => {
-    _ = output("send")
-    unclear = [
-      reply_to(sent_id(1), "Next week!"),
-      reply_to(sent_id(1), "Q8: May."),
-      reply_to(sent_id(1), "Q1: May.", sender: "ann@work.example"),
-    ]
-    expect read_mail(unclear) == """
-      Preface: check the reply from Ann@Home.example (1 Mar 2027): no answer was found in it.
-      Preface: check the reply from Ann@Home.example (1 Mar 2027): it answers Q8, which it wasn't asked.
-      Preface: check the reply from ann@work.example (1 Mar 2027): that isn't the author's address.
-      Read 3 messages, and found 0 new answers.
-      """
-
-    write_file(
-      "chaser.json",
-      config_json.replace(`"Ann Lee",`, `"Ann Lee", "other_emails": ["ann@work.example"],`),
-    )
-
-    // The first has no answer and no Message-ID, so it's always pointed out.
-    expect read_mail(unclear) == """
-      Preface: Q1 answered: May.
-      Preface: check the reply from Ann@Home.example (1 Mar 2027): no answer was found in it.
-      Read 3 messages, and found 1 new answer.
-      """
-  })
-}
-
-test "a reply can't put control characters on the editor's terminal" with scenarios {
-  with_book(() => {
-    _ = output("send")
-    expect read_mail([reply_to(sent_id(0), "Q1: \u{1b}[2J")]).contains("answered: \u{fffd}[2J")
-  })
-}
-
 // Runs the chaser on each of these days, and returns those on which it sent anything.
 pub fn chase_daily(first: Int, last: Int) -> List<Int> {
   var days = List<Int>()
@@ -215,49 +113,6 @@ pub fn chase_daily(first: Int, last: Int) -> List<Int> {
 pub fn listed_answers() -> Text {
   lines = output("status --all").lines().map(line => line.trim())
   lines.filter(line => line.starts_with("Editor: ") or line.starts_with("Reply: ")).join("|")
-}
-
-test "an answer meant for another chapter closes nothing in this one" with scenarios {
-  with_book(() => {
-    _ = output("send")
-    _ = read_mail([reply_to(sent_id(0), "Chapter 1\nQ2: Yes.\n\nPreface\nQ1: May.")])
-    expect output("status").contains("Q1  open  chased 0 times  (p. 3)")
-    expect output("status").contains("Open: 2 of 3 queries")
-  })
-}
-
-test "answers after a turn to another chapter close nothing" with scenarios {
-  turn = each("\nChapter 2 answers:", "\nCh. 2", "\nNow for chapter 2.", "Ch. 2 (The Flood)")
-  with_sent_book(() => {
-    report = read_mail([reply_to(sent_id(0), "Q3: pp. 4-9.\n{turn}\nQ1: Hume.\nQ2: Cut it.")])
-    expect report.starts_with("Chapter 1: Q3 answered: pp. 4-9.\n")
-    expect output("status").contains("Chapter 1: 2 of 3 open")
-    expect output("status").contains("Open: 9 of 10 queries")
-  })
-}
-
-test "a mention in an answer isn't a turn, and a turn hides no unlabeled answer" with scenarios {
-  with_sent_book(() => {
-    text = """
-      Chapter 1 answers, as I have no chapter 20 yet:
-
-      Q1: 1978, the date that I
-      also give in chapter 2, near the end.
-      Q2: Smith.
-
-      I'll do chapter 2 next week.
-
-      Ann
-      """
-    inline =
-      "Answers below, with chapter 2 to follow.\n\n> [Q3] Page numbers?\n\npp. 4-9.\n\n> Thank you,"
-    expect read_mail([reply_to(sent_id(0), text), reply_to(sent_id(0), inline)]) == """
-      Chapter 1: Q1 answered: 1978, the date that I also give in chapter 2, near the end.
-      Chapter 1: Q2 answered: Smith.
-      Chapter 1: Q3 answered: pp. 4-9.
-      Read 2 messages, and found 3 new answers.
-      """
-  })
 }
 
 test "an old answer doesn't close a reopened query when a turn has come to shorten it"
@@ -285,121 +140,6 @@ test "an answer that an export cut short doesn't close a reopened query once it'
   })
 }
 
-fn turn_line(heading: Str, from: Str = "Chapter 1") -> Text {
-  check_line(from, "it turns to {heading}, and the answers after that weren't taken")
-}
-
-test "the editor is told once of a reply whose answers were passed over" with scenarios {
-  turn = each("\nChapter 2", "\nChapter 2 answers:", "Ch. 2 (The Flood)")
-  with_sent_book(() => {
-    expect read_mail([reply_to(sent_id(0), "Q3: pp. 4-9.\n{turn}\nQ1: Hume.\nQ2: Cut it.")]) == """
-      Chapter 1: Q3 answered: pp. 4-9.
-      {turn_line("Chapter 2")}
-      Read 1 message, and found 1 new answer.
-      """
-    expect output("chase in.mbox").starts_with("{turn_line("Chapter 2")}\nRead 1 message")
-  })
-}
-
-test "the first chapter that's named is given, in place of \"no answer was found\"" with scenarios {
-  with_sent_book(() => {
-    text = "I began with the preface, and will do chapter 2 later.\n\nQ1: 3 May 2023."
-    expect read_mail([reply_to(sent_id(0), text)])
-      == "{turn_line("Preface")}\nRead 1 message, and found 0 new answers."
-  })
-}
-
-test "a turn is pointed out until both chapters have dropped out" with scenarios {
-  with_sent_book(() => {
-    text = "Q1: 1978.\nQ2: Smith.\nQ3: pp. 4-9.\n\nPreface\nQ1: 3 May 2023."
-    expect read_mail([reply_to(sent_id(0), text)]) == """
-      Chapter 1: Q1 answered: 1978.
-      Chapter 1: Q2 answered: Smith.
-      Chapter 1: Q3 answered: pp. 4-9.
-      {turn_line("Preface")}
-      Read 1 message, and found 3 new answers.
-      """
-    expect output("close Preface Q1") == "Preface: Q1 is closed."
-    expect output("read in.mbox") == "Read 1 message, and found 0 new answers."
-  })
-}
-
-test "a turn is pointed out while a chapter that's named after it is open" with scenarios {
-  second = each(
-    "Chapter 2",
-    "As with the preface, so with chapter\n2.",
-    "> [Q1] (p. 30) Source for this quotation?",
-  )
-  with_sent_book(() => {
-    _ = output("close Preface Q1")
-    first = "Q1: 1978.\nQ2: Smith.\nQ3: pp. 4-9.\n\nI sent the preface yesterday."
-    expect read_mail([reply_to(sent_id(0), "{first}\n\n{second}\nQ1: Hume.")]) == """
-      Chapter 1: Q1 answered: 1978.
-      Chapter 1: Q2 answered: Smith.
-      Chapter 1: Q3 answered: pp. 4-9.
-      {turn_line("Preface")}
-      Read 1 message, and found 3 new answers.
-      """
-    for number in 1..=3 { _ = output("close 2 {number}") }
-    expect output("read in.mbox") == "Read 1 message, and found 0 new answers."
-  })
-}
-
-test "any reply whose answers are passed over is pointed out, while a chapter in it is open" (
-  parts: List<Part>,
-  is_done: [Bool; 3],
-  ends_with_copy: Bool,
-) with scenarios {
-  with_sent_book(() => {
-    for at, (name, count) in [("1", 3), ("2", 3), ("Preface", 1)] {
-      if not is_done[at] { continue }
-      for number in 1..=count { _ = output("close {name} {number}") }
-    }
-
-    ending = if ends_with_copy { "> [Q2] OK to cut?" } else { "" }
-    first = read_mail([reply_to(sent_id(0), drafts.write(parts) + ending, id: 1)])
-    second = output("read in.mbox")
-    copied: List<Text> = if ends_with_copy { ["Chapter 2"] } else { [] }
-    concerned = ["Chapter 1"] + parts.flat_map(part => part.names()) + copied
-    status = output("status")  // It lists only the chapters that have an open query.
-    is_open = concerned.any(heading => status.contains("{heading}:"))
-    var turn = copied.first()
-    for at, part in parts {
-      heading = part.turns_to() else continue
-      if ends_with_copy or parts[at..].any(later => later is :labeled(_)) { turn = heading }
-      break
-    }
-
-    is_answerless = drafts.answered(parts).is_empty()
-    for (report, is_given) in [(first, is_open or is_answerless), (second, is_open)] {
-      expect report.lines().filter(line => line.contains("it turns to")).join("\n")
-        == if is_given and turn is some(heading) { turn_line(heading) } else { "" }
-    }
-  })
-}
-
-test "an answer below another chapter's quoted query closes nothing in this one" with scenarios {
-  with_sent_book(() => {
-    text = """
-      Q3: pp. 4-9.
-
-      > [Q1] (p. 30) Source for this
-      > quotation?
-
-      Hume.
-
-      > [Q2] OK to cut?
-
-      Cut it.
-      """
-    expect read_mail([reply_to(sent_id(0), text)]) == """
-      Chapter 1: Q3 answered: pp. 4-9.
-      {turn_line("Chapter 2")}
-      Read 1 message, and found 1 new answer.
-      """
-  })
-}
-
 test "a quotation that was edited, or that both chapters have, goes by its number" with scenarios {
   with_sent_book(() => {
     text = "> [Q1] ... or 1978?\n\n1978.\n\n> [Q3] Page numbers?\n\npp. 4-9.\n\n> Thank you,\n> Ed"
@@ -418,19 +158,6 @@ test "a query that mentions another is answered below its quotation, however tha
     text = "> [Q1] Same man as in\n> [Q2] below?\n\nYes.\n\n> Thank you,"
     expect read_mail([reply_to(sent_id(0), text)])
       == "Chapter 1: Q1 answered: Yes.\nRead 1 message, and found 1 new answer."
-  })
-}
-
-test "answers below a titled chapter's number close nothing in this one" with scenarios {
-  rows = four_chapters_csv.replace("\n1,", "\n1 Ebb,").replace("\n2,", "\n2 The Flood,")
-  with_queries(rows, () => {
-    _ = output("send")
-    expect read_mail([reply_to(sent_id(0), "Q3: pp. 4-9.\n\nChapter 2\nQ1: Hume.\nQ2: Cut it.")])
-      == """
-        1 Ebb: Q3 answered: pp. 4-9.
-        {turn_line("2 The Flood", from: "1 Ebb")}
-        Read 1 message, and found 1 new answer.
-        """
   })
 }
 
