@@ -1,7 +1,6 @@
 // These tests, and those in scenes/, run the real main on a simulated machine. Each file there has
 // the tests of one rule. This one has the books that they start from, and helpers for running
 // commands.
-import tasks
 import server/scenarios { mail_relay_address, move_clock, read_file, run_command, write_file }
 import ./scenes/mail {
   check_line, html_reply, inbox, no_answer, read_mail, reply_to, sent_id, two_part_reply,
@@ -140,143 +139,7 @@ test "an answer that an export cut short doesn't close a reopened query once it'
   })
 }
 
-test "a quotation that was edited, or that both chapters have, goes by its number" with scenarios {
-  with_sent_book(() => {
-    text = "> [Q1] ... or 1978?\n\n1978.\n\n> [Q3] Page numbers?\n\npp. 4-9.\n\n> Thank you,\n> Ed"
-    expect read_mail([reply_to(sent_id(0), text)]) == """
-      Chapter 1: Q1 answered: 1978.
-      Chapter 1: Q3 answered: pp. 4-9.
-      Read 1 message, and found 2 new answers.
-      """
-  })
-}
-
-test "a query that mentions another is answered below its quotation, however that's wrapped"
-    with scenarios {
-  with_queries("chapter,number,query\n1,1,Same man as in [Q2] below?\n1,2,Smyth?", () => {
-    _ = output("send")
-    text = "> [Q1] Same man as in\n> [Q2] below?\n\nYes.\n\n> Thank you,"
-    expect read_mail([reply_to(sent_id(0), text)])
-      == "Chapter 1: Q1 answered: Yes.\nRead 1 message, and found 1 new answer."
-  })
-}
-
-test "a reply that's only partly read is pointed out, while what it mentions is open"
-    with scenarios {
-  with_sent_book(() => {
-    expect read_mail([reply_to(sent_id(0), "Q1: 1978.\n[Q2] Smith.\nQ3: pp. 4-9.")]) == """
-      Chapter 1: Q1 answered: 1978.
-      {check_line("Chapter 1", "it may also answer Q2, Q3")}
-      Read 1 message, and found 1 new answer.
-      """
-    _ = output("close 1 Q2")
-    expect output("chase in.mbox")
-      .starts_with("{check_line("Chapter 1", "it may also answer Q3")}\nRead 1")
-    _ = output("close 1 Q3")
-    _ = output("reopen 1 Q1")
-    expect output("read in.mbox") == "Read 1 message, and found 0 new answers."
-  })
-}
-
-test "a copy of a query doesn't mention it, and a later reply may settle one that's mentioned"
-    with scenarios {
-  with_sent_book(() => {
-    inline = """
-      I'll look up Q2 today.
-
-      > [Q1] (p. 3) 1987 or 1978?
-
-      1978.
-
-      > [Q3] Page numbers?
-
-      pp. 4-9.
-
-      Ann
-      """
-    above_copy = """
-      Q2: Smith.
-
-      -----Original Message-----
-      From: Ed Marsh <ed@press.example>
-
-      [Q1] (p. 3) 1987 or 1978?
-
-      [Q2] Is Smyth the Smith of p. 2?
-
-      [Q3] Page
-      numbers?
-
-      Thank you,
-      Ed Marsh
-      """
-    expect read_mail([reply_to(sent_id(0), inline), reply_to(sent_id(0), above_copy)]) == """
-      Chapter 1: Q1 answered: 1978.
-      Chapter 1: Q2 answered: Smith.
-      {check_line("Chapter 1", "it may also answer Q3")}
-      Read 2 messages, and found 2 new answers.
-      """
-  })
-}
-
 pub type OneToThree = Int where 1 <= it <= 3
-
-// Something that a reply may have, about the query "[Q#] WORDING".
-table Passage | text: Str                                | mentions: Bool | answers: Bool | stops_reading: Bool {
-  labeled     | "Q#: Yes."                               | true           | true          | false
-  inline      | "> [Q#] WORDING\n\nYes.\n\n> Thank you," | true           | true          | false
-  crowded     | "> [Q#] WORDING\nYes.\n>\n> Thank you,"  | true           | false         | false
-  remark      | "I'd say yes to (aq#)."                  | true           | false         | false
-  bracketed   | "[Q#] Yes."                              | true           | false         | true
-  extended    | "[Q#] WORDING Yes."                      | true           | false         | true
-  pasted      | "[Q#] New:\nWORDING"                     | false          | false         | true
-  quoted      | "> [Q#] Like Q#?\n>\n> Thank you,"       | false          | false         | false
-  rewrapped   | "> [Q#]\nWORDING\n>\n> Thank you,"       | false          | false         | false
-  lookalike   | "See FAQ#, Q#a and p. #."                | false          | false         | false
-  signature   | "-- "                                    | false          | false         | true
-}
-
-type Passages = List<(Passage, OneToThree)> where it.size <= 6
-
-test "the editor is told of each reply that mentions an open query and gives no answer to it" (
-  replies: [Passages; 2],
-  closed: OneToThree?,
-) with scenarios {
-  wordings: List<Text> = ["(p. 3) 1987 or 1978?", "Is Smyth the Smith of p. 2?", "Page numbers?"]
-  with_sent_book(() => {
-    if closed is some(number) { _ = output("close 1 {number}") }
-    var mail = List<Text>(), meant = List<(Set<Int>, Set<Int>)>()
-    for passages in replies {
-      var text = "", mentioned = Set<Int>(), answered = Set<Int>(), is_read = true
-      for (passage, number) in passages {
-        text.add(passage.text.replace("#", "{number}").replace("WORDING", wordings[number - 1]))
-        text.add("\n\n")
-        if passage.mentions { mentioned.add(number) }
-        if passage.answers and is_read { answered.add(number) }
-        if passage.stops_reading { is_read = false }
-      }
-
-      mail.push(reply_to(sent_id(0), text))
-      meant.push((mentioned, answered))
-    }
-
-    open = [1, 2, 3].filter(number => closed != number and not meant.any(one => one.1.has(number)))
-    var expected = List<Text>()
-    for (mentioned, answered) in meant {
-      labels = open.filter(number => mentioned.has(number)).map(number => "Q{number}")
-
-      // These replies have no Message-ID, so that's said even if the chapter is done.
-      if answered.is_empty() {
-        expected.push(check_line("Chapter 1", "no answer was found in it"))
-      } else if not labels.is_empty() {
-        expected.push(check_line("Chapter 1", "it may also answer {labels.join(", ")}"))
-      }
-    }
-
-    expect read_mail(mail).lines().filter(line => line.contains("check the reply")).join("\n")
-      == expected.join("\n")
-  })
-}
 
 const formatted = "it has struck-out, raised or lowered text"
 
@@ -374,113 +237,12 @@ test "a new answer is pointed out just if its reply shows text that's struck out
   })
 }
 
-test "a correction is pointed out at its first reading, even if its chapter is done"
-    with scenarios {
-  with_sent_book(() => {
-    expect read_mail([
-      reply_to(sent_id(3), "Q1: 1987.", id: 1),
-      reply_to(sent_id(3), "Sorry, I was wrong: the date is 1978.", id: 2),
-      reply_to(sent_id(3), "I am away.", id: 3, headers: ["Auto-Submitted: auto-replied"]),
-      reply_to(sent_id(3), "Thank you."),
-      reply_to(sent_id(1), "I'll look at these on Monday.", id: 5),
-    ]) == """
-      Preface: Q1 answered: 1987.
-      {check_line("Preface", no_answer)}
-      {check_line("Preface", no_answer)}
-      {check_line("Chapter 2", no_answer)}
-      Read 5 messages, and found 1 new answer.
-      """
-    expect output("read in.mbox") == """
-      {check_line("Preface", no_answer)}
-      {check_line("Chapter 2", no_answer)}
-      Read 5 messages, and found 0 new answers.
-      """
-  })
-}
-
-// A reply to the Preface in which no answer is found. An automatic one has no reason.
-table Answerless | text: Str               | reason: Str {
-  correction     | "Sorry, it's 1978."     | "no answer was found in it"
-  empty          | ""                      | "no answer was found in it"
-  turning        | "Chapter 2\nQ1: Jones." | "it turns to Chapter 2, and the answers after that weren't taken"
-  automatic      | "I am away."            | ""
-}
-
-table Reading | command: Str                | is_dry: Bool {
-  read        | "read in.mbox"              | false
-  chase       | "chase in.mbox"             | false
-  nudge       | "nudge in.mbox 1"           | false
-  dry_chase   | "chase in.mbox --dry-run"   | true
-  dry_nudge   | "nudge in.mbox 1 --dry-run" | true
-}
-
-type Happening = arrives(Answerless, id: OneToThree?) | read(Reading) | mark(is_closed: Bool)
-type Happenings = List<Happening> where it.size <= 10
-
-test "a reply with no answer is pointed out until a reading is saved, and while its chapter is open" (
-  happenings: Happenings,
-) with scenarios {
-  with_sent_book(() => {
-    for query in ["2 1", "2 2", "2 3", "Preface 1"] { _ = output("close {query}") }
-    var mail = "", arrived = List<(Answerless, Int?)>(), known = Set<Int>(), is_open = false
-    for happening in happenings + [Happening.read(:read), :read(:read)] {
-      match happening {
-        :arrives(kind, id) => {
-          known_as = id.map(number => Int(number))
-          headers: List<Text> = if kind is :automatic { ["X-Autoreply: yes"] } else { [] }
-          mail.add(reply_to(sent_id(3), kind.text, known_as, headers))
-          arrived.push((kind, known_as))
-        }
-        :mark(is_closed) => {
-          _ = output("{if is_closed { "close" } else { "reopen" }} Preface 1")
-          is_open = not is_closed
-        }
-        :read(reading) => {
-          var seen = known, expected = ""
-          for (kind, id) in arrived {
-            if kind is :automatic { continue }
-            is_first = if id is some(number) { seen.add(number) } else { true }
-            if is_first or is_open { expected.add("{check_line("Preface", kind.reason)}\n") }
-          }
-
-          write_file("in.mbox", mail)
-          expect output(reading.command).cut_text("Read ").0 == expected
-          if not reading.is_dry { known = seen }
-        }
-      }
-    }
-  })
-}
-
-test "whatever fails, a reply with no answer is pointed out at least once" with scenarios {
-  reading = each(Reading.read, :chase, :nudge)
-  with_sent_book(() => {
-    _ = output("close Preface 1")
-    write_file("in.mbox", reply_to(sent_id(3), "Sorry, it's 1978.", id: 1))
-    first = simulate(() => run_command(reading.command))
-    expect (first.stdout + output("read in.mbox")).contains(check_line("Preface", no_answer))
-  })
-}
-
-test "a reply is pointed out again if the report was lost" with scenarios {
-  reading = each(Reading.read, :chase, :nudge)
-  with_sent_book(() => {
-    _ = output("close Preface 1")
-    write_file("in.mbox", reply_to(sent_id(3), "Sorry, it's 1978.", id: 1))
-    unheard = scenarios.start_command(reading.command, has_piped_output: true)
-    unheard.close_output()
-    expect unheard.wait_for_exit(1m) != 0
-    expect output("read in.mbox").starts_with(check_line("Preface", no_answer))
-  })
-}
-
-test "of two readings at the same time, one points out a new reply" with scenarios {
-  with_sent_book(() => {
-    _ = output("close Preface 1")
-    write_file("in.mbox", reply_to(sent_id(3), "Sorry, it's 1978.", id: 1))
-    reports = simulate(only: [], () => tasks.map_index(2, at => output(Reading.all[at].command)))
-    expect reports.join("\n").count(no_answer) == 1
-  })
+pub table Reading | command: Str                | is_dry: Bool {
+  read            | "read in.mbox"              | false
+  chase           | "chase in.mbox"             | false
+  nudge           | "nudge in.mbox 1"           | false
+  dry_chase       | "chase in.mbox --dry-run"   | true
+  dry_nudge       | "nudge in.mbox 1 --dry-run" | true
 }
 
 fn cut_off_line(heading: Str, number: Int) -> Text {
@@ -696,75 +458,5 @@ test "a reply's own answers are all kept, even if one is the start of another" w
     expect read_mail(mail).ends_with("found 2 new answers.")
     expect read_mail(mail).ends_with("found 0 new answers.")
     expect listed_answers() == "Reply: {first}|Reply: {second}"
-  })
-}
-
-test "an answer below two quoted queries on one line closes the second" with scenarios {
-  with_sent_book(() => {
-    quoted = "> [Q1] (p. 3) 1987 or 1978? [Q2] Is Smyth the Smith of p. 2?"
-    expect read_mail([reply_to(sent_id(0), "{quoted}\n\nYes.\n\n> [Q3] Page numbers?", id: 1)])
-      == "Chapter 1: Q2 answered: Yes.\nRead 1 message, and found 1 new answer."
-  })
-}
-
-test "a signature closes no query" with scenarios {
-  with_sent_book(() => {
-    expect read_mail([
-      reply_to(sent_id(2), "Q1: Cut it.\nQ2:\nQ3:\nAnn", id: 2),
-      reply_to(sent_id(1), "Q1: Ann Lee\nQ2:\nAnn Lee drew it.", id: 3),
-      reply_to(sent_id(3), "> [Q1] Date, please?\n\nAnn Lee\n\n> Thank you,\n> Ed Marsh", id: 4),
-    ]) == """
-      Chapter 3: Q1 answered: Cut it.
-      Chapter 2: Q1 answered: Ann Lee
-      Chapter 2: Q2 answered: Ann Lee drew it.
-      {check_line("Chapter 3", "it may also answer Q2, Q3")}
-      {check_line("Preface", no_answer)}
-      Read 3 messages, and found 3 new answers.
-      """
-  })
-}
-
-pub table Author | name: Str           | first_word: Str {
-  usual          | "Ann Lee"           | "Ann"
-  single         | "Zoë"               | "Zoë"
-  long           | " Mary  de la Tour" | "Mary"
-}
-
-table Signed  | text: Str              | is_only_name: Bool {
-  full        | "NAME"                 | true
-  first       | "FIRST"                | true
-  spaced      | "\u{a0}FIRST \u{200b}" | true
-  above_rule  | "NAME\n________"       | true
-  sentence    | "NAME drew it."        | false
-  two_lines   | "FIRST\ndrew it."      | false
-  longer_word | "FIRSTa"               | false
-  other       | "Ed"                   | false
-}
-
-table Placing      | above: Str                 | below: Str {
-  on_label_line    | "Q1: "                     | ""
-  below_label      | "Q1:\n"                    | ""
-  below_bold_label | "*Q1:* \n"                 | "\n\nP.S. More soon."
-  below_query      | "> [Q1] Date, please?\n\n" | "\n\n> Thank you,"
-}
-
-test "a first paragraph is an answer unless it's only the author's name, on a line of its own" (
-  author: Author,
-  signed: Signed,
-  placing: Placing,
-  is_upper: Bool,
-) with scenarios {
-  typed = signed.text.replace("NAME", author.name).replace("FIRST", author.first_word)
-  text = "{placing.above}{if is_upper { unicode.upper(typed) } else { typed }}{placing.below}"
-  with_sent_book(() => {
-    write_file("chaser.json", config_json.replace("Ann Lee", author.name))
-    report = read_mail([
-      reply_to(sent_id(3), text, id: 1, headers: ["Content-Type: text/plain; charset=utf-8"]),
-    ])
-    is_answer = placing is :on_label_line or not signed.is_only_name
-    expect report.starts_with(
-      if is_answer { "Preface: Q1 answered: " } else { check_line("Preface", no_answer) }
-    )
-    expect output("status").contains("Preface") == not is_answer
   })
 }

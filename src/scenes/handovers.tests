@@ -1,7 +1,7 @@
 // The sheets that `handover` writes add up to the record.
 import csv
 import server/scenarios { check_concurrent, read_file, run_command, write_file }
-import ../main { Author, OneToThree, complaint, output, queries_csv, with_book }
+import ../main { OneToThree, complaint, output, queries_csv, with_book }
 import ./mail { read_mail, reply_to, sent_id }
 
 test "with no rows nothing is written, but --all always has some" with scenarios {

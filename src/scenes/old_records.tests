@@ -1,6 +1,6 @@
 // A record from before there were handovers opens, and its answers are filled in.
 import server/scenarios { read_file, write_file }
-import ../main { Author, complaint, output, with_book }
+import ../main { complaint, output, with_book }
 import ./mail { read_mail, reply_to }
 
 // A record from before there were whole answers or handovers.
