@@ -1,6 +1,6 @@
 // `send` gives each chapter one first message, whatever fails.
 import server/scenarios { read_file, run_command, set_peer, write_file }
-import ../main { complaint, config_json, output, with_book }
+import ../main { complaint, config_json, output, with_book, with_queries }
 import ./mail { copies_for, inbox, read_mail, reply_to, sent_id }
 
 test "each chapter gets one first message" with scenarios {
@@ -32,6 +32,45 @@ test "wrong settings send nothing" with scenarios {
     write_file("chaser.json", config_json.replace("ann@", "ann"))
     expect complaint("send").contains("isn't an email address")
     expect inbox().is_empty()
+  })
+}
+
+test "a dry run shows the first message, with each query on one line and in its order"
+    with scenarios {
+  with_queries("chapter,number,query", () => {
+    write_file(
+      "queries.csv",
+      `
+        Query;Number;Chapter;Location
+        "Is Smyth
+        the Smith of p. 2?";AQ2;1;
+        ;;;
+        1987 or 1978?;Q1;1;p. 3
+        Date, please?;1;Preface;
+        `,
+    )
+    expect output("load queries.csv") == "Queries: 3 new, 0 corrected, 0 unchanged."
+    expect output("send 1 --dry-run") == """
+      To: ann@home.example
+      Subject: Tides, Chapter 1: copyeditor's queries
+
+      Dear Ann Lee,
+
+      The copyeditor has 2 queries for you about Tides, Chapter 1.
+
+      [Q1] (p. 3) 1987 or 1978?
+
+      [Q2] Is Smyth the Smith of p. 2?
+
+      To answer, reply to this message, and begin a line with the
+      query's number and a colon, as in "Q#: your answer". Please answer
+      each chapter in its own reply.
+
+      Thank you,
+      Ed Marsh
+
+      Dry run: 1 message would be sent.
+      """
   })
 }
 

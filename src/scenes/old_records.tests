@@ -1,7 +1,7 @@
-// A record from before there were handovers opens, and its answers are filled in.
+// The records that earlier versions saved still open, and their answers are filled in.
 import server/scenarios { read_file, write_file }
-import ../main { complaint, output, with_book }
-import ./mail { read_mail, reply_to }
+import ../main { complaint, config_json, output, with_book }
+import ./mail { check_line, mail_from, read_mail, reply_to }
 
 // A record from before there were whole answers or handovers.
 const old_record = `
@@ -108,5 +108,115 @@ test "an answer that's filled in after it was handed over is revised" with scena
     expect output("handover two.csv") == "Handed over: 0 new, 1 revised, 0 withdrawn."
     _ = output("read in.mbox")
     expect output("handover three.csv") == "Nothing to hand over."
+  })
+}
+
+// A record from before replies were remembered. A handover was cut off, the mail server didn't
+// confirm Chapter 1's reminder, and Q5 has been loaded since.
+const unsettled_record = `
+  {"chapters": [
+    {"name": "1", "queries": [
+      {"stet_version": 2, "number": 1, "location": "p. 3", "text": "1987 or 1978?",
+        "is_answered": false, "answers": [], "told": "some_entry"},
+      {"stet_version": 2, "number": 2, "location": "", "text": "Smyth or Smith?",
+        "is_answered": false, "answers": [], "told": "nothing"},
+      {"stet_version": 2, "number": 3, "location": "", "text": "Pages?",
+        "is_answered": false, "answers": [], "told": "unknown"},
+      {"stet_version": 2, "number": 4, "location": "", "text": "Whose map?",
+        "is_answered": false, "answers": [], "told": "nothing"},
+      {"stet_version": 2, "number": 5, "location": "", "text": "Source?",
+        "is_answered": false, "answers": [], "told": "nothing"}],
+      "messages": [
+        {"id": "first-1@press.example", "subject": "Tides, Chapter 1: copyeditor's queries",
+          "sent_on": "2026-03-02", "listed": [1, 2, 3], "is_confirmed": true},
+        {"id": "second-1@press.example", "subject": "Re: Tides, Chapter 1: copyeditor's queries",
+          "sent_on": "2026-03-09", "listed": [1, 2, 3, 4], "is_confirmed": false}]},
+    {"name": "Preface", "queries": [
+      {"stet_version": 2, "number": 1, "location": "", "text": "Date, please?",
+        "is_answered": false, "answers": [], "told": "nothing"}],
+      "messages": [{"id": "first-preface@press.example", "sent_on": "2026-03-02", "listed": [1],
+        "subject": "Tides, Preface: copyeditor's queries", "is_confirmed": true}]}]}
+  `
+
+fn mixed_mail() -> List<Text> {
+  first = "<first-1@press.example>"
+  subject = "Subject: Re: Tides, Chapter 1: copyeditor's queries"
+  [
+    reply_to(
+      "<own@press.example>",
+      "Q1: 1978.\nQ4: Mine.",
+      id: 1,
+      headers: ["References: {first} <own@press.example>"],
+      sender: "ann@work.example",
+    ),
+    reply_to(first, "Q3: pp. 4-9.", id: 2, sender: "bob@else.example"),
+    reply_to(first, "Q3: Could you check?", id: 3, sender: "ed@press.example"),
+    mail_from("ann@home.example", subject, "Q3: pp. 1-2."),
+    reply_to(
+      "<second-1@press.example>",
+      "Q2: Smith, but I can't yet answer \nQ3: it needs a book.",
+      id: 5,
+      headers: ["Content-Type: text/plain; charset=utf-8; format=flowed"],
+    ),
+    reply_to(
+      "<first-preface@press.example>",
+      "Q1: Use this:\n\nMay 2025.\nQ1: Use this:\n\nJune 2025.\n\nVon: Ed\n\nQ1: Any news?",
+      id: 6,
+      headers: [subject],
+    ),
+  ]
+}
+
+test "a record that was left unsettled is read into, shown and handed over" with scenarios {
+  with_book(() => {
+    other_email = `"Ann Lee", "other_emails": ["ann@work.example"],`
+    write_file("chaser.json", config_json.replace(`"Ann Lee",`, other_email))
+    write_file("chaser-data/book.json", unsettled_record)
+    doubts = """
+      Chapter 1: check the reply from ann@work.example (1 Mar 2027): it answers Q4, which it wasn't asked.
+      Chapter 1: check the reply from bob@else.example (1 Mar 2027): that isn't the author's address.
+      {check_line("Chapter 1", "it may also answer Q3")}
+      """
+    expect read_mail(mixed_mail()) == """
+      Chapter 1: Q1 answered: 1978.
+      Chapter 1: Q2 answered: Smith, but I can't yet answer Q3: it needs a book.
+      Preface: Q1 answered: Use this:
+      {doubts}
+      Read 6 messages, and found 3 new answers.
+      """
+    expect output("read in.mbox") == "{doubts}\nRead 6 messages, and found 0 new answers."
+
+    write_file("again.csv", "chapter,number,query\n1,5,Which source?\n1,3,Which pages?\n")
+    expect complaint("load again.csv").contains("query 3 was sent with other wording")
+    expect output("status --all") == """
+      Chapter 1: 3 of 5 open. Last sent 2026-03-09, but the mail server didn't confirm it. A reminder is due.
+        Q1  answered  chased 1 time   (p. 3) 1987 or 1978?
+                                      Reply: 1978.
+        Q2  answered  chased 1 time   Smyth or Smith?
+                                      Reply: Smith, but I can't yet answer Q3: it needs a book.
+        Q3  open      chased 1 time   Pages?
+        Q4  open      chased 0 times  Whose map?
+        Q5  open      not sent        Source?
+
+      Preface: 0 of 1 open. Last sent 2026-03-02. Done.
+        Q1  answered  chased 0 times  Date, please?
+                                      Reply: Use this:
+
+      Open: 3 of 6 queries, in 1 of 2 chapters.
+      """
+    expect output("handover one.csv --dry-run") == """
+      chapter,number,location,query,state,answer
+      1,1,p. 3,1987 or 1978?,revised,Author: 1978.
+      1,2,,Smyth or Smith?,new,"Author: Smith, but I can't yet answer Q3: it needs a book."
+      1,3,,Pages?,withdrawn,
+      Preface,1,,"Date, please?",new,"Author: Use this:
+
+      May 2025.
+
+      Use this:
+
+      June 2025."
+      Dry run: 2 new, 1 revised, 1 withdrawn.
+      """
   })
 }
