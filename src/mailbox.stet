@@ -9,7 +9,7 @@ import ./export_file { Export }
 import ./outline { Outline }
 import ./problem { Problem }
 import ./recorded { Received }
-import ./reply { Heading }
+import ./reply { Header }
 
 // What the editor is told.
 data Findings { answers: List<Text> = [], doubts: List<Doubt> = [], is_cut_short: Bool = false }
@@ -34,13 +34,13 @@ pub fn read(config: Config, file: cli.File, edit saved: Book) -> Text {
   // An answer is one that was found in the author's own reply, and comes with that reply's
   // references.
   claim before Chapter.take_answer(_, refers_to, number, received, _) {
-    last reply.read_heading(headed) returned heading
+    last reply.read_header(headed) returned header
       and last reply.read_answers(message, _, _) returned found
       and message == headed
-      and config.author.writes_from(heading.sender)
-      and not heading.is_automatic
-      and refers_to == heading.refers_to
-      and received.reply_id == heading.id
+      and config.author.writes_from(header.sender)
+      and not header.is_automatic
+      and refers_to == header.refers_to
+      and received.reply_id == header.id
       and found.answers.any(
         answer => answer.number == number
           and answer.text == received.text
@@ -70,9 +70,9 @@ pub fn read(config: Config, file: cli.File, edit saved: Book) -> Text {
 
     message = (next else break).bytes
     count += 1
-    heading = reply.read_heading(message)
-    at = heading.refers_to.filter_map(id => threads.get(id)).first() else continue
-    read_reply(config, heading, message, contents, at, edit saved.chapters[at], edit findings)
+    header = reply.read_header(message)
+    at = header.refers_to.filter_map(id => threads.get(id)).first() else continue
+    read_reply(config, header, message, contents, at, edit saved.chapters[at], edit findings)
   }
 
   findings.is_cut_short = export.is_cut_short()
@@ -113,7 +113,7 @@ fn chapters_by_message_id(saved: Book) -> Map<Text, Int> {
 
 fn read_reply(
   config: Config,
-  heading: Heading,
+  header: Header,
   message: [u8],
   contents: Outline,
   own: Int,
@@ -123,7 +123,7 @@ fn read_reply(
   claim chapter.only_adds_answers(old chapter) and is_closed_by_answers(chapter, old chapter)
 
   // No answer in the author's reply is left out.
-  claim if config.author.writes_from(heading.sender) and not heading.is_automatic {
+  claim if config.author.writes_from(header.sender) and not header.is_automatic {
     last reply.read_answers returned found
       and every answer in found.answers { Chapter.take_answer(number: answer.number) called }
   }
@@ -146,34 +146,34 @@ fn read_reply(
   }
 
   // A reply with no answer is news at its first reading, which nothing else uses up.
-  claim before Chapter.note_reply(_, id) { id == heading.id and reply.read_answers returned _ }
+  claim before Chapter.note_reply(_, id) { id == header.id and reply.read_answers returned _ }
   claim every reply.read_answers(_, _, _) returned found {
     if found.answers.is_empty()
-        and (heading.id.is_empty() or not (old chapter).replies_read.has(heading.id)) {
+        and (header.id.is_empty() or not (old chapter).replies_read.has(header.id)) {
       findings.doubts.get((old findings).doubts.size) is some(doubt)
         and doubt.is_news
         and doubt.reason is :unused(_, _)
     }
   }
 
-  if not config.author.writes_from(heading.sender) {
+  if not config.author.writes_from(header.sender) {
     // An export often has the editor's own mail too. Anything else, such as a bounce, is news.
-    if not config.editor.writes_from(heading.sender) {
-      findings.doubt(chapter, heading, "that isn't the author's address")
+    if not config.editor.writes_from(header.sender) {
+      findings.doubt(chapter, header, "that isn't the author's address")
     }
 
     return
   }
 
-  if heading.is_automatic { return }
+  if header.is_automatic { return }
   earlier_doubts = findings.doubts.size
   found = reply.read_answers(message, contents, own)
-  is_news = chapter.note_reply(heading.id) and found.answers.is_empty()
+  is_news = chapter.note_reply(header.id) and found.answers.is_empty()
   if found.passed_over_for is some(other) {
     reason = "it turns to {other}, and the answers after that weren't taken"
-    findings.doubt(chapter, heading, reason, [other] + found.concerns.keys(), is_news)
+    findings.doubt(chapter, header, reason, [other] + found.concerns.keys(), is_news)
   } else if found.answers.is_empty() {
-    findings.doubt(chapter, heading, "no answer was found in it", is_news: is_news)
+    findings.doubt(chapter, header, "no answer was found in it", is_news: is_news)
   }
 
   var new_answers = List<Answer>(), given = Map<Int, Set<Text>>()
@@ -193,9 +193,9 @@ fn read_reply(
       doubt.reason is :unused(_, chapters) and chapters.first() == (old chapter).heading()
     }
 
-    received = Received { reply_id: heading.id, text: answer.text, whole: answer.whole }
+    received = Received { reply_id: header.id, text: answer.text, whole: answer.whole }
     edit given_above = given.get_or_insert(answer.number, Set())
-    taken = chapter.take_answer(heading.refers_to, answer.number, received, given_above)
+    taken = chapter.take_answer(header.refers_to, answer.number, received, given_above)
     given_above.add(answer.text)
     match taken {
       :answered | :lengthened => {
@@ -203,36 +203,36 @@ fn read_reply(
         new_answers.push(answer)
       }
       :not_asked =>
-        findings.doubt(chapter, heading, "it answers Q{answer.number}, which it wasn't asked")
+        findings.doubt(chapter, header, "it answers Q{answer.number}, which it wasn't asked")
       :seen_before => {}
     }
   }
 
   if findings.doubts.size == earlier_doubts {
     reason = Reason.partly_used(own, found.unanswered)
-    findings.doubts.push(Doubt { about: describe(chapter, heading), reason })
+    findings.doubts.push(Doubt { about: describe(chapter, header), reason })
   }
 
-  findings.warn_of_losses(chapter, heading, message, new_answers)
+  findings.warn_of_losses(chapter, header, message, new_answers)
 }
 
 // Points out what the sheet may lack of the answers that a reply has just given.
 fn Findings.warn_of_losses(
   edit self,
   chapter: Chapter,
-  heading: Heading,
+  header: Header,
   message: [u8],
   new_answers: [Answer],
 ) {
   claim @keeps_doubts(old self)
 
   if not new_answers.is_empty() and reply.loses_formatting(message) {
-    @doubt(chapter, heading, "it has struck-out, raised or lowered text", is_news: true)
+    @doubt(chapter, header, "it has struck-out, raised or lowered text", is_news: true)
   }
 
   for answer in new_answers {
     if not answer.may_be_cut_off { continue }
-    @doubt(chapter, heading, "its answer to Q{answer.number} may be cut off", is_news: true)
+    @doubt(chapter, header, "its answer to Q{answer.number} may be cut off", is_news: true)
   }
 }
 
@@ -243,20 +243,20 @@ spec fn Doubt.covers(self, own: Int, heading: Text, numbers: Set<Int>) -> Bool {
   }
 }
 
-fn describe(chapter: Chapter, heading: Heading) -> Text {
-  "{chapter.heading()}: check the reply from {heading.sender} ({heading.date})"
+fn describe(chapter: Chapter, header: Header) -> Text {
+  "{chapter.heading()}: check the reply from {header.sender} ({header.date})"
 }
 
 fn Findings.doubt(
   edit self,
   chapter: Chapter,
-  heading: Heading,
+  header: Header,
   why: Str,
   other_chapters: [Text] = [],
   is_news: Bool = false,
 ) {
   reason = Reason.unused(why, [chapter.heading()] + other_chapters)
-  @doubts.push(Doubt { about: describe(chapter, heading), reason, is_news })
+  @doubts.push(Doubt { about: describe(chapter, header), reason, is_news })
 }
 
 // Returns none once the doubt no longer matters. `open` has the headings of the open chapters.

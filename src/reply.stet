@@ -7,7 +7,7 @@ import ./line_breaks
 import ./outline { Outline }
 
 // What the header says. That's enough to pass over most of a mailbox.
-pub data Heading {
+pub data Header {
   id: Text,  // empty if the message has none
   sender: Text,
   date: Text,
@@ -15,10 +15,10 @@ pub data Heading {
   is_automatic: Bool,
 }
 
-pub fn read_heading(message: [u8]) -> Heading {
+pub fn read_header(message: [u8]) -> Header {
   headers = mime.Headers.parse(message)
   senders = mime.parse_mailboxes_lossy(headers.get("from") else [])
-  Heading {
+  Header {
     id: message_ids(headers, "message-id").first() else "",
     sender: senders.first()?.address else "nobody",
     date: headers.get_text("date") else "no date",

@@ -13,7 +13,7 @@ test "the header says who wrote a message, and what it refers to" {
 
     In-Reply-To: <d@x>
     """
-  expect read_heading(message) == Heading {
+  expect read_header(message) == Header {
     id: "r@home",
     sender: "ann@home.example",
     date: "Mon, 1 Mar 2027 10:00:00 +0000",
@@ -23,8 +23,8 @@ test "the header says who wrote a message, and what it refers to" {
 }
 
 test "an out-of-office reply is recognized" {
-  expect read_heading("{each("Auto-Submitted: auto-replied", "X-Autoreply: yes")}\n\n").is_automatic
-  expect not read_heading("Auto-Submitted: No\n\n").is_automatic
+  expect read_header("{each("Auto-Submitted: auto-replied", "X-Autoreply: yes")}\n\n").is_automatic
+  expect not read_header("Auto-Submitted: No\n\n").is_automatic
 }
 
 const multipart = """
@@ -56,7 +56,7 @@ test "a damaged message can be read" (position: u8, new_byte: u8?) {
   var message = copy multipart.bytes
   at = Int(position) % message.size
   if new_byte is some(byte) { message[at] = byte } else { message.truncate(at) }
-  expect read_heading(message).refers_to.is_empty()
+  expect read_header(message).refers_to.is_empty()
   expect read_answers(message).answers.all(answer => not answer.text.is_empty())
 }
 
