@@ -9,7 +9,7 @@ import ./export_file { Export }
 import ./outline { Outline }
 import ./problem { Problem }
 import ./recorded { Received }
-import ./reply { Header }
+import ./reply { Body, Header }
 
 // What the editor is told.
 data Findings { answers: List<Text> = [], doubts: List<Doubt> = [], is_cut_short: Bool = false }
@@ -35,8 +35,10 @@ pub fn read(config: Config, file: cli.File, edit saved: Book) -> Text {
   // references.
   claim before Chapter.take_answer(_, refers_to, number, received, _) {
     last reply.read_header(headed) returned header
-      and last reply.read_answers(message, _, _) returned found
+      and last reply.read_body(message) returned body
       and message == headed
+      and last Body.find_answers(searched, _, _) returned found
+      and identical(searched, body)
       and config.author.writes_from(header.sender)
       and not header.is_automatic
       and refers_to == header.refers_to
@@ -124,14 +126,14 @@ fn read_reply(
 
   // No answer in the author's reply is left out.
   claim if config.author.writes_from(header.sender) and not header.is_automatic {
-    last reply.read_answers returned found
+    last Body.find_answers returned found
       and every answer in found.answers { Chapter.take_answer(number: answer.number) called }
   }
 
   // If answers were passed over, that raises a doubt which concerns every chapter in the reply.
-  claim before reply.read_answers(_, given, given_own) { given == contents and given_own == own }
+  claim before Body.find_answers(_, given, given_own) { given == contents and given_own == own }
   claim findings.keeps_doubts(old findings)
-  claim every reply.read_answers(_, _, _) returned found {
+  claim every Body.find_answers(_, _, _) returned found {
     if found.passed_over_for is some(other) {
       findings.doubts.get((old findings).doubts.size) is some(doubt)
         and doubt.reason is :unused(_, chapters)
@@ -140,14 +142,14 @@ fn read_reply(
   }
 
   // Whatever the reply mentions and doesn't answer is covered by a doubt.
-  claim every reply.read_answers(_, _, _) returned found {
+  claim every Body.find_answers(_, _, _) returned found {
     findings.doubts.get((old findings).doubts.size) is some(doubt)
       and doubt.covers(own, (old chapter).heading(), found.unanswered)
   }
 
   // A reply with no answer is news at its first reading, which nothing else uses up.
-  claim before Chapter.note_reply(_, id) { id == header.id and reply.read_answers returned _ }
-  claim every reply.read_answers(_, _, _) returned found {
+  claim before Chapter.note_reply(_, id) { id == header.id and Body.find_answers returned _ }
+  claim every Body.find_answers(_, _, _) returned found {
     if found.answers.is_empty()
         and (header.id.is_empty() or not (old chapter).replies_read.has(header.id)) {
       findings.doubts.get((old findings).doubts.size) is some(doubt)
@@ -167,7 +169,8 @@ fn read_reply(
 
   if header.is_automatic { return }
   earlier_doubts = findings.doubts.size
-  found = reply.read_answers(message, contents, own)
+  body = reply.read_body(message)
+  found = body.find_answers(contents, own)
   is_news = chapter.note_reply(header.id) and found.answers.is_empty()
   if found.passed_over_for is some(other) {
     reason = "it turns to {other}, and the answers after that weren't taken"
@@ -213,7 +216,7 @@ fn read_reply(
     findings.doubts.push(Doubt { about: describe(chapter, header), reason })
   }
 
-  findings.warn_of_losses(chapter, header, message, new_answers)
+  findings.warn_of_losses(chapter, header, body, new_answers)
 }
 
 // Points out what the sheet may lack of the answers that a reply has just given.
@@ -221,12 +224,12 @@ fn Findings.warn_of_losses(
   edit self,
   chapter: Chapter,
   header: Header,
-  message: [u8],
+  body: Body,
   new_answers: [Answer],
 ) {
   claim @keeps_doubts(old self)
 
-  if not new_answers.is_empty() and reply.loses_formatting(message) {
+  if not new_answers.is_empty() and body.loses_formatting() {
     @doubt(chapter, header, "it has struck-out, raised or lowered text", is_news: true)
   }
 

@@ -37,20 +37,25 @@ fn is_automatic(headers: mime.Headers) -> Bool {
   not submitted.lower_ascii().starts_with("no") or headers.get("x-autoreply") is not none
 }
 
-// Attachments, and messages that are attached, aren't read.
-pub fn read_answers(message: [u8], book: Outline = Outline {}, own: Int = 0) -> Found {
-  claim last answers.find(_, book, own) returned result
+// A message's parts. Attachments, and messages that are attached, aren't read.
+pub type Body { root: mime.Part }
 
+pub fn read_body(message: [u8]) -> Body {
   // A flaw in the message can only hide some of its text, which leaves a query open.
   (root, _flaws) = mime.parse(message, mime.Limits {})
-  text = root.body_parts("text/plain").map(part => plain_text(part)).join("\n\n")
+  Body { root }
+}
+
+pub fn Body.find_answers(self, book: Outline = Outline {}, own: Int = 0) -> Found {
+  claim last answers.find(_, book, own) returned result
+
+  text = @root.body_parts("text/plain").map(part => plain_text(part)).join("\n\n")
   answers.find(text, book, own)
 }
 
 // The HTML version counts even if the answers were read from a plain one, which lacks the same.
-pub fn loses_formatting(message: [u8]) -> Bool {
-  (root, _flaws) = mime.parse(message, mime.Limits {})
-  root.body_parts("text/html").any(
+pub fn Body.loses_formatting(self) -> Bool {
+  @root.body_parts("text/html").any(
     part => part.headers.content_type() == "text/html"
       and formatting.changes_meaning(part.text_lossy())
   )

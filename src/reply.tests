@@ -27,6 +27,10 @@ test "an out-of-office reply is recognized" {
   expect not read_header("Auto-Submitted: No\n\n").is_automatic
 }
 
+fn read_answers(message: [u8], book: Outline = Outline {}) -> Found {
+  read_body(message).find_answers(book)
+}
+
 const multipart = """
   Content-Type: multipart/mixed; boundary=b
 
