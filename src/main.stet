@@ -8,6 +8,7 @@ import ./calendar
 import ./chapter { Chapter, Mark }
 import ./config
 import ./handover
+import ./judging
 import ./mailbox
 import ./outbox
 import ./problem { Problem }
@@ -96,7 +97,7 @@ claim before Book.save(now) {
     every query in later.queries {
       if query.is_answered {
         was.has_answered(at, query.number)
-          or mailbox.is_answer_taken(later.name, query.number)
+          or judging.is_answer_taken(later.name, query.number)
           or is_marked_by_hand(later.name, query.number, true)
       }
     }
