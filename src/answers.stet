@@ -5,12 +5,12 @@
 part answer_terms
 
 import unicode
-import ./chapter { Number }
 import ./chapter_names { Names }
 import ./copies
 import ./line_breaks
 import ./mentions
 import ./outline { Outline }
+import ./query { Number }
 import ./reply_lines { Line }
 import ./whole_answer
 import ./written

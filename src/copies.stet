@@ -1,7 +1,7 @@
 // Finds the copies of queries in a reply. A copy is a query's "[Q1]", perhaps "New:", and its whole
 // wording, ending at a line's end.
-import ./chapter { Number }
 import ./outline { Outline, Wording }
+import ./query { Number }
 import ./written { Copied, Written }
 
 // The reply is to the chapter at `own`.

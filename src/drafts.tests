@@ -1,7 +1,7 @@
 // Builds replies to Chapter 1 out of parts whose meaning is known, so that a test can tell what the
 // author meant without reading the text. The book's other chapters are 2 and Preface.
-import ./chapter { Number }
 import ./outline { Outline }
+import ./query { Number }
 
 // A book that begins with Chapter 1.
 pub fn book(others: [Text] = ["Chapter 2", "Preface"]) -> Outline {

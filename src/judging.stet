@@ -1,8 +1,9 @@
 // Takes the answers in one reply, and decides what the editor should check about it.
 import ./answers { Answer, Found }
-import ./chapter { Chapter, Number }
+import ./chapter { Chapter }
 import ./config { Config }
 import ./outline { Outline }
+import ./query { Number }
 import ./recorded { Received }
 import ./reply { Body, Header }
 

@@ -2,8 +2,9 @@
 import smtp
 import unicode
 import unicode/wrapping
-import ./chapter { Chapter, Number, Query }
+import ./chapter { Chapter }
 import ./config { Config }
+import ./query { Number, Query }
 
 // Short enough that a mail program won't wrap the lines again when it quotes them.
 const line_width = 66.0

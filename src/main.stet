@@ -12,6 +12,7 @@ import ./judging
 import ./mailbox
 import ./outbox
 import ./problem { Problem }
+import ./query
 import ./query_file
 import ./sending { Batch }
 import ./summary
@@ -308,7 +309,7 @@ fn status(view: View) {
 
 fn mark(name: Str, label: Str, given: Mark) {
   claim before Chapter.mark_by_hand(marked, number, marked_as) {
-    marked.name == name and chapter.parse_number(label) == number and marked_as == given
+    marked.name == name and query.parse_number(label) == number and marked_as == given
   }
 
   _lock = book.lock()
@@ -316,7 +317,7 @@ fn mark(name: Str, label: Str, given: Mark) {
   at = saved.require_chapter(name)
   heading = saved.chapters[at].heading()
   missing = Problem { message: "{heading} has no query {label}" }
-  number = chapter.parse_number(label) else fail missing
+  number = query.parse_number(label) else fail missing
   if not saved.chapters[at].mark_by_hand(number, given) { fail missing }
   saved.save()
   Console.print(match given {

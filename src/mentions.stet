@@ -1,8 +1,8 @@
 // Finds the queries that a reply may be about. This closes nothing, so it looks at the whole reply,
 // even below where the search for answers stops.
 import unicode
-import ./chapter { Number }
 import ./chapter_names
+import ./query { Number }
 import ./reply_lines
 import ./written { Written }
 

@@ -1,8 +1,8 @@
 // Reads the copyeditor's queries from CSV.
 import csv
 import unicode
-import ./chapter { Number }
 import ./problem { Problem }
+import ./query { Number }
 
 pub data Row { chapter: Text, number: Number, location: Text, text: Text }
 
@@ -42,7 +42,7 @@ fn current_row(reader: csv.Reader) -> Row {
   text = cell(reader, "query")
   if name.is_empty() { fail mistake(reader, "the chapter is blank") }
   if text.is_empty() { fail mistake(reader, "the query is blank") }
-  number = chapter.parse_number(cell(reader, "number"))
+  number = query.parse_number(cell(reader, "number"))
     else fail mistake(reader, "the number has to be 1 or more, written as 3, Q3 or AQ3")
   Row { chapter: name, number, location: cell(reader, "location"), text }
 }

@@ -1,8 +1,8 @@
 // Says what each line of a reply is.
 import unicode
-import ./chapter { Number }
 import ./chapter_names { Mention, Names }
 import ./earlier_mail
+import ./query { Number }
 import ./written { Copied, Written }
 
 pub type Line =
@@ -113,7 +113,7 @@ fn split_label(line: Str) -> (Number, Str)? {
 
 // Reads "Q3" or "AQ3", but not a bare number, since the author's own list may differ.
 pub fn label_number(word: Str) -> Number? {
-  if word.parse_digits(10) is none { chapter.parse_number(word) } else { none }
+  if word.parse_digits(10) is none { query.parse_number(word) } else { none }
 }
 
 fn after_mark(text: Str, stars: Str) -> Str? {

@@ -1,8 +1,9 @@
 // Lays out what the editor is told once a mailbox has been read.
 import printf
 import ./book { Book }
-import ./chapter { Chapter, Query }
+import ./chapter { Chapter }
 import ./judging { Doubt, Verdict }
+import ./query { Query }
 
 // `saved` is as the whole mailbox left it, since a later reply may settle an earlier one's doubt.
 pub fn write(verdicts: [Verdict], saved: Book, count: Int, is_cut_short: Bool) -> Text {

@@ -1,6 +1,6 @@
 // The sheet that's handed to the copyeditor.
 import ./book { Book }
-import ./chapter { Number, Query }
+import ./query { Number, Query }
 import ./told { Entry, State }
 
 pub data Row {

@@ -3,7 +3,8 @@ import time
 import unicode
 import ./book { Book }
 import ./cadence { Cadence }
-import ./chapter { Chapter, Query }
+import ./chapter { Chapter }
+import ./query { Query }
 
 // With `shows_answered`, it also has the queries that are answered, and the chapters that are done.
 pub fn describe(book: Book, cadence: Cadence, today: time.Date, shows_answered: Bool) -> Text {

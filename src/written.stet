@@ -1,6 +1,6 @@
 // A reply's lines as they were written, before anything is made of them.
 import unicode
-import ./chapter { Number }
+import ./query { Number }
 
 pub data Written {
   text: Text,
