@@ -3,7 +3,8 @@ import json { Json }
 import time
 import ./cadence { Cadence }
 import ./query { Number, Query }
-import ./recorded { Received, Recorded }
+import ./recorded { Recorded }
+import ./rereading { Given, Received, Taken }
 import ./told { Told }
 
 // A message that the chaser sent.
@@ -222,21 +223,14 @@ pub fn Chapter.note_reply(edit self, id: Str) -> Bool {
   id.is_empty() or @replies_read.add(id)
 }
 
-pub type Taken =
-  | answered
-  | lengthened  // The first paragraph of a standing answer has grown.
-  | seen_before
-  | not_asked
-
 // Takes an answer from a reply that refers to the messages in `refers_to`. The query has to have
 // been asked by then, or a mistyped number in an old reply would close a query that's loaded later.
-// `given_above` has the first paragraphs of the reply's earlier answers to the same query.
 pub fn Chapter.take_answer(
   edit self,
   refers_to: [Text],
   number: Number,
   answer: Received,
-  given_above: Set<Text> = Set(),
+  edit given: Given,
 ) -> Taken {
   // A reply counts only if it refers to a message that the chaser sent.
   claim if not (any message in @messages { refers_to.has(message.id) }) { result is :not_asked }
@@ -265,10 +259,10 @@ pub fn Chapter.take_answer(
   claim if result is :answered {
     every at, was in old @queries {
       if was.number == number {
-        not was.answers.any(earlier => earlier.is_same(answer))
+        not was.answers.any(earlier => answer.begins_like(earlier))
           and @queries[at].answers.last() is some(added)
           and @queries[at].answers == was.answers + [added]
-          and added.is_same(answer)
+          and answer.begins_like(added)
           and added.whole == answer.whole
           and added.is_set_aside
             == was.answers.any(earlier => earlier.is_set_aside and earlier.is_from(answer.reply_id))
@@ -281,10 +275,10 @@ pub fn Chapter.take_answer(
     every at, was in old @queries {
       if was.number == number {
         any index, earlier in was.answers {
-          earlier.is_start_of(answer)
+          answer.is_longer_reading_of(earlier)
             and earlier.text != answer.text
             and not earlier.is_set_aside
-            and @queries[at].answers[index].is_same(answer)
+            and answer.begins_like(@queries[at].answers[index])
             and @queries[at].answers[index].whole == answer.whole
         }
       }
@@ -319,25 +313,7 @@ pub fn Chapter.take_answer(
   referred = @messages.find_last_where(message => refers_to.has(message.id)) else return :not_asked
   if not @messages[..referred + 1].any(message => message.listed.has(number)) { return :not_asked }
   edit query = @queries.first_where(query => query.number == number) else return :not_asked
-  if query.find_earlier_reading(answer, given_above) is some(at) {
-    edit earlier = query.answers[at]
-    has_grown = earlier.is_start_of(answer) and earlier.text != answer.text
-    earlier.fill_in(answer)
-    return if has_grown and not earlier.is_set_aside { :lengthened } else { :seen_before }
-  }
-
-  // An answer that an export cut short may have been set aside before all of it was read.
-  is_set_aside =
-    query.answers.any(earlier => earlier.is_set_aside and earlier.is_from(answer.reply_id))
-  query.answers.push(Recorded {
-    reply_id: answer.reply_id,
-    text: answer.text,
-    whole: answer.whole,
-    is_set_aside,
-  })
-
-  query.is_answered = true
-  :answered
+  rereading.record(edit query, answer, edit given)
 }
 
 // What the editor may say of a query. All but `reopen` close it.

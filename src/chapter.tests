@@ -56,28 +56,34 @@ fn received(reply_id: Str, whole: Str) -> Received {
   Received { reply_id, text: whole.cut_text("\n\n").0.replace("\n", " "), whole }
 }
 
+// Takes an answer that's the only one in its reading of a reply.
+fn Chapter.take_alone(edit self, refers_to: [Text], number: Number, answer: Received) -> Taken {
+  var given = Given {}
+  @take_answer(refers_to, number, answer, edit given)
+}
+
 fn yes() -> Received { received("r@x", "Yes") }
 
 test "an answer counts once, in a reply to any of the chapter's messages" {
   var sample = chased_on([0, 7])
   sent: Text = each("day0@x", "day7@x")
-  expect sample.take_answer(["other@x"], 1, yes()) is :not_asked
-  expect sample.take_answer(["other@x", sent], 1, yes()) is :answered
-  expect sample.take_answer([sent], 1, yes()) is :seen_before
+  expect sample.take_alone(["other@x"], 1, yes()) is :not_asked
+  expect sample.take_alone(["other@x", sent], 1, yes()) is :answered
+  expect sample.take_alone([sent], 1, yes()) is :seen_before
   expect sample.open_queries().map(query => query.number) == [2]
 }
 
 test "the start of an earlier answer is new, unless it's known to be from the same reply" {
   (earlier_id, id) = each(("r@x", "r@x"), ("other@x", "r@x"), ("", ""))
   var sample = chased_on([0])
-  _ = sample.take_answer(["day0@x"], 1, received(earlier_id, "Yes I think"))
-  taken = sample.take_answer(["day0@x"], 1, received(id, "Yes"))
+  _ = sample.take_alone(["day0@x"], 1, received(earlier_id, "Yes I think"))
+  taken = sample.take_alone(["day0@x"], 1, received(id, "Yes"))
   expect (taken is :seen_before) == (earlier_id == "r@x")
 }
 
 // Takes these answers to Q1 from one reply, and returns the whole answers that it then has.
 fn Chapter.after_reading(edit self, wholes: [Text], reply_id: Str = "r@x") -> List<Text?> {
-  for whole in wholes { _ = @take_answer(["day0@x"], 1, received(reply_id, whole)) }
+  for whole in wholes { _ = @take_alone(["day0@x"], 1, received(reply_id, whole)) }
   @queries[0].answers.map(answer => answer.whole)
 }
 
@@ -124,8 +130,8 @@ test "a reply can't answer a query that was asked later" {
   var sample = chased_on([0])
   _ = sample.load_query(3, "", "How?")
   sample.send_on(7)
-  expect sample.take_answer(["day0@x"], 3, yes()) is :not_asked
-  expect sample.take_answer(["day7@x", "day0@x"], 3, yes()) is :answered
+  expect sample.take_alone(["day0@x"], 3, yes()) is :not_asked
+  expect sample.take_alone(["day7@x", "day0@x"], 3, yes()) is :answered
 }
 
 type FewDays = Int where 1 <= it <= 20
@@ -179,7 +185,7 @@ test "a first paragraph that grows is news unless it's set aside, and keeps its 
   is_set_aside = each(false, true)
   if is_set_aside { _ = sample.mark_by_hand(1, :reopen) }
   _ = sample.mark_by_hand(1, :answer("pp. 4-9."))
-  expect sample.take_answer(["day0@x"], 1, received("r@x", "pp. 104-119."))
+  expect sample.take_alone(["day0@x"], 1, received("r@x", "pp. 104-119."))
     == if is_set_aside { Taken.seen_before } else { Taken.lengthened }
   expect sample.after_reading(["pp. 104-11"]) == ["pp. 104-119.", "pp. 4-9."]
   expect sample.set_aside() == [is_set_aside, false]

@@ -4,8 +4,8 @@ import ./chapter { Chapter }
 import ./config { Config }
 import ./outline { Outline }
 import ./query { Number }
-import ./recorded { Received }
 import ./reply { Body, Header }
+import ./rereading { Given, Received }
 
 // A message that refers to one of the chaser's, in the thread of the chapter at `own`.
 pub data Reply { header: Header, message: [u8], own: Int }
@@ -95,16 +95,13 @@ fn take_answers(
   claim chapter.only_adds_answers(old chapter) and is_closed_by_answers(chapter, old chapter)
   claim every answer in found { Chapter.take_answer(number: answer.number) called }
 
-  var new = List<Answer>(), not_asked = List<Number>(), given = Map<Int, Set<Text>>()
+  var new = List<Answer>(), not_asked = List<Number>(), given = Given {}
   for at, answer in found {
     // This step keeps the claims quick to prove.
     invariant every done in 0..at { Chapter.take_answer(number: found[done].number) called }
 
     received = Received { reply_id: header.id, text: answer.text, whole: answer.whole }
-    edit given_above = given.get_or_insert(answer.number, Set())
-    taken = chapter.take_answer(header.refers_to, answer.number, received, given_above)
-    given_above.add(answer.text)
-    match taken {
+    match chapter.take_answer(header.refers_to, answer.number, received, edit given) {
       :answered | :lengthened => new.push(answer)
       :not_asked => not_asked.push(answer.number)
       :seen_before => {}

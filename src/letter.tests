@@ -1,7 +1,7 @@
 import time
 import ./answers
 import ./config { Person }
-import ./recorded { Received }
+import ./rereading { Given, Received }
 
 fn sample_config() -> Config {
   Config {
@@ -56,7 +56,8 @@ test "a reminder is a reply to the original, and lists what's still open" {
   }
 
   ellen = Received { reply_id: "r@x", text: "Ellen", whole: "Ellen" }
-  _ = sample.take_answer(["second@x"], 7, ellen)
+  var given = Given {}
+  _ = sample.take_answer(["second@x"], 7, ellen, edit given)
   _ = sample.load_query(2, "", "Source?")
   expect write(sample_config(), sample).preview() == """
     To: ann@home.example

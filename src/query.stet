@@ -1,6 +1,6 @@
 // A copyeditor's query and its answers, and the form in which earlier versions saved it.
 import json { Json }
-import ./recorded { Received, Recorded }
+import ./recorded { Recorded }
 import ./told { Entry, Told }
 
 // The copyeditor's number for a query. It's unique within its chapter.
@@ -20,21 +20,6 @@ pub data Query {
   is_answered: Bool = false,
   answers: List<Recorded> = [],  // in the order recorded
   told: Told = :nothing,
-}
-
-// Returns the position of the recorded answer that this is another reading of, or none if it's new.
-// Once a query has been reopened, a reply that answered it before has nothing new.
-pub fn Query.find_earlier_reading(self, answer: Received, given_above: Set<Text>) -> Int? {
-  if @answers.find_where(earlier => earlier.is_same(answer)) is some(at) { return at }
-  if @answers.find_where(earlier => earlier.runs_on_from(answer)) is some(at) { return at }
-
-  // One that the reply has just given is another answer, however alike they begin.
-  cut = @answers.find_where(
-    earlier => (earlier.is_start_of(answer) or earlier.starts_with(answer))
-      and not given_above.has(earlier.text)
-  )
-  if cut is not none or @is_answered { return cut }
-  @answers.find_last_where(earlier => earlier.is_from(answer.reply_id))
 }
 
 pub spec fn Query.keeps_answers(self, earlier: Query) -> Bool {
