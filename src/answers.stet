@@ -12,6 +12,7 @@ import ./mentions
 import ./outline { Outline }
 import ./query { Number }
 import ./reply_lines { Line }
+import ./signature
 import ./whole_answer
 import ./written
 
@@ -37,8 +38,8 @@ pub data Found {
 //
 // The reply is to the chapter at `own`. The author turns to another by naming it outside an answer.
 // Its queries have the same numbers, so no label counts after that. Nothing counts below a quoted
-// copy of another chapter's query.
-pub fn find(text: Str, book: Outline = Outline {}, own: Int = 0) -> Found {
+// copy of another chapter's query. `author` is her name, by which her signature is known.
+pub fn find(text: Str, book: Outline = Outline {}, own: Int = 0, author: Str = "") -> Found {
   claim last find_in_lines returned picked
     and result.answers == picked.answers
     and result.passed_over_for == picked.passed_over_for
@@ -51,7 +52,7 @@ pub fn find(text: Str, book: Outline = Outline {}, own: Int = 0) -> Found {
   copies.mark(edit lines, book, own)
   as_typed = line_breaks.remove_misleading(lines, names)
   own_part = reply_lines.read(as_typed, names)
-  var found = find_in_lines(own_part, book.author)
+  var found = find_in_lines(own_part, author)
   if found.passed_over_for is not none { found.concerns = chapters_in(own_part, names) }
   answered = Set.of(found.answers.map(answer => Int(answer.number)))
   found.unanswered = mentions.find(lines).difference(answered)
@@ -176,16 +177,7 @@ data Block {
 
 // The author's name on a line of its own is likely to be her signature.
 fn Block.says_something(self, author: Str) -> Bool {
-  not @words.is_empty() and (@is_on_label_line or not is_name(@words, author))
-}
-
-// Whether the words are just the name or its first word, in any case.
-fn is_name(words: [Str], name: Str) -> Bool {
-  // Outlook draws a line of underscores above the earlier message.
-  last = words.find_last_where(word => word.bytes.any(byte => byte != '_')) else return false
-  signed = unicode.name_key(words[..last + 1].join(" "))
-  parts = unicode.words(name)
-  [parts.join(" "), parts.first_items(1).join(" ")].any(form => unicode.name_key(form) == signed)
+  not @words.is_empty() and (@is_on_label_line or not signature.is_only_name(@words, author))
 }
 
 type Kind =

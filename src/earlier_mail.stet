@@ -26,6 +26,13 @@ pub fn introduced_by(lines: [Str], at: Int) -> Introduces {
   if next.starts_with(">") { :quotation } else { :unmarked_copy }
 }
 
+// Outlook draws a line of underscores above the earlier message. This drops the lines or words at
+// the end that have nothing else.
+pub fn above_underscores(pieces: [Str]) -> [Str] {
+  last = pieces.find_last_where(piece => piece.bytes.any(byte => byte != '_')) else return []
+  pieces[..last + 1]
+}
+
 // Recognizes "On 1 Mar 2027 at 10:00, Ed <ed@press.example> wrote:".
 fn is_attribution(line: Str) -> Bool {
   if line.starts_with("On ") and line.ends_with(" wrote:") {

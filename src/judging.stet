@@ -42,10 +42,12 @@ pub fn judge(config: Config, contents: Outline, mail: Reply, edit chapter: Chapt
       and every answer in found.answers { Chapter.take_answer(number: answer.number) called }
   }
 
-  claim before Body.find_answers(_, given, own) { given == contents and own == mail.own }
+  claim before Body.find_answers(_, given, own, author) {
+    given == contents and own == mail.own and author == config.author.name
+  }
 
   // If answers were passed over, that raises a doubt which concerns every chapter in the reply.
-  claim every Body.find_answers(_, _, _) returned found {
+  claim every Body.find_answers(_, _, _, _) returned found {
     if found.passed_over_for is some(other) {
       result.doubts.first() is some(:turn(to, concerns, _))
         and to == other
@@ -54,14 +56,14 @@ pub fn judge(config: Config, contents: Outline, mail: Reply, edit chapter: Chapt
   }
 
   // Whatever the reply mentions and doesn't answer is covered by a doubt.
-  claim every Body.find_answers(_, _, _) returned found {
+  claim every Body.find_answers(_, _, _, _) returned found {
     found.unanswered.is_empty()
       or (result.doubts.first() is some(doubt) and doubt.covers(found.unanswered))
   }
 
   // A reply with no answer is news at its first reading, which nothing else uses up.
   claim before Chapter.note_reply(_, id) { id == mail.header.id and Body.find_answers returned _ }
-  claim every Body.find_answers(_, _, _) returned found {
+  claim every Body.find_answers(_, _, _, _) returned found {
     if found.answers.is_empty()
         and (mail.header.id.is_empty() or not (old chapter).replies_read.has(mail.header.id)) {
       result.doubts.first() is some(:no_answer(true) | :turn(_, _, true))
@@ -78,7 +80,7 @@ pub fn judge(config: Config, contents: Outline, mail: Reply, edit chapter: Chapt
 
   if header.is_automatic { return verdict }
   body = reply.read_body(mail.message)
-  found = body.find_answers(contents, mail.own)
+  found = body.find_answers(contents, mail.own, config.author.name)
   is_first_reading = chapter.note_reply(header.id)
   (new, not_asked) = take_answers(header, found.answers, edit chapter)
   verdict.new_answers = new.map(answer => (answer.number, copy answer.text))

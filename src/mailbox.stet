@@ -21,7 +21,7 @@ pub fn read(config: Config, file: cli.File, edit saved: Book) -> Text {
     last reply.read_header(headed) returned header
       and last reply.read_body(message) returned body
       and message == headed
-      and last Body.find_answers(searched, _, _) returned found
+      and last Body.find_answers(searched, _, _, _) returned found
       and identical(searched, body)
       and config.author.writes_from(header.sender)
       and not header.is_automatic
@@ -36,7 +36,7 @@ pub fn read(config: Config, file: cli.File, edit saved: Book) -> Text {
 
   // A reply is compared with the whole book, and with its own chapter's place in that.
   claim before judging.judge(_, given, mail, chapter) {
-    Outline.new((old saved).chapters, config.author.name) returned given
+    Outline.new((old saved).chapters) returned given
       and (old saved).chapters.get(mail.own)?.name == chapter.name
   }
 
@@ -50,7 +50,7 @@ pub fn read(config: Config, file: cli.File, edit saved: Book) -> Text {
   }
 
   threads = chapters_by_message_id(saved)
-  contents = Outline(saved.chapters, config.author.name)
+  contents = Outline(saved.chapters)
   var export = Export(file.path()), verdicts = List<Verdict>(), count = 0
   loop {
     next = export.next() catch e {

@@ -1,5 +1,4 @@
-// What a reply is compared with, to tell which chapter each part of it is about, and which is a
-// signature.
+// What a reply is compared with, to tell which chapter each part of it is about.
 import unicode
 import ./chapter { Chapter }
 
@@ -7,12 +6,11 @@ import ./chapter { Chapter }
 pub data Outline {
   headings: List<Text> = [],
   wordings: Map<Int, List<Wording>> = Map(),  // by the query's number, and in the book's order
-  author: Text = "",                          // her name
 }
 
 pub data Wording { chapter: Int, letters: Text }
 
-pub fn Outline.new(chapters: [Chapter], author: Str = "") -> Outline {
+pub fn Outline.new(chapters: [Chapter]) -> Outline {
   claim result.headings == chapters.map(chapter => chapter.heading())
 
   var wordings = Map<Int, List<Wording>>()
@@ -23,7 +21,7 @@ pub fn Outline.new(chapters: [Chapter], author: Str = "") -> Outline {
     }
   }
 
-  Outline { headings: chapters.map(chapter => chapter.heading()), wordings, author }
+  Outline { headings: chapters.map(chapter => chapter.heading()), wordings }
 }
 
 // Returns just the letters and digits, in lower case.

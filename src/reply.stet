@@ -46,11 +46,11 @@ pub fn read_body(message: [u8]) -> Body {
   Body { root }
 }
 
-pub fn Body.find_answers(self, book: Outline = Outline {}, own: Int = 0) -> Found {
-  claim last answers.find(_, book, own) returned result
+pub fn Body.find_answers(self, book: Outline, own: Int, author: Str) -> Found {
+  claim last answers.find(_, book, own, author) returned result
 
   text = @root.body_parts("text/plain").map(part => plain_text(part)).join("\n\n")
-  answers.find(text, book, own)
+  answers.find(text, book, own, author)
 }
 
 // The HTML version counts even if the answers were read from a plain one, which lacks the same.

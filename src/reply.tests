@@ -28,7 +28,7 @@ test "an out-of-office reply is recognized" {
 }
 
 fn read_answers(message: [u8], book: Outline = Outline {}) -> Found {
-  read_body(message).find_answers(book)
+  read_body(message).find_answers(book, own: 0, author: "")
 }
 
 const multipart = """

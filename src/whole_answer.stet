@@ -1,5 +1,6 @@
 // Gathers all of an answer, which may go on for several paragraphs.
 import unicode
+import ./earlier_mail
 import ./reply_lines { Line, Unquoted }
 import ./written
 
@@ -39,7 +40,6 @@ fn tidy(typed: Str) -> Text {
     }
   }
 
-  // Outlook draws a line of underscores above the earlier message.
-  last = kept.find_last_where(line => line.bytes.any(byte => byte != '_')) else 0
-  kept.first_items(last + 1).join("\n")
+  // The first line stays even if it's all underscores.
+  kept.first_items(max(earlier_mail.above_underscores(kept).size, 1)).join("\n")
 }
