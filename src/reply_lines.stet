@@ -1,7 +1,7 @@
 // Says what each line of a reply is.
 import unicode
 import ./chapter_names { Mention, Names }
-import ./earlier_mail
+import ./own_words
 import ./query { Number }
 import ./written { Copied, Written }
 
@@ -32,46 +32,45 @@ pub fn read(reply: [Written], names: Names) -> List<Line> {
   var lines = List<Line>(), is_run_in = false
   texts = reply.map(given => given.text[..])
   for at, given in reply {
-    line = classify(given, names, is_run_in) else break
+    line = classify(given, names, is_run_in)
     if line is :quoted_query(number) { is_run_in = entry_number(given.content()) != number }
     :unquoted(own) = line else {
       lines.push(line)
       continue
     }
 
-    // An introduction may share its line with the author's last words.
-    match earlier_mail.introduced_by(texts, at) {
-      :quotation if own.label is none and own.mention is none => lines.push(:other_quote)
-      :quotation | :nothing => lines.push(line)
-      :unmarked_copy => {
-        if own.label is not none { lines.push(line) }
+    match own_words.role_of(own, texts, at) {
+      :own => lines.push(line)
+      :introduction => lines.push(:other_quote)
+      :last_own => {
+        lines.push(line)
         break
       }
+      :past_end => break
     }
   }
 
   lines
 }
 
-fn classify(given: Written, names: Names, is_after_run_in: Bool) -> Line? {
+fn classify(given: Written, names: Names, is_after_run_in: Bool) -> Line {
   from given
 
   // A quoted line never has a label, and any other keeps the chapter that it names.
-  claim if result is some(:unquoted(own)) {
+  claim if result is :unquoted(own) {
     not given.text.starts_with(">") and own.mention == names.first_in(given.text)
   }
 
   // A line that begins with another chapter's name has no label either.
-  claim if result is some(:unquoted(own)) and own.mention?.begins_line == true { own.label is none }
+  claim if result is :unquoted(own) and own.mention?.begins_line == true { own.label is none }
 
   if given.content().is_empty() { return :blank }
   if given.is_quoted() { return classify_quoted(given) }
 
   line = given.text[..]
   mention = names.first_in(line)
-  if ends_own_words(line) or (is_divider(line) and mention is none) { return none }
   label = if mention?.begins_line == true { none } else { split_label(line) }
-  is_heading = mention is not none and (is_divider(line) or names.ends_with_heading(line))
+  is_heading = mention is not none and (own_words.is_divider(line) or names.ends_with_heading(line))
   :unquoted(Unquoted {
     text: line,
     joints: given.joints,
@@ -135,12 +134,3 @@ fn after_mark(text: Str, stars: Str) -> Str? {
 pub fn has_label_without_colon(line: Str) -> Bool {
   split_label(line) is some((_, rest)) and not line.trim_suffix(rest).has(':')
 }
-
-// Recognizes "-----Original Message-----", and the author's own "----- Chapter 2 -----".
-fn is_divider(line: Str) -> Bool {
-  line.starts_with("-----") and line.chars.any(c => unicode.is_letter(c))
-}
-
-// Whether a signature begins here, or an earlier message that's been copied without ">" marks, as
-// Outlook does.
-fn ends_own_words(line: Str) -> Bool { line == "--" or entry_number(line) is not none }

@@ -1,10 +1,10 @@
 // Recognizes the author's signature, which may stand just where an answer would.
 import unicode
-import ./earlier_mail
+import ./own_words
 
 // Whether a paragraph's words are just her name or its first word, in any case.
 pub fn is_only_name(words: [Str], name: Str) -> Bool {
-  signed = earlier_mail.above_underscores(words)
+  signed = own_words.above_underscores(words)
   if signed.is_empty() { return false }
   key = unicode.name_key(signed.join(" "))
   parts = unicode.words(name)

@@ -1,6 +1,6 @@
 // Gathers all of an answer, which may go on for several paragraphs.
 import unicode
-import ./earlier_mail
+import ./own_words
 import ./reply_lines { Line, Unquoted }
 import ./written
 
@@ -41,5 +41,5 @@ fn tidy(typed: Str) -> Text {
   }
 
   // The first line stays even if it's all underscores.
-  kept.first_items(max(earlier_mail.above_underscores(kept).size, 1)).join("\n")
+  kept.first_items(max(own_words.above_underscores(kept).size, 1)).join("\n")
 }

@@ -1,14 +1,48 @@
-// Recognizes the lines with which a mail program introduces the message that's being replied to.
-// Their words depend on the language, so this goes by the sender's address and the time of day.
+// Decides where the author's own words end. That's at a signature's "--", or at an earlier message
+// that's been copied without ">" marks, as Outlook does.
 import unicode
+import ./reply_lines { Unquoted }
 
-pub type Introduces =
+// What a line with no ">" is.
+pub type Role =
+  | own
+  | introduction  // It's the mail program's, above a quotation. The author may go on below that.
+  | last_own      // It's hers, and nothing below it is.
+  | past_end
+
+// `lines` has the reply's lines, trimmed, and `line` is the one at `at`.
+pub fn role_of(line: Unquoted, lines: [Str], at: Int) -> Role {
+  if line.text == "--" or reply_lines.entry_number(line.text) is not none { return :past_end }
+  if is_divider(line.text) and line.mention is none { return :past_end }
+
+  // An introduction may share its line with the author's last words.
+  match introduced_by(lines, at) {
+    :quotation if line.label is none and line.mention is none => :introduction
+    :quotation | :nothing => :own
+    :unmarked_copy => if line.label is none { :past_end } else { :last_own }
+  }
+}
+
+// Recognizes "-----Original Message-----", and the author's own "----- Chapter 2 -----".
+pub fn is_divider(line: Str) -> Bool {
+  line.starts_with("-----") and line.chars.any(c => unicode.is_letter(c))
+}
+
+// Outlook draws a line of underscores above the earlier message. This drops the lines or words at
+// the end that have nothing else.
+pub fn above_underscores(pieces: [Str]) -> [Str] {
+  last = pieces.find_last_where(piece => piece.bytes.any(byte => byte != '_')) else return []
+  pieces[..last + 1]
+}
+
+type Introduces =
   | nothing
   | quotation      // The message follows with ">" marks.
   | unmarked_copy  // It follows with none, so there's no telling where it ends.
 
-// The lines have been trimmed.
-pub fn introduced_by(lines: [Str], at: Int) -> Introduces {
+// Recognizes the lines with which a mail program introduces the message that's being replied to.
+// Their words depend on the language, so this goes by the sender's address and the time of day.
+fn introduced_by(lines: [Str], at: Int) -> Introduces {
   line = lines[at]
   below = lines.get(at + 1) else ""
   if is_from_field(line, lines[at + 1..]) or is_header(line, below) { return :unmarked_copy }
@@ -24,13 +58,6 @@ pub fn introduced_by(lines: [Str], at: Int) -> Introduces {
 
   next = lines[at + size..].first_where(later => not later.is_empty()) else ""
   if next.starts_with(">") { :quotation } else { :unmarked_copy }
-}
-
-// Outlook draws a line of underscores above the earlier message. This drops the lines or words at
-// the end that have nothing else.
-pub fn above_underscores(pieces: [Str]) -> [Str] {
-  last = pieces.find_last_where(piece => piece.bytes.any(byte => byte != '_')) else return []
-  pieces[..last + 1]
 }
 
 // Recognizes "On 1 Mar 2027 at 10:00, Ed <ed@press.example> wrote:".
