@@ -6,15 +6,15 @@ part of answers
 spec fn answered_query(blocks: [Block], at: Int) -> Number? {
   kind = (try blocks.get(at)).kind
   if kind is :labeled(number) { return number }
-  :quoted_query(number) = (try blocks.get(at - 1)).kind else return none
+  :quoted_query(quoted) = (try blocks.get(at - 1)).kind else return none
   is_inside_quote = any below in at + 1..blocks.size {
     blocks[below].kind is :quoted_query(_) | :other_quote
       and (every between in at + 1..below { blocks[between].kind is not :labeled(_) })
       and (every above in 0..below { blocks[above].kind is not :heading | :foreign_query })
   }
 
-  if kind is :unlabeled and is_inside_quote and not blocks[at - 1].is_displaced {
-    number
+  if kind is :unlabeled and is_inside_quote and not quoted.is_displaced {
+    quoted.number
   } else {
     none
   }
@@ -66,7 +66,7 @@ spec fn is_below_foreign_query(lines: [Line], at: Int) -> Bool {
 // The line quotes the query, and the author breaks into the quotation before the next one.
 spec fn is_written_below(lines: [Line], at: Int, number: Int) -> Bool {
   some(:quoted_query(quoted)) = lines.get(at) else return false
-  quoted == number and any own in at + 1..lines.size {
+  quoted.number == number and any own in at + 1..lines.size {
     lines[own] is :unquoted(_)
       and not is_below_foreign_query(lines, own)
       and (every between in at + 1..own { lines[between] is not :quoted_query(_) })
@@ -116,8 +116,8 @@ spec fn always_turns(blocks: [Block], at: Int) -> Bool {
 spec fn begins_at_its_line(block: Block, lines: [Line]) -> Bool {
   match block.kind {
     :labeled(number) => label_at(lines, block.start) == number
-    :quoted_query(number) =>
-      lines.get(block.start) is some(:quoted_query(quoted)) and quoted == number
+    :quoted_query(quoted) =>
+      lines.get(block.start) is some(:quoted_query(first)) and first == quoted
     :foreign_query => lines.get(block.start) is some(:foreign_query(_))
     :other_quote => lines.get(block.start) is some(:other_quote)
     :unlabeled | :turn | :heading => lines.get(block.start) is some(:unquoted(_))

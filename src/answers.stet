@@ -11,10 +11,11 @@ import ./line_breaks
 import ./mentions
 import ./outline { Outline }
 import ./query { Number }
+import ./quotation { Quoted }
 import ./reply_lines { Line }
 import ./signature
 import ./whole_answer
-import ./written
+import ./written { Place }
 
 pub data Answer {
   number: Number,
@@ -171,8 +172,6 @@ data Block {
   is_on_label_line: Bool = false,  // Its first word is on the same line as its label.
   // the first other chapter that it copies, or names outside a quotation
   first_named: Text? = none,
-  // It's a quoted query, and a copy of another follows with no ">", before any answer.
-  is_displaced: Bool = false,
 } where kind is not :foreign_query or first_named is not none
 
 // The author's name on a line of its own is likely to be her signature.
@@ -183,7 +182,7 @@ fn Block.says_something(self, author: Str) -> Bool {
 type Kind =
   | labeled(Number)
   | unlabeled
-  | quoted_query(Number)
+  | quoted_query(Quoted)
   | other_quote
   | turn  // Its first line begins with another chapter's name.
   | heading  // Its first line ends with another chapter's heading, or is a divider that names one.
@@ -193,11 +192,11 @@ type Kind =
 // or it might be a closing remark about the whole message.
 fn query_above(blocks: [Block], at: Int) -> Number? {
   above = try blocks.get(at - 1)
-  :quoted_query(number) = above.kind else return none
-  if above.is_displaced { return none }
+  :quoted_query(quoted) = above.kind else return none
+  if quoted.is_displaced { return none }
   for block in blocks[at + 1..] {
     match block.kind {
-      :quoted_query(_) | :other_quote => return number
+      :quoted_query(_) | :other_quote => return quoted.number
       :labeled(_) => return none
       :unlabeled | :turn | :heading | :foreign_query => {}
     }
@@ -230,9 +229,9 @@ fn split_into_blocks(lines: [Line]) -> List<Block> {
     is_in_quote = open is some(:quoted_query(_) | :other_quote)
     match line {
       :blank => open = none
-      :quoted_query(number) => {
-        open = :quoted_query(number)
-        blocks.push(Block { kind: :quoted_query(number), start: at })
+      :quoted_query(quoted) => {
+        open = :quoted_query(quoted)
+        blocks.push(Block { kind: :quoted_query(quoted), start: at })
       }
       :foreign_query(heading) => {
         open = :foreign_query
@@ -243,19 +242,12 @@ fn split_into_blocks(lines: [Line]) -> List<Block> {
         blocks.push(Block { kind: :other_quote, start: at })
       }
       :unquoted(own) => {
-        if own.label is some((number, rest))
-            and (own.is_below_run_in or may_label(open, blocks, number)) {
+        if own.label is some((number, rest)) and may_label(open, blocks, number, own.place) {
           open = :labeled(number)
           words = unicode.words(rest)
           is_on_label_line = not words.is_empty()
           blocks.push(Block { kind: :labeled(number), start: at, words, is_on_label_line })
           continue
-        }
-
-        if own.copied is some(copied) and edit blocks.last() is some(last) {
-          if last.kind is :quoted_query(number) and not copied.is_own(number) {
-            last.is_displaced = true
-          }
         }
 
         if own.is_heading {
@@ -280,9 +272,9 @@ fn split_into_blocks(lines: [Line]) -> List<Block> {
   blocks
 }
 
-// In the middle of a quoted query, another query's label is likelier to be part of its wording,
-// unless the author has just turned to another chapter.
-fn may_label(open: Kind?, blocks: [Block], number: Number) -> Bool {
+// A label counts anywhere but in a quoted query's paragraph. There it depends on the query, unless
+// the author has just turned to another chapter.
+fn may_label(open: Kind?, blocks: [Block], number: Number, place: Place) -> Bool {
   some(:quoted_query(quoted)) = open else return true
-  quoted == number or blocks[blocks.size - 1].first_named is not none
+  quoted.allows_label(number, place) or blocks[blocks.size - 1].first_named is not none
 }

@@ -3,6 +3,7 @@
 import unicode
 import ./chapter_names
 import ./query { Number }
+import ./quotation
 import ./reply_lines
 import ./written { Written }
 
@@ -30,7 +31,7 @@ pub fn find(lines: [Written]) -> Set<Int> {
 
 fn query_begun_by(line: Written) -> Number? {
   if line.place is :start(copied) { return copied.number }
-  reply_lines.entry_number(line.content())
+  quotation.entry_number(line.content())
 }
 
 // Finds each "Q2" or "AQ2" that's a whole word.

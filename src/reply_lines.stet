@@ -3,11 +3,12 @@ import unicode
 import ./chapter_names { Mention, Names }
 import ./own_words
 import ./query { Number }
-import ./written { Copied, Written }
+import ./quotation { Quoted }
+import ./written { Place, Written }
 
 pub type Line =
   | blank
-  | quoted_query(Number)
+  | quoted_query(Quoted)
   | foreign_query(heading: Text)  // A quoted copy of another chapter's query begins here.
   | other_quote
   | unquoted(Unquoted)
@@ -18,9 +19,7 @@ pub data Unquoted {
   label: (Number, Str)?,  // the query that it's labeled with, and what follows the label
   mention: Mention?,      // the first other chapter that it names
   is_heading: Bool,       // It ends with another chapter's heading, or is a divider that names one.
-  copied: Copied?,        // the copy of a query that begins in it
-  // The last quoted query above it is a copy that began in mid-line, and has ended.
-  is_below_run_in: Bool,
+  place: Place,
 }
 
 pub fn Unquoted.begins_with_name(self) -> Bool { @mention?.begins_line else false }
@@ -29,11 +28,10 @@ pub fn Unquoted.begins_with_name(self) -> Bool { @mention?.begins_line else fals
 pub fn read(reply: [Written], names: Names) -> List<Line> {
   from reply
 
-  var lines = List<Line>(), is_run_in = false
+  var lines = List<Line>()
   texts = reply.map(given => given.text[..])
   for at, given in reply {
-    line = classify(given, names, is_run_in)
-    if line is :quoted_query(number) { is_run_in = entry_number(given.content()) != number }
+    line = classify(given, names)
     :unquoted(own) = line else {
       lines.push(line)
       continue
@@ -50,10 +48,11 @@ pub fn read(reply: [Written], names: Names) -> List<Line> {
     }
   }
 
+  quotation.mark_displaced(edit lines)
   lines
 }
 
-fn classify(given: Written, names: Names, is_after_run_in: Bool) -> Line {
+fn classify(given: Written, names: Names) -> Line {
   from given
 
   // A quoted line never has a label, and any other keeps the chapter that it names.
@@ -65,39 +64,14 @@ fn classify(given: Written, names: Names, is_after_run_in: Bool) -> Line {
   claim if result is :unquoted(own) and own.mention?.begins_line == true { own.label is none }
 
   if given.content().is_empty() { return :blank }
-  if given.is_quoted() { return classify_quoted(given) }
+  if given.is_quoted() { return quotation.classify(given) }
 
   line = given.text[..]
   mention = names.first_in(line)
   label = if mention?.begins_line == true { none } else { split_label(line) }
   is_heading = mention is not none and (own_words.is_divider(line) or names.ends_with_heading(line))
-  :unquoted(Unquoted {
-    text: line,
-    joints: given.joints,
-    label,
-    mention,
-    is_heading,
-    copied: if given.place is :start(copied) { copied } else { none },
-    is_below_run_in: is_after_run_in and given.place is not :inside,
-  })
-}
-
-fn classify_quoted(given: Written) -> Line {
-  // A copy ends its line, so it's what an answer below is about, whatever the line begins with.
-  if given.place is :start(copied) {
-    heading = copied.other_chapter else return :quoted_query(copied.number)
-    return :foreign_query(heading)
-  }
-
-  // A query may mention another, and a wrap may put that at the start of a line.
-  if given.place is :inside { return :other_quote }
-  if entry_number(given.content()) is some(number) { :quoted_query(number) } else { :other_quote }
-}
-
-// Reads the "[Q3]" that begins a query in the chaser's own messages.
-pub fn entry_number(line: Str) -> Number? {
-  (digits, some(_)) = (try line.strip_prefix("[Q")).cut(']') else return none
-  Number.of(try digits.parse_digits(10))
+  place = given.place
+  :unquoted(Unquoted { text: line, joints: given.joints, label, mention, is_heading, place })
 }
 
 // Splits "Q3: yes", "AQ3. yes", "q3) yes" or "Q3 - yes" into its number and what follows. A mail
