@@ -21,7 +21,6 @@ pub data Answer {
   number: Number,
   text: Text,  // its first paragraph, on one line
   whole: Text,
-  // It ends with a colon. What that introduces may have been indented, and taken for a quotation.
   may_be_cut_off: Bool = false,
 }
 
@@ -155,9 +154,7 @@ fn pick_answers(blocks: [Block], lines: [Line], author: Str) -> Found {
     if block.kind is :labeled(_) and turned_to is not none {
       found.passed_over_for = turned_to
     } else {
-      whole = whole_answer.gather(lines[block.start..])
-      may_be_cut_off = whole.ends_with(":") and not ends_with_turn(blocks[at + 1..])
-      found.answers.push(Answer { number, text: block.words.join(" "), whole, may_be_cut_off })
+      found.answers.push(answer_at(number, blocks, at, lines))
     }
   }
 
@@ -205,11 +202,19 @@ fn query_above(blocks: [Block], at: Int) -> Number? {
   none
 }
 
-// Whether an answer that's above these blocks ends with a line like "Chapter 2 answers:", which
-// introduces the answers that are passed over.
-fn ends_with_turn(below: [Block]) -> Bool {
-  end = below.find_where(block => block.kind is not :unlabeled | :turn | :heading) else return false
-  below[end].kind is :labeled(_) | :foreign_query and below.get(end - 1)?.first_named is not none
+fn answer_at(number: Number, blocks: [Block], at: Int, lines: [Line]) -> Answer {
+  whole = whole_answer.gather(lines[blocks[at].start..])
+  may_be_cut_off = ends_early(whole, blocks[at + 1..])
+  Answer { number, text: blocks[at].words.join(" "), whole, may_be_cut_off }
+}
+
+// What a last colon introduces may have been indented, and taken for a quotation. But the colon of
+// a turn like "Chapter 2 answers:" introduces the answers that are passed over.
+fn ends_early(whole: Str, below: [Block]) -> Bool {
+  if not whole.ends_with(":") { return false }
+  next = below.find_where(block => block.kind is not :unlabeled | :turn | :heading) else return true
+  ends_with_turn = below.get(next - 1)?.first_named is not none
+  not (ends_with_turn and below[next].kind is :labeled(_) | :foreign_query)
 }
 
 fn split_into_blocks(lines: [Line]) -> List<Block> {
