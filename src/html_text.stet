@@ -3,6 +3,7 @@
 import html
 import unicode
 import html/appearance
+import ./open_elements { OpenElements }
 
 // Each line inside a <blockquote> begins with ">".
 pub fn to_plain(source: Str) -> Text {
@@ -32,15 +33,13 @@ data Page {
   text: Text = "",
   line: Text = "",
   quote_depth: Int = 0,
-  open: List<Element> = [],  // the innermost last
+  open: OpenElements<Look> = OpenElements.new(Look {}),
 }
 
-data Element { name: Text, edge: Edge, keeps_line_breaks: Bool }
-
-fn Page.keeps_line_breaks(self) -> Bool { @open.last()?.keeps_line_breaks else false }
+data Look { edge: Edge = :inline, keeps_line_breaks: Bool = false }
 
 fn Page.add(edit self, text: Str) {
-  if not @keeps_line_breaks() { return @line.add(text) }
+  if not @open.innermost().look.keeps_line_breaks { return @line.add(text) }
   for at, part in text.split('\n').list() {
     if at > 0 { @end_line() }
     @line.add(part)
@@ -57,18 +56,16 @@ fn Page.enter(edit self, tag: html.Tag) {
   style = appearance.read_style(tag.get("style") else "", hidden: none)
   usual = edge_of(tag.name)
   edge: Edge = if style.is_block and usual is not :paragraph { :line } else { usual }
-  keeps_line_breaks = style.keeps_line_breaks else (tag.name == "pre" or @keeps_line_breaks())
   @cross(edge)
-  if not html.is_void(tag.name) {
-    @open.push(Element { name: tag.name, edge, keeps_line_breaks })
-  }
+  @open.enter(tag.name, outer => Look {
+    edge,
+    keeps_line_breaks: style.keeps_line_breaks else (tag.name == "pre" or outer.keeps_line_breaks),
+  })
 }
 
-// This also ends any element inside it that was left open.
 fn Page.leave(edit self, name: Str) {
-  at = @open.find_last_where(element => element.name == name) else return @cross(edge_of(name))
-  @cross(@open[at].edge)
-  @open.truncate(at)
+  edge = @open.leave(name)?.edge else edge_of(name)
+  @cross(edge)
 }
 
 // Breaks the text, as the start or the end of an element does on screen.
