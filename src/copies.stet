@@ -9,10 +9,10 @@ pub fn mark(edit lines: [Written], book: Outline, own: Int) {
   if not lines.any(line => line.text.has('[')) { return }
   letters = Letters(lines)
   var free = 0  // the first line below the copies so far, since a query may mention another
-  for entry in letters.entries {
-    if entry.start.line < free { continue }
-    wordings = book.wordings.get(entry.number) else continue
-    matches = wordings.filter_map(wording => letters.compare(lines, entry, wording))
+  for marker in letters.markers {
+    if marker.start.line < free { continue }
+    wordings = book.wordings.get(marker.number) else continue
+    matches = wordings.filter_map(wording => letters.compare(lines, marker, wording))
     longest = matches.max_by(found => (found.last_line, found.wording.letters.size)) else continue
 
     // One wording may be just the start of another, and then they aren't alike.
@@ -20,22 +20,22 @@ pub fn mark(edit lines: [Written], book: Outline, own: Int) {
       found => found.wording.chapter == own and found.wording.letters == longest.wording.letters
     )
     other = if is_own { none } else { matches.first_where(found => found.wording.chapter != own) }
-    lines[entry.start.line].place = :start(Copied {
-      number: entry.number,
-      column: entry.start.column,
+    lines[marker.start.line].place = :start(Copied {
+      number: marker.number,
+      column: marker.start.column,
       other_chapter: other.map(found => book.headings[found.wording.chapter]),
     })
 
     free = longest.last_line + 1
-    for edit line in lines[entry.start.line + 1..free] { line.place = :inside }
+    for edit line in lines[marker.start.line + 1..free] { line.place = :inside }
   }
 }
 
 // A reply's letters and digits, run together so that its wrapping doesn't matter.
-data Letters { text: Text = "", line_ends: List<Int> = [], entries: List<Entry> = [] }
+data Letters { text: Text = "", line_ends: List<Int> = [], markers: List<Marker> = [] }
 
 // A "[Q1]", which may begin a copy.
-data Entry { number: Number, start: Bracket, end: Bracket }
+data Marker { number: Number, start: Bracket, end: Bracket }
 
 data Bracket {
   line: Int,
@@ -57,7 +57,7 @@ fn Letters.new(lines: [Written]) -> Letters {
         open = bracket
       } else if open.take() is some(start)
           and number_in(letters.text[start.offset..]) is some(number) {
-        letters.entries.push(Entry { number, start, end: bracket })
+        letters.markers.push(Marker { number, start, end: bracket })
       }
     }
 
@@ -74,15 +74,16 @@ fn number_in(label: Str) -> Number? {
 
 data Match { wording: read Wording, last_line: Int }
 
-fn Letters.compare(self, lines: [Written], entry: Entry, wording: Wording) -> Match? {
+fn Letters.compare(self, lines: [Written], marker: Marker, wording: Wording) -> Match? {
   from wording
 
   for word in ["", "new"] {
-    after_word = @text[entry.end.offset..].strip_prefix(word) else continue
+    after_word = @text[marker.end.offset..].strip_prefix(word) else continue
     rest = after_word.strip_prefix(wording.letters) else continue
     end = @text.size - rest.size
-    last_line = max(@line_ends.partition_point(line_end => line_end < end), entry.end.line)
-    if @line_ends[last_line] == end and not is_broken_into(lines[entry.start.line..last_line + 1]) {
+    last_line = max(@line_ends.partition_point(line_end => line_end < end), marker.end.line)
+    if @line_ends[last_line] == end
+        and not is_broken_into(lines[marker.start.line..last_line + 1]) {
       return Match { wording, last_line }
     }
   }

@@ -31,7 +31,7 @@ pub fn find(lines: [Written]) -> Set<Int> {
 
 fn query_begun_by(line: Written) -> Number? {
   if line.place is :start(copied) { return copied.number }
-  quotation.entry_number(line.content())
+  quotation.marker_number(line.content())
 }
 
 // Finds each "Q2" or "AQ2" that's a whole word.

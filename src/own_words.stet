@@ -13,7 +13,7 @@ pub type Role =
 
 // `lines` has the reply's lines, trimmed, and `line` is the one at `at`.
 pub fn role_of(line: Unquoted, lines: [Str], at: Int) -> Role {
-  if line.text == "--" or quotation.entry_number(line.text) is not none { return :past_end }
+  if line.text == "--" or quotation.marker_number(line.text) is not none { return :past_end }
   if is_divider(line.text) and line.mention is none { return :past_end }
 
   // An introduction may share its line with the author's last words.

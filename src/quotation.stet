@@ -16,20 +16,20 @@ pub fn classify(given: Written) -> Line {
     // A copy ends its line, so it's what an answer below is about, whatever the line begins with.
     :start(copied) => {
       if copied.other_chapter is some(heading) { return :foreign_query(heading) }
-      is_run_in = entry_number(given.content()) != copied.number
+      is_run_in = marker_number(given.content()) != copied.number
       :quoted_query(Quoted { number: copied.number, is_run_in })
     }
     // A query may mention another, and a wrap may put that at the start of a line.
     :inside => :other_quote
     :outside => {
-      number = entry_number(given.content()) else return :other_quote
+      number = marker_number(given.content()) else return :other_quote
       :quoted_query(Quoted { number })
     }
   }
 }
 
 // Reads the "[Q3]" that begins a query in the chaser's own messages.
-pub fn entry_number(line: Str) -> Number? {
+pub fn marker_number(line: Str) -> Number? {
   (digits, some(_)) = (try line.strip_prefix("[Q")).cut(']') else return none
   Number.of(try digits.parse_digits(10))
 }
