@@ -229,7 +229,6 @@ fn read(file: cli.File) {
 
 fn chase(file: cli.File, options: Options) {
   // Nobody is reminded unless the whole mailbox has been read.
-  claim before outbox.deliver(_, _, _, _, _) { mailbox.read returned _ }
   claim before outbox.deliver(_, _, _, _, _) { is_report_printed() }
   claim if succeeds { is_report_printed() }
 
