@@ -15,25 +15,27 @@ pub fn write(verdicts: [Verdict], saved: Book, count: Int, is_cut_short: Bool) -
     }
   }
 
-  answers = verdicts.flat_map(verdict => answer_lines(verdict, saved.chapters[verdict.own]))
-  open = Set.of(
-    saved.chapters.filter(chapter => chapter.has_open_query()).map(chapter => chapter.heading())
-  )
-  doubts = verdicts.flat_map(verdict => doubt_lines(verdict, saved.chapters[verdict.own], open))
+  answers = answer_lines(verdicts, saved)
+  var text = join_lines(answers + doubt_lines(verdicts, saved))
+  if is_cut_short {
+    text.add("The mailbox is cut short, so its last message wasn't read.\n")
+  }
+
+  found = answers.size.with_noun("new answer", "new answers")
+  text + "Read {count.with_noun("message", "messages")}, and found {found}."
+}
+
+fn join_lines(lines: [Text]) -> Text {
+  claim every line in lines { result.contains(line) }
+
   var text = ""
-  lines = answers + doubts
   for at, line in lines {
     invariant every done in lines[..at] { text.contains(done) }
 
     text.add("{line}\n")
   }
 
-  if is_cut_short {
-    text.add("The mailbox is cut short, so its last message wasn't read.\n")
-  }
-
-  found = verdicts.sum(verdict => verdict.new_answers.size).with_noun("new answer", "new answers")
-  text + "Read {count.with_noun("message", "messages")}, and found {found}."
+  text
 }
 
 // `own` is the reply's chapter.
@@ -58,21 +60,44 @@ spec fn is_open(saved: Book, heading: Text) -> Bool {
   }
 }
 
-fn answer_lines(verdict: Verdict, own: Chapter) -> List<Text> {
-  verdict.new_answers.map(
-    ((number, text)) => printf.replace_control_chars("{own.heading()}: Q{number} answered: {text}")
-  )
+fn answer_lines(verdicts: [Verdict], saved: Book) -> List<Text> {
+  var lines = List<Text>()
+  for verdict in verdicts {
+    for (number, text) in verdict.new_answers {
+      heading = saved.chapters[verdict.own].heading()
+      lines.push(printf.replace_control_chars("{heading}: Q{number} answered: {text}"))
+    }
+  }
+
+  lines
 }
 
-// `open` has the headings of the chapters that have an open query.
-fn doubt_lines(verdict: Verdict, own: Chapter, open: Set<Text>) -> List<Text> {
-  verdict.doubts
-    .filter(doubt => still_matters(doubt, own, open))
-    .map(doubt => doubt_line(verdict, doubt, own))
+fn doubt_lines(verdicts: [Verdict], saved: Book) -> List<Text> {
+  claim every verdict in verdicts {
+    every doubt in verdict.doubts {
+      if saved.chapters.get(verdict.own) is some(own) and must_be_told(doubt, own, saved) {
+        result.has(doubt_line(verdict, doubt, own))
+      }
+    }
+  }
+
+  open = Set.of(
+    saved.chapters.filter(chapter => chapter.has_open_query()).map(chapter => chapter.heading())
+  )
+  var lines = List<Text>()
+  for verdict in verdicts {
+    own = saved.chapters[verdict.own]
+    for doubt in verdict.doubts {
+      if still_matters(doubt, own, open) { lines.push(doubt_line(verdict, doubt, own)) }
+    }
+  }
+
+  lines
 }
 
 // What couldn't be used is pointed out at each reading, so that it can't be missed, until what it
 // concerns is done. A doubt about a new answer comes up only once, so it's always given.
+// `open` has the headings of the chapters that have an open query.
 fn still_matters(doubt: Doubt, own: Chapter, open: Set<Text>) -> Bool {
   match doubt {
     :wrong_sender | :not_asked(_) => open.has(own.heading())
@@ -85,8 +110,9 @@ fn still_matters(doubt: Doubt, own: Chapter, open: Set<Text>) -> Bool {
 }
 
 fn doubt_line(verdict: Verdict, doubt: Doubt, own: Chapter) -> Text {
-  about = "{own.heading()}: check the reply from {verdict.sender} ({verdict.date})"
-  printf.replace_control_chars("{about}: {reason(doubt, own)}.")
+  printf.replace_control_chars(
+    "{own.heading()}: check the reply from {verdict.sender} ({verdict.date}): {reason(doubt, own)}."
+  )
 }
 
 fn reason(doubt: Doubt, own: Chapter) -> Text {
