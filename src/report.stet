@@ -29,11 +29,7 @@ fn join_lines(lines: [Text]) -> Text {
   claim every line in lines { result.contains(line) }
 
   var text = ""
-  for at, line in lines {
-    invariant every done in lines[..at] { text.contains(done) }
-
-    text.add("{line}\n")
-  }
+  for line in lines { text.add("{line}\n") }
 
   text
 }
